@@ -1,0 +1,14 @@
+# Notes
+
+## Open questions
+- **Does a pile that had its required time lose it by cooling?** The spec calls credit "unbroken time at heat", so a cold reading or a long silence takes it to zero. But the pathogens stay dead, so an answer also gives the longest stretch since the turn, and goes by that to say whether the requirement is met. Only a turn takes that away, or late news of a cold reading inside the stretch.
+- **What if a pile has several probes?** Any probe's cold reading breaks the stretch, and any probe's hot reading fills a gap. The server has no list of probes, so it doesn't notice that one has died while another still reports.
+- **Is an absurd temperature a fault?** The spec gives no range, so a broken probe that reports 3,000 degrees counts as hot.
+
+## Rules that must always hold
+1. A reading or a turn that was confirmed is kept until the collector acknowledges it, even through a power cut or when storage is full.
+2. Only the batches that the collector hasn't acknowledged are sent again, and a batch never changes.
+3. Turning a pile restarts its credit from zero, by when things happened and not by when the messages came.
+4. Duplicate readings, cold spells and long silences never add credit.
+5. A pile gets credit for all the unbroken time at heat that its stored readings show.
+6. A stranger can't add a reading, report a turn or acknowledge a batch.
