@@ -1,0 +1,100 @@
+// These tests run the real main on a simulated network, disk and clock. They write and read packets
+// as README.md describes them, without the server's own code.
+import server/scenarios {
+  checkpoint, power_loss, send_sigterm, set_disk_fault, start, stored_rows, udp_connect_to, wait,
+  write_bytes,
+}
+
+with scenarios
+
+const stored: u8 = 0
+const full: u8 = 1
+const try_again: u8 = 2
+
+// A scene begins on 2027-03-01 at 09:00. Its records are dated in minutes from the midnight before.
+const midnight = 1_803_859_200
+
+fn with_server(scene: fn()) {
+  scenarios.run(main, settings: ["--listen", "127.0.0.1:8090"], scene)
+}
+
+fn record_bytes(kind: u8, pile: u16, minute: Int, probe: u16, tenths: Int) -> List<u8> {
+  var bytes: List<u8> = [kind]
+  bytes.put_be16(pile)
+  bytes.put_be32(u32(midnight + 60 * minute))
+  bytes.put_be16(probe)
+  bytes.put_be16(u16.wrap(tenths))
+  bytes
+}
+
+fn reading(minute: Int, tenths: Int = 600, pile: u16 = 1, probe: u16 = 1) -> List<u8> {
+  record_bytes(1, pile, minute, probe, tenths)
+}
+
+fn turn(minute: Int, pile: u16 = 1) -> List<u8> { record_bytes(2, pile, minute, 0, 0) }
+
+// Sends a datagram, and returns the reply, which is empty if none came.
+fn exchange(sender: Str, datagram: [u8]) -> List<u8> {
+  udp_connect_to(sender, 8090)
+  write_bytes(sender, datagram, 3s).bytes()
+}
+
+// Returns the receipt's outcome, or none if no receipt came.
+fn report(record: [u8], sender: Str = "probe") -> u8? {
+  receipt = exchange(sender, concat([[1], record]))
+  outcome = try receipt.last()
+  expect receipt == concat([[2], record, [outcome]])
+  outcome
+}
+
+test "confirmed records survive a power cut, and a duplicate is stored once" {
+  with_server(() => {
+    for record in [reading(0), turn(0), reading(0)] { expect report(record) == stored }
+    power_loss()
+    start([])
+    expect report(reading(0)) == stored
+    expect stored_rows("records").size == 2
+  })
+}
+
+test "a duplicate isn't confirmed while the first copy is still being saved" {
+  with_server(() => {
+    set_disk_fault(:slow(5s))
+    outcomes = tasks.map_index(3, i => report(reading(0), "probe-{i}"))
+    expect outcomes.all(outcome => outcome is none)
+  })
+}
+
+test "a full disk refuses a new record, and still confirms one that it has" {
+  with_server(() => {
+    expect report(reading(0)) == stored
+    set_disk_fault(:full)
+    expect report(reading(1)) == full
+    expect report(reading(0)) == stored
+
+    set_disk_fault(:ok)
+    expect report(reading(1)) == stored
+  })
+}
+
+test "a datagram that isn't a request gets no reply" {
+  with_server(() => {
+    expect exchange("stranger", "hello").is_empty()
+    expect report(reading(0)) == stored
+  })
+}
+
+test "a shutdown waits for a record that's being saved" {
+  with_server(() => {
+    since = checkpoint()
+    set_disk_fault(:slow(1s))
+    (outcome, _) = tasks.all(
+      () => report(reading(0)),
+      () => {
+        wait(100ms)
+        send_sigterm()
+      },
+    )
+    expect outcome == stored and since.exit_codes() == [0]
+  })
+}

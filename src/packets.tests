@@ -1,0 +1,27 @@
+const reading_bytes: List<u8> = [1, 0, 7, 0x6b, 0x87, 0xe7, 0x10, 0, 3, 0xff, 0xce]
+const reading = Record { pile: 7, at: 0x6b87e710, event: :reading(3, -50) }
+
+expect parse(concat([[1], reading_bytes])) == :report(reading)
+expect receipt(reading, :full) == concat([[2], reading_bytes, [1]])
+
+expect parse([1, 2, 0, 7, 0, 0, 0, 9, 0, 0, 0, 0])
+  == :report(Record { pile: 7, at: 9, event: :turn })
+
+test "a record reads back as it was written" (record: Record) {
+  var packet: List<u8> = [Kind.report.code]
+  put_record(edit packet, record)
+  expect parse(packet) == :report(record)
+}
+
+test "a report that's cut short, padded or of an unknown kind isn't a request" {
+  report = concat([[1], reading_bytes])
+  expect parse(report[..each(0..report.size)]) is none
+  expect parse(concat([report, [0]])) is none
+  expect parse([1, 3, 0, 7, 0, 0, 0, 9, 0, 0, 0, 0]) is none
+  expect parse([1, 2, 0, 7, 0, 0, 0, 9, 0, 0, 0, 1]) is none  // A turn has no temperature.
+}
+
+// Two servers that answered each other's replies would never stop.
+test "a receipt isn't a request" (record: Record, outcome: Outcome) {
+  expect parse(receipt(record, outcome)) is none
+}
