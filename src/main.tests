@@ -1,11 +1,14 @@
 // These tests run the real main on a simulated network, disk and clock. They write and read packets
 // as README.md describes them, without the server's own code.
+import sha256
 import server/scenarios {
-  checkpoint, power_loss, send_sigterm, set_disk_fault, start, stored_rows, udp_connect_to, wait,
-  write_bytes,
+  checkpoint, power_loss, run_command, send_sigterm, set_disk_fault, start, stored_rows,
+  udp_connect_to, wait, write_bytes,
 }
 
 with scenarios
+
+const yard_key = "the key of the yard"
 
 const stored: u8 = 0
 const full: u8 = 1
@@ -15,7 +18,7 @@ const try_again: u8 = 2
 const midnight = 1_803_859_200
 
 fn with_server(scene: fn()) {
-  scenarios.run(main, settings: ["--listen", "127.0.0.1:8090"], scene)
+  scenarios.run(main, settings: ["--listen", "127.0.0.1:8090", "YARD_KEY={yard_key}"], scene)
 }
 
 fn record_bytes(kind: u8, pile: u16, minute: Int, probe: u16, tenths: Int) -> List<u8> {
@@ -33,6 +36,18 @@ fn reading(minute: Int, tenths: Int = 600, pile: u16 = 1, probe: u16 = 1) -> Lis
 
 fn turn(minute: Int, pile: u16 = 1) -> List<u8> { record_bytes(2, pile, minute, 0, 0) }
 
+fn signed(key: Str, packet: [u8]) -> List<u8> {
+  concat([packet, sha256.hmac(key, packet).to_send()])
+}
+
+// Checks a datagram's signature, and returns its packet, or none if there was no datagram.
+fn packet_in(key: Str, datagram: [u8]) -> List<u8>? {
+  if datagram.is_empty() { return none }
+  packet = datagram[..datagram.size - 32]
+  expect datagram == signed(key, packet)
+  packet
+}
+
 // Sends a datagram, and returns the reply, which is empty if none came.
 fn exchange(sender: Str, datagram: [u8]) -> List<u8> {
   udp_connect_to(sender, 8090)
@@ -41,7 +56,7 @@ fn exchange(sender: Str, datagram: [u8]) -> List<u8> {
 
 // Returns the receipt's outcome, or none if no receipt came.
 fn report(record: [u8], sender: Str = "probe") -> u8? {
-  receipt = exchange(sender, concat([[1], record]))
+  receipt = try packet_in(yard_key, exchange(sender, signed(yard_key, concat([[1], record]))))
   outcome = try receipt.last()
   expect receipt == concat([[2], record, [outcome]])
   outcome
@@ -80,7 +95,29 @@ test "a full disk refuses a new record, and still confirms one that it has" {
 test "a datagram that isn't a request gets no reply" {
   with_server(() => {
     expect exchange("stranger", "hello").is_empty()
+    expect exchange("probe", signed(yard_key, "hello")).is_empty()
+    expect exchange("probe", signed(yard_key, "")).is_empty()
     expect report(reading(0)) == stored
+  })
+}
+
+test "a report that's unsigned, forged or damaged isn't stored" {
+  with_server(() => {
+    packet = concat([[1], reading(0)])
+    var damaged = signed(yard_key, packet)
+    damaged[11] ^= 1
+    for datagram in [packet, signed("the key of a stranger", packet), damaged] {
+      expect exchange("stranger", datagram).is_empty()
+    }
+
+    expect stored_rows("records").is_empty()
+  })
+}
+
+test "the server won't start without its key" {
+  scenarios.run(main, autostart: false, () => {
+    outcome = run_command("--listen 127.0.0.1:8090")
+    expect outcome.exit_code == 2 and outcome.stderr.contains("YARD_KEY")
   })
 }
 

@@ -1,9 +1,11 @@
 // Receives each datagram, and does what it asks.
+import keys
 import net
 import tasks
 import server/rules
 import ./packets { Outcome }
 import ./record { Record }
+import ./signing
 import ./state { database }
 
 // Reports that are handled together share a sync. Further ones wait in the socket's buffer.
@@ -12,15 +14,17 @@ const max_datagrams_at_once = 256
 // How long a shutdown waits for a datagram that's being handled.
 const handling_timeout = 10s
 
+pub data Server { socket: net.Socket, yard_key: keys.Key }
+
 data Datagram { sender: net.Peer, bytes: List<u8> }
 
 // Returns when it's canceled, or when the socket fails.
-pub fn run(socket: net.Socket) {
+pub fn Server.run(self) {
   tasks.workers<Datagram>(
     max_tasks: max_datagrams_at_once,
     limits: tasks.request_limits,
-    () => next_datagram(socket),
-    datagram => tasks.uncanceled(handling_timeout, () => handle(socket, datagram)),
+    () => next_datagram(@socket),
+    datagram => tasks.uncanceled(handling_timeout, () => @handle(datagram)),
   )
 }
 
@@ -33,12 +37,17 @@ fn next_datagram(socket: net.Socket) -> tasks.Next<Datagram> {
   }
 }
 
-fn handle(socket: net.Socket, datagram: Datagram) {
-  reply = match packets.parse(datagram.bytes) else return {
-    :report(record) => packets.receipt(record, save(record))
+fn Server.handle(self, datagram: Datagram) {
+  packet = signing.verify(@yard_key, datagram.bytes) else return
+  match packets.parse(packet) else return {
+    :report(record) => @reply(datagram.sender, packets.receipt(record, save(record)))
   }
+}
 
-  _ = Udp.reply(socket, datagram.sender, reply)  // If it's lost, the sender asks again.
+// If the reply is lost, here or on the way, the sender asks again.
+fn Server.reply(self, to: net.Peer, packet: [u8]) {
+  datagram = signing.sign(@yard_key, packet) else return
+  _ = Udp.reply(@socket, to, datagram)
 }
 
 // Returns :stored only once the record is synced to disk.

@@ -1,0 +1,24 @@
+// Every datagram ends with an HMAC-SHA-256 of its packet, since anyone can forge a UDP sender's
+// address. It also catches a datagram that was damaged on the way.
+import keys { Key }
+import settings
+
+const signature_size = 32
+
+// The key that the probes, and whoever turns the piles, share with the server.
+pub fn yard_key() -> Key {
+  Keys.get_signing_key("YARD_KEY") else fail settings.invalid("YARD_KEY", "it has to be set")
+}
+
+// Returns the datagram for a packet, or none if the host couldn't sign it in time.
+pub fn sign(key: Key, packet: [u8]) -> List<u8>? {
+  :ok(signature) = Keys.sign(key, packet) else return none
+  concat([packet, signature])
+}
+
+// Returns a datagram's packet, or none unless it's known to be signed with this key.
+pub fn verify(key: Key, datagram: [u8]) -> [u8]? {
+  size = try Size.of(datagram.size - signature_size)
+  verified = keys.verify(key, datagram[..size], datagram[size..]) catch _ { return none }
+  if verified is none { none } else { datagram[..size] }
+}
