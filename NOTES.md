@@ -12,3 +12,10 @@
 4. Duplicate readings, cold spells and long silences never add credit.
 5. A pile gets credit for all the unbroken time at heat that its stored readings show.
 6. A stranger can't add a reading, report a turn or acknowledge a batch.
+
+## Other rules
+- A reading exactly at the threshold is hot, and a gap of exactly `--max-gap` is tolerated.
+- A reading in the same second as a turn doesn't count, since it may have been taken before the turn. Nor does a hot reading in the same second as a cold one, even from the same probe.
+- A hot reading that's dated a little ahead counts once its time has come. A cold reading or a turn takes effect at once.
+- A pile that was never turned counts from its first reading, and one that was never heard of has no credit. To use a pile's number again, report a turn.
+- Restarting with another threshold, duration or gap applies it to the stored readings too.

@@ -7,19 +7,37 @@ import serving
 import system
 import tasks
 import server/saved_state
+import ./credit { Policy }
 import ./serve { Server }
 import ./signing
 import ./state { database }
 
+type Celsius = Decimal(1) where i16.of(it.units) is not none, "must be from -3276.8 to 3276.7"
+
+type Span = Duration
+  where 1 <= it.seconds() <= u32.max_value() and it == Duration.from_seconds(it.seconds()),
+    "must be a whole number of seconds, from 1s to 136 years"
+
 data Options is cli.Cli {
   listen: net.Address,  // where probes send their datagrams
+  threshold: Celsius,   // the lowest temperature that counts as hot, in degrees Celsius
+  duration: Span,       // how long a pile has to stay hot
+  max_gap: Span,        // the longest time between readings that doesn't break a pile's credit
   data: cli.File?,      // the folder that holds the records (data by default)
+}
+
+fn Options.policy(self) -> Policy {
+  Policy {
+    threshold: i16(@threshold.units),
+    required: u32(@duration.seconds()),
+    max_gap: u32(@max_gap.seconds()),
+  }
 }
 
 fn run(options: Options, yard_key: keys.Key) -> u8 {
   _serving = serving.begin()
   socket = net.listen_udp(options.listen.host, options.listen.port)
-  server = Server { socket, yard_key }
+  server = Server { socket, yard_key, policy: options.policy() }
   Console.line("listening on {options.listen}")
   was_told_to_stop = tasks.cancel_when(
     () => {

@@ -1,8 +1,9 @@
 // These tests run the real main on a simulated network, disk and clock. They write and read packets
 // as README.md describes them, without the server's own code.
+import cursor
 import sha256
 import server/scenarios {
-  checkpoint, power_loss, run_command, send_sigterm, set_disk_fault, start, stored_rows,
+  checkpoint, move_clock, power_loss, run_command, send_sigterm, set_disk_fault, start, stored_rows,
   udp_connect_to, wait, write_bytes,
 }
 
@@ -13,12 +14,15 @@ const yard_key = "the key of the yard"
 const stored: u8 = 0
 const full: u8 = 1
 const try_again: u8 = 2
+const future: u8 = 3
 
 // A scene begins on 2027-03-01 at 09:00. Its records are dated in minutes from the midnight before.
 const midnight = 1_803_859_200
 
+const flags = "--listen 127.0.0.1:8090 --threshold 55 --duration 3h --max-gap 1h"
+
 fn with_server(scene: fn()) {
-  scenarios.run(main, settings: ["--listen", "127.0.0.1:8090", "YARD_KEY={yard_key}"], scene)
+  scenarios.run(main, settings: flags.words().list() + ["YARD_KEY={yard_key}"], scene)
 }
 
 fn record_bytes(kind: u8, pile: u16, minute: Int, probe: u16, tenths: Int) -> List<u8> {
@@ -60,6 +64,30 @@ fn report(record: [u8], sender: Str = "probe") -> u8? {
   outcome = try receipt.last()
   expect receipt == concat([[2], record, [outcome]])
   outcome
+}
+
+fn report_all(records: [List<u8>]) {
+  for record in records { expect report(record) == stored }
+}
+
+// The lengths are in minutes.
+data Answer { current: Int, longest: Int, is_met: Bool = false, turned_at: Int = 0 }
+
+fn ask(pile: u16 = 1) -> Answer {
+  id_and_pile = concat([[9, 8, 7, 6], pile.be_bytes()])
+  datagram = exchange("operator", signed(yard_key, concat([[3], id_and_pile])))
+  packet = packet_in(yard_key, datagram) else panic("there was no answer")
+  expect packet.starts_with(concat([[4], id_and_pile]))
+  var fields = cursor.new(packet[7..])
+  answer = Answer {
+    current: fields.be32() / 60,
+    longest: fields.be32() / 60,
+    is_met: fields.u8() == 1,
+    turned_at: fields.be32(),
+  }
+
+  expect fields.is_at_end()
+  answer
 }
 
 test "confirmed records survive a power cut, and a duplicate is stored once" {
@@ -116,7 +144,7 @@ test "a report that's unsigned, forged or damaged isn't stored" {
 
 test "the server won't start without its key" {
   scenarios.run(main, autostart: false, () => {
-    outcome = run_command("--listen 127.0.0.1:8090")
+    outcome = run_command(flags)
     expect outcome.exit_code == 2 and outcome.stderr.contains("YARD_KEY")
   })
 }
@@ -133,5 +161,43 @@ test "a shutdown waits for a record that's being saved" {
       },
     )
     expect outcome == stored and since.exit_codes() == [0]
+  })
+}
+
+test "a pile earns credit, loses it to a late turn, and keeps what it has through a power cut" {
+  with_server(() => {
+    expect ask() == Answer { current: 0, longest: 0 }
+    report_all([reading(480), reading(300), reading(420, tenths: 550), reading(360, probe: 2)])
+    report_all([reading(400, tenths: 200, pile: 2), turn(400, pile: 2)])
+    expect ask() == Answer { current: 180, longest: 180, is_met: true }
+
+    report_all([turn(360), turn(10)])
+    turned_at = midnight + 360 * 60
+    expect ask() == Answer { current: 60, longest: 60, turned_at }
+
+    power_loss()
+    start([])
+    expect ask() == Answer { current: 60, longest: 60, turned_at }
+    move_clock(1h)
+    expect ask() == Answer { current: 0, longest: 60, turned_at }
+  })
+}
+
+test "a record from the future is refused until its time is near" {
+  with_server(() => {
+    report_all([reading(500), reading(530)])
+    expect report(turn(545)) == future
+    expect ask() == Answer { current: 30, longest: 30 }
+
+    move_clock(4m)
+    expect report(turn(545)) == stored
+    expect ask().longest == 0
+  })
+}
+
+test "a policy that makes no sense is refused" {
+  (good, bad) = each(("55", "5000"), ("55", "55.55"), ("3h", "0s"), ("1h", "1500ms"))
+  scenarios.run(main, autostart: false, settings: ["YARD_KEY={yard_key}"], () => {
+    expect run_command(flags.replace(good, bad)).exit_code == 2
   })
 }

@@ -1,6 +1,8 @@
 // The packets, as README.md lays them out. Numbers are big-endian.
 import cursor
-import ./record { Event, Record }
+import ./credit { Credit }
+import ./record { Outcome, Pile, Record }
+import ./state { Cutoffs }
 
 pub const max_datagram_size = 1_200  // This crosses nearly any network in one piece.
 
@@ -8,19 +10,17 @@ pub const max_datagram_size = 1_200  // This crosses nearly any network in one p
 table Kind | code: u8 {
   report   | 1
   receipt  | 2
+  query    | 3
+  answer   | 4
 }
 
 const reading_code: u8 = 1
 const turn_code: u8 = 2
 
-pub type Request = report(Record)
+// The sender chooses the id, so that it can tell this query's answer from an earlier one's.
+pub data Query { id: u32, pile: Pile }
 
-// What became of a report. Only `stored` confirms it.
-pub table Outcome | code: u8 {
-  stored          | 0
-  full            | 1
-  try_again       | 2
-}
+pub type Request = report(Record) | query(Query)
 
 type Malformed {}
 
@@ -32,8 +32,12 @@ pub fn parse(packet: [u8]) -> Request? {
 }
 
 fn read_request(edit input: cursor.Cursor) -> Request {
-  if input.u8() != Kind.report.code { fail Malformed {} }
-  :report(read_record(edit input))
+  code = input.u8()
+  match Kind.all.first_where(kind => kind.code == code) else fail Malformed {} {
+    :report => :report(read_record(edit input))
+    :query => :query(Query { id: input.be32(), pile: input.be16() })
+    :receipt | :answer => fail Malformed {}
+  }
 }
 
 fn read_record(edit input: cursor.Cursor) -> Record {
@@ -68,5 +72,16 @@ pub fn receipt(record: Record, outcome: Outcome) -> List<u8> {
   var packet: List<u8> = [Kind.receipt.code]
   put_record(edit packet, record)
   packet.push(outcome.code)
+  packet
+}
+
+pub fn answer(query: Query, credit: Credit, cutoffs: Cutoffs) -> List<u8> {
+  var packet: List<u8> = [Kind.answer.code]
+  packet.put_be32(query.id)
+  packet.put_be16(query.pile)
+  packet.put_be32(credit.current)
+  packet.put_be32(credit.longest)
+  packet.push(if credit.is_met { 1 } else { 0 })
+  packet.put_be32(cutoffs.turned_at)
   packet
 }

@@ -7,6 +7,8 @@ expect receipt(reading, :full) == concat([[2], reading_bytes, [1]])
 expect parse([1, 2, 0, 7, 0, 0, 0, 9, 0, 0, 0, 0])
   == :report(Record { pile: 7, at: 9, event: :turn })
 
+expect parse([3, 0, 0, 1, 0, 0, 7]) == :query(Query { id: 256, pile: 7 })
+
 test "a record reads back as it was written" (record: Record) {
   var packet: List<u8> = [Kind.report.code]
   put_record(edit packet, record)

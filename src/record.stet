@@ -14,9 +14,22 @@ pub data Record { pile: Pile, at: Time, event: Event }
 // one second from the coldest up.
 pub type Key = (Pile, Time, Bool, Temperature, Probe)
 
+pub fn Record.from_key(key: Key) -> Record {
+  (pile, at, is_turn, temperature, probe) = key
+  Record { pile, at, event: if is_turn { :turn } else { :reading(probe, temperature) } }
+}
+
 pub fn Record.key(self) -> Key {
   match @event {
     :reading(probe, temperature) => (@pile, @at, false, temperature, probe)
     :turn => (@pile, @at, true, 0, 0)
   }
+}
+
+// What became of a reported record, and its code in a receipt. Only `stored` confirms it.
+pub table Outcome | code: u8 {
+  stored          | 0
+  full            | 1
+  try_again       | 2
+  future          | 3
 }

@@ -1,10 +1,12 @@
 // Receives each datagram, and does what it asks.
+import cores
 import keys
 import net
 import tasks
 import server/rules
-import ./packets { Outcome }
-import ./record { Record }
+import ./credit { Policy }
+import ./packets { Query }
+import ./record { Outcome, Record }
 import ./signing
 import ./state { database }
 
@@ -14,7 +16,7 @@ const max_datagrams_at_once = 256
 // How long a shutdown waits for a datagram that's being handled.
 const handling_timeout = 10s
 
-pub data Server { socket: net.Socket, yard_key: keys.Key }
+pub data Server { socket: net.Socket, yard_key: keys.Key, policy: Policy }
 
 data Datagram { sender: net.Peer, bytes: List<u8> }
 
@@ -41,6 +43,7 @@ fn Server.handle(self, datagram: Datagram) {
   packet = signing.verify(@yard_key, datagram.bytes) else return
   match packets.parse(packet) else return {
     :report(record) => @reply(datagram.sender, packets.receipt(record, save(record)))
+    :query(query) => @reply(datagram.sender, @answer(query) else return)
   }
 }
 
@@ -53,9 +56,17 @@ fn Server.reply(self, to: net.Peer, packet: [u8]) {
 // Returns :stored only once the record is synced to disk.
 fn save(record: Record) -> Outcome {
   if database.state().has(record) { return :stored }
-  database.change(rules.no_caller(), (state, _) => state.add(record)) catch e {
-    return if e.status == 507 { :full } else { :try_again }
+  database.change(rules.no_caller(), (state, tx) => state.add(record, tx.now.seconds())) catch e {
+    if e.status == 507 { :full } else { :try_again }
   }
+}
 
-  :stored
+// A pile may have many readings, so other datagrams are handled while they're read. Returns none if
+// the server is too busy.
+fn Server.answer(self, query: Query) -> List<u8>? {
+  state = database.state()
+  policy = @policy
+  now = Clock.now().seconds()
+  credit = try cores.compute(() => state.credit(query.pile, policy, now))
+  packets.answer(query, credit, state.cutoffs_of(query.pile))
 }
