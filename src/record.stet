@@ -33,3 +33,19 @@ pub table Outcome | code: u8 {
   try_again       | 2
   future          | 3
 }
+
+pub const max_batch_size = 100
+
+// Batches are numbered from 1. The epoch is a random number for the run of the server that made the
+// batch. Numbers start over if the data is replaced or restored from a backup, and without the
+// epoch the collector would then acknowledge new batches as ones that it already has.
+pub data Batch { epoch: u64, records: List<Record> } where 1 <= records.size <= max_batch_size
+
+// Says that the batches of this epoch in these ranges have arrived, and nothing about any others.
+pub data Ack { epoch: u64, ranges: List<NumberRange> }
+
+pub data NumberRange { first: u64, last: u64 } where first <= last
+
+pub fn Ack.covers(self, number: u64, batch: Batch) -> Bool {
+  batch.epoch == @epoch and @ranges.any(range => range.first <= number <= range.last)
+}

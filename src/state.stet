@@ -2,21 +2,32 @@
 import server/saved_state
 import server/store
 import ./credit { Credit, Policy, Sample }
-import ./record { Key, Outcome, Pile, Record, Time }
+import ./record { Ack, Batch, Key, Outcome, Pile, Record, Time }
 
 // How far ahead of the server's clock a record may be dated, in seconds. Without a limit, one turn
 // with a wrong year would keep its pile from ever getting credit.
 const max_clock_lead = 60
 
+// The most batches that may be unacknowledged at once. The other records wait for their turn.
+const window = 32
+
 // How far a record has got on its way to the collector.
-type Stage = waiting
+type Stage = waiting | batched | delivered
+
+data RecordIndexes { by_stage: store.Index<(Text, Time)> }
+
+RecordIndexes is store.Indexes<Key, Stage> {
+  fn add_keys(edit self, key: Key, stage: Stage) { @by_stage.add((stage.name, key.1)) }
+}
 
 // A pile's readings count only if they're later than this. It's 0 if there has been no turn.
 pub data Cutoffs { turned_at: Time = 0 }
 
 pub type State {
-  records: store.Table<Key, Stage> = store.Table(),
+  records: store.Table<Key, Stage, store.InMemory, RecordIndexes> = store.Table(),
   cutoffs: store.Table<Pile, Cutoffs> = store.Table(),
+  pub readonly batches: store.Table<u64, Batch> = store.Table(),  // the unacknowledged ones
+  last_batch_number: u64 = 0,
 }
 
 pub State is store.Tables
@@ -24,7 +35,24 @@ pub State is store.Tables
 pub const database = saved_state.Database<State>.new()
 
 pub State is saved_state.Stored {
-  fn rules(_before: State, _after: State, edit _tx: saved_state.Tx) {}
+  // This runs after every change, and nothing is saved if a rule is broken.
+  fn rules(before: State, after: State, edit tx: saved_state.Tx) {
+    only_delivered_go = after.records.all_changes(
+      before.records,
+      (_, was, now) => now is not none or was == :delivered,
+    )
+    tx.guard_rule("a record is kept until it's delivered", only_delivered_go)
+
+    batches_are_fixed = after.batches.all_changes(
+      before.batches,
+      (number, _, now) => now is none
+        or before.last_batch_number < number <= after.last_batch_number,
+    )
+    tx.guard_rule(
+      "a batch never changes, and its number is never used again",
+      batches_are_fixed and after.last_batch_number >= before.last_batch_number,
+    )
+  }
 }
 
 pub fn State.has(self, record: Record) -> Bool { @records.has(record.key()) }
@@ -43,6 +71,37 @@ pub fn State.add(edit self, record: Record, now: Int) -> Outcome {
 fn State.note_turn(edit self, pile: Pile, at: Time) {
   cutoffs = @cutoffs_of(pile)
   if at > cutoffs.turned_at { @cutoffs.put(pile, Cutoffs { turned_at: at }) }
+}
+
+// ## Batches
+
+// Returns up to `count` of the oldest records at a stage.
+fn State.oldest(self, stage: Stage, count: Int) -> List<Key> {
+  @records.all_by(it => it.by_stage).under(stage.name).limit(count).keys()
+}
+
+// Returns how many records a new batch would get, which is 0 while the window is full.
+pub fn State.next_batch_size(self) -> Size {
+  if @batches.size() >= window { 0 } else { @oldest(:waiting, record.max_batch_size).size }
+}
+
+// Puts the oldest waiting records in a new batch, if there are any and the window has room.
+pub fn State.seal_batch(edit self, epoch: u64) {
+  keys = @oldest(:waiting, @next_batch_size())
+  if keys.is_empty() { return }
+  for key in keys { @records.put(key, :batched) }
+
+  @last_batch_number += 1
+  @batches.insert(@last_batch_number, Batch { epoch, records: keys.map(Record.from_key) })
+}
+
+// An ack may be late or repeated, so it's no fault if it names batches that aren't here.
+pub fn State.acknowledge(edit self, ack: Ack) {
+  for (number, batch) in @batches.all().to_list() {
+    if not ack.covers(number, batch) { continue }
+    for record in batch.records { @records.put(record.key(), :delivered) }
+    @batches.remove(number)
+  }
 }
 
 // ## Credit

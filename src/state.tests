@@ -1,3 +1,5 @@
+import ./record { NumberRange }
+
 const policy = Policy { threshold: 1, required: 3, max_gap: 2 }
 
 // With so few values, generated records often collide.
@@ -72,4 +74,83 @@ test "a record may be dated a minute ahead, and one that's stored is confirmed w
   expect state.add(record, 939) == :future and state.cutoffs_of(1).turned_at == 0
   expect state.add(record, 940) == :stored
   expect state.add(record, 0) == :stored
+}
+
+// ## Batches
+
+fn hot(at: Int) -> Record { Record { pile: 1, at: u32(at), event: :reading(1, 600) } }
+
+fn ack(epoch: u64, first: u64, last: u64) -> Ack {
+  Ack { epoch, ranges: [NumberRange { first, last }] }
+}
+
+// Returns a State whose readings are at seconds 1 to `count`, each in a batch of that number while
+// the window has room.
+fn with_batches(count: Int) -> State {
+  var state = State {}
+  for at in 1..=count {
+    expect state.add(hot(at), at) == :stored
+    state.seal_batch(7)
+  }
+
+  state
+}
+
+test "batches take the oldest records first, a hundred at a time" {
+  var state = State {}
+  for at in reverse 0..150 { expect state.add(hot(at), 150) == :stored }
+  for _ in 0..3 { state.seal_batch(7) }
+
+  expect state.batches.all().to_list() == [
+    (1, Batch { epoch: 7, records: List.filled_by(100, hot) }),
+    (2, Batch { epoch: 7, records: List.filled_by(50, i => hot(100 + i)) }),
+  ]
+}
+
+test "an ack removes just the batches that it names, in its own epoch" {
+  var state = with_batches(6)
+  state.acknowledge(ack(8, 0, u64.max_value()))
+  state.acknowledge(Ack { epoch: 7, ranges: [] })
+  state.acknowledge(Ack {
+    epoch: 7,
+    ranges: [NumberRange { first: 6, last: 99 }, NumberRange { first: 2, last: 3 }],
+  })
+
+  expect state.batches.all().keys() == [1, 4, 5]
+  expect state.oldest(:delivered, 9) == [hot(2).key(), hot(3).key(), hot(6).key()]
+}
+
+test "one lost batch doesn't hold up the window" {
+  var state = with_batches(40)
+  expect state.batches.size() == 32 and state.next_batch_size() == 0
+
+  state.acknowledge(ack(7, 2, 32))
+  state.seal_batch(7)
+  expect state.batches.all().keys() == [1, 33]
+  expect state.batches.get(33)?.records == List.filled_by(8, i => hot(33 + i))
+}
+
+test "a duplicate of a delivered record isn't forwarded again" {
+  var state = with_batches(1)
+  state.acknowledge(ack(7, 1, 1))
+  expect state.add(hot(1), 1) == :stored and state.next_batch_size() == 0
+}
+
+// Returns whether the rules allow this edit, when batch 1 was delivered and batch 2 wasn't.
+fn is_allowed(make_edit: fn(edit State)) -> Bool {
+  var before = with_batches(2)
+  before.acknowledge(ack(7, 1, 1))
+
+  var after = copy before, tx = saved_state.fake_tx("", Moment.epoch())
+  make_edit(edit after)
+  saved_state.run_rules(before, after, edit tx)
+  tx.broken_rule is none
+}
+
+test "the rules refuse to drop an undelivered record, or to change or reuse a batch" {
+  other = Batch { epoch: 7, records: [hot(9)] }
+  expect is_allowed(state => state.records.remove(hot(1).key()))
+  expect not is_allowed(state => state.records.remove(hot(2).key()))
+  expect not is_allowed(state => state.batches.put(each(1, 2, 3), other))
+  expect not is_allowed(state => { state.last_batch_number = 1 })
 }
