@@ -4,10 +4,12 @@ import io
 import keys
 import net
 import serving
+import settings
 import system
 import tasks
 import server/saved_state
 import ./credit { Policy }
+import ./forward { Collector }
 import ./serve { Server }
 import ./signing
 import ./state { database }
@@ -19,11 +21,12 @@ type Span = Duration
     "must be a whole number of seconds, from 1s to 136 years"
 
 data Options is cli.Cli {
-  listen: net.Address,  // where probes send their datagrams
-  threshold: Celsius,   // the lowest temperature that counts as hot, in degrees Celsius
-  duration: Span,       // how long a pile has to stay hot
-  max_gap: Span,        // the longest time between readings that doesn't break a pile's credit
-  data: cli.File?,      // the folder that holds the records (data by default)
+  listen: net.Address,       // where probes send their datagrams
+  collector: settings.Peer,  // where the batches go
+  threshold: Celsius,        // the lowest temperature that counts as hot, in degrees Celsius
+  duration: Span,            // how long a pile has to stay hot
+  max_gap: Span,             // the longest time between readings that doesn't break a pile's credit
+  data: cli.File?,           // the folder that holds the records (data by default)
 }
 
 fn Options.policy(self) -> Policy {
@@ -34,14 +37,15 @@ fn Options.policy(self) -> Policy {
   }
 }
 
-fn run(options: Options, yard_key: keys.Key) -> u8 {
+fn run(options: Options, yard_key: keys.Key, collector_key: keys.Key) -> u8 {
   _serving = serving.begin()
   socket = net.listen_udp(options.listen.host, options.listen.port)
-  server = Server { socket, yard_key, policy: options.policy() }
+  server = Server { socket, yard_key, collector_key, policy: options.policy() }
+  collector = Collector { address: options.collector, key: collector_key }
   Console.line("listening on {options.listen}")
   was_told_to_stop = tasks.cancel_when(
     () => {
-      server.run()
+      tasks.cancel_when(() => server.run(), () => forward.run(server.socket, collector))
       tasks.is_canceled()
     },
     () => { _ = Signal.wait_for_term() },
@@ -55,8 +59,9 @@ fn main() -> u8 {
   system.private_file_modes()
   options = cli.read<Options>("windrow") catch e { return cli.report(e) }
   yard_key = signing.yard_key()
+  collector_key = signing.collector_key()
   data: Path = options.data?.path() else "data"
   with saved_state.Store = database.open_in(data, saved_state.Options {}) {
-    database.upkeep().run(() => run(options, yard_key))
+    database.upkeep().run(() => run(options, yard_key, collector_key))
   }
 }

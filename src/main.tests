@@ -4,12 +4,14 @@ import cursor
 import sha256
 import server/scenarios {
   checkpoint, move_clock, power_loss, run_command, send_sigterm, set_disk_fault, start, stored_rows,
-  udp_connect_to, wait, write_bytes,
+  udp_connect_to, udp_listen_at, wait, write_bytes,
 }
 
 with scenarios
 
 const yard_key = "the key of the yard"
+const collector_key = "the key of the collector"
+const both_keys: List<Text> = ["YARD_KEY={yard_key}", "COLLECTOR_KEY={collector_key}"]
 
 const stored: u8 = 0
 const full: u8 = 1
@@ -19,10 +21,16 @@ const future: u8 = 3
 // A scene begins on 2027-03-01 at 09:00. Its records are dated in minutes from the midnight before.
 const midnight = 1_803_859_200
 
-const flags = "--listen 127.0.0.1:8090 --threshold 55 --duration 3h --max-gap 1h"
+const flags =
+  "--listen 127.0.0.1:8090 --collector 127.0.0.1:9000 --threshold 55 --duration 3h --max-gap 1h"
 
 fn with_server(scene: fn()) {
-  scenarios.run(main, settings: flags.words().list() + ["YARD_KEY={yard_key}"], scene)
+  var settings = copy both_keys
+  for word in flags.words() { settings.push(word) }
+  scenarios.run(main, settings: settings, () => {
+    udp_listen_at("collector", 9000)
+    scene()
+  })
 }
 
 fn record_bytes(kind: u8, pile: u16, minute: Int, probe: u16, tenths: Int) -> List<u8> {
@@ -142,10 +150,11 @@ test "a report that's unsigned, forged or damaged isn't stored" {
   })
 }
 
-test "the server won't start without its key" {
-  scenarios.run(main, autostart: false, () => {
+test "the server won't start without both keys" {
+  (given, missing) = each((both_keys[0], "COLLECTOR_KEY"), (both_keys[1], "YARD_KEY"))
+  scenarios.run(main, autostart: false, settings: [given], () => {
     outcome = run_command(flags)
-    expect outcome.exit_code == 2 and outcome.stderr.contains("YARD_KEY")
+    expect outcome.exit_code == 2 and outcome.stderr.contains(missing)
   })
 }
 
@@ -197,7 +206,102 @@ test "a record from the future is refused until its time is near" {
 
 test "a policy that makes no sense is refused" {
   (good, bad) = each(("55", "5000"), ("55", "55.55"), ("3h", "0s"), ("1h", "1500ms"))
-  scenarios.run(main, autostart: false, settings: ["YARD_KEY={yard_key}"], () => {
+  scenarios.run(main, autostart: false, settings: both_keys, () => {
     expect run_command(flags.replace(good, bad)).exit_code == 2
+  })
+}
+
+// ## Forwarding
+
+data Batch { epoch: u64, number: u64, records: List<List<u8>> }
+
+// Returns the next batch that reaches the collector in this time.
+fn next_batch(limit: Duration = 2s) -> Batch? {
+  packet = try packet_in(collector_key, write_bytes("collector", [], limit).bytes())
+  var fields = cursor.new(packet)
+  expect fields.u8() == 5
+  Batch {
+    epoch: fields.be64(),
+    number: fields.be64(),
+    records: fields.rest.chunks(11).map(record => copy record),
+  }
+}
+
+// Reports a record, and returns the batch that then arrives, which has to have just that record.
+fn forwarded(record: List<u8>) -> Batch {
+  expect report(record) == stored
+  batch = next_batch() else panic("no batch came")
+  expect batch.records == [record]
+  batch
+}
+
+fn send_ack(epoch: u64, ranges: [(u64, u64)], key: Str = collector_key) {
+  var packet: List<u8> = [6]
+  packet.put_be64(epoch)
+  for (first, last) in ranges {
+    packet.put_be64(first)
+    packet.put_be64(last)
+  }
+
+  udp_connect_to("acks", 8090)
+  expect write_bytes("acks", signed(key, packet), 100ms).bytes().is_empty()
+}
+
+fn acknowledge(batch: Batch) { send_ack(batch.epoch, [(batch.number, batch.number)]) }
+
+test "a batch is sent again, less and less often, until it's acknowledged" {
+  with_server(() => {
+    since = checkpoint()
+    batch = forwarded(turn(0))
+    for seconds in [2, 4, 8, 16, 32, 60, 60] {
+      before = checkpoint().at
+      expect next_batch(2m) == batch
+      expect (checkpoint().at - before + 500) / 1000 == seconds
+    }
+
+    expect since.was_logged("the collector isn't acknowledging")
+    acknowledge(batch)
+    expect next_batch(2m) is none
+    expect since.was_logged("acknowledging batches again")
+  })
+}
+
+test "only the missing batch is sent again, even after a power cut" {
+  with_server(() => {
+    first = forwarded(reading(1))
+    second = forwarded(reading(2, tenths: -50))
+    acknowledge(first)
+    third = forwarded(reading(3))
+    expect [first.number, second.number, third.number] == [1, 2, 3]
+
+    send_ack(first.epoch, [(1, 1), (3, 3)])
+    expect next_batch() == second and next_batch(5s) == second
+    power_loss()
+    start([])
+    expect next_batch() == second
+    acknowledge(second)
+    expect next_batch(2m) is none
+
+    fourth = forwarded(reading(4))
+    expect fourth.number == 4 and fourth.epoch != first.epoch
+  })
+}
+
+test "an ack counts only with the collector's key and the batch's epoch" {
+  with_server(() => {
+    batch = forwarded(reading(0))
+    send_ack(batch.epoch, [(1, 1)], key: yard_key)
+    send_ack(batch.epoch ^ 1, [(1, 1)])
+    expect next_batch(3s) == batch
+    expect exchange("office", signed(collector_key, concat([[1], turn(0)]))).is_empty()
+  })
+}
+
+test "delivered readings still count for credit, and their duplicates aren't forwarded" {
+  with_server(() => {
+    for minute in [500, 530] { acknowledge(forwarded(reading(minute))) }
+    report_all([reading(500), reading(530)])
+    expect next_batch(10s) is none
+    expect ask() == Answer { current: 30, longest: 30 }
   })
 }

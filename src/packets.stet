@@ -1,7 +1,7 @@
 // The packets, as README.md lays them out. Numbers are big-endian.
 import cursor
 import ./credit { Credit }
-import ./record { Outcome, Pile, Record }
+import ./record { Ack, Batch, NumberRange, Outcome, Pile, Record }
 import ./state { Cutoffs }
 
 pub const max_datagram_size = 1_200  // This crosses nearly any network in one piece.
@@ -12,6 +12,8 @@ table Kind | code: u8 {
   receipt  | 2
   query    | 3
   answer   | 4
+  batch    | 5
+  ack      | 6
 }
 
 const reading_code: u8 = 1
@@ -20,9 +22,12 @@ const turn_code: u8 = 2
 // The sender chooses the id, so that it can tell this query's answer from an earlier one's.
 pub data Query { id: u32, pile: Pile }
 
-pub type Request = report(Record) | query(Query)
+pub type Request = report(Record) | query(Query) | ack(Ack)
 
 type Malformed {}
+
+// The collector sends only acks, and nobody else may.
+pub fn needs_collector_key(datagram: [u8]) -> Bool { datagram.first() == Kind.ack.code }
 
 // Returns none unless the whole packet is one request.
 pub fn parse(packet: [u8]) -> Request? {
@@ -36,8 +41,21 @@ fn read_request(edit input: cursor.Cursor) -> Request {
   match Kind.all.first_where(kind => kind.code == code) else fail Malformed {} {
     :report => :report(read_record(edit input))
     :query => :query(Query { id: input.be32(), pile: input.be16() })
-    :receipt | :answer => fail Malformed {}
+    :ack => :ack(read_ack(edit input))
+    :receipt | :answer | :batch => fail Malformed {}
   }
+}
+
+fn read_ack(edit input: cursor.Cursor) -> Ack {
+  var ack = Ack { epoch: input.be64(), ranges: [] }
+  while not input.is_at_end() {
+    first = input.be64()
+    last = input.be64()
+    if first > last { fail Malformed {} }
+    ack.ranges.push(NumberRange { first, last })
+  }
+
+  ack
 }
 
 fn read_record(edit input: cursor.Cursor) -> Record {
@@ -83,5 +101,13 @@ pub fn answer(query: Query, credit: Credit, cutoffs: Cutoffs) -> List<u8> {
   packet.put_be32(credit.longest)
   packet.push(if credit.is_met { 1 } else { 0 })
   packet.put_be32(cutoffs.turned_at)
+  packet
+}
+
+pub fn batch(number: u64, contents: Batch) -> List<u8> {
+  var packet: List<u8> = [Kind.batch.code]
+  packet.put_be64(contents.epoch)
+  packet.put_be64(number)
+  for record in contents.records { put_record(edit packet, record) }
   packet
 }

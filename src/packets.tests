@@ -27,3 +27,28 @@ test "a report that's cut short, padded or of an unknown kind isn't a request" {
 test "a receipt isn't a request" (record: Record, outcome: Outcome) {
   expect parse(receipt(record, outcome)) is none
 }
+
+fn ack_packet(numbers: [u64]) -> List<u8> {
+  var packet: List<u8> = [6]
+  for number in numbers { packet.put_be64(number) }
+  packet
+}
+
+test "an ack has an epoch, and then whole ranges that don't run backward" {
+  ranges = [NumberRange { first: 5, last: 5 }, NumberRange { first: 1, last: 3 }]
+  expect parse(ack_packet([9, 5, 5, 1, 3])) == :ack(Ack { epoch: 9, ranges })
+  expect parse(ack_packet([])) is none
+  expect parse(ack_packet([9, 5, 5, 1])) is none
+  expect parse(ack_packet([9, 5, 5, 3, 1])) is none
+}
+
+test "the largest batch fits in a datagram with its signature" {
+  largest = Batch { epoch: 1, records: List.filled(record.max_batch_size, reading) }
+  expect batch(1, largest).size + 32 <= max_datagram_size
+}
+
+test "only an ack needs the collector's key" {
+  expect needs_collector_key(ack_packet([9, 1, 1]))
+  expect not needs_collector_key(concat([[1], reading_bytes]))
+  expect not needs_collector_key([3, 0, 0, 1, 0, 0, 7]) and not needs_collector_key([])
+}

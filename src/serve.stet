@@ -6,17 +6,14 @@ import tasks
 import server/rules
 import ./credit { Policy }
 import ./packets { Query }
-import ./record { Outcome, Record }
+import ./record { Ack, Outcome, Record }
 import ./signing
 import ./state { database }
 
 // Reports that are handled together share a sync. Further ones wait in the socket's buffer.
 const max_datagrams_at_once = 256
 
-// How long a shutdown waits for a datagram that's being handled.
-const handling_timeout = 10s
-
-pub data Server { socket: net.Socket, yard_key: keys.Key, policy: Policy }
+pub data Server { socket: net.Socket, yard_key: keys.Key, collector_key: keys.Key, policy: Policy }
 
 data Datagram { sender: net.Peer, bytes: List<u8> }
 
@@ -26,7 +23,7 @@ pub fn Server.run(self) {
     max_tasks: max_datagrams_at_once,
     limits: tasks.request_limits,
     () => next_datagram(@socket),
-    datagram => tasks.uncanceled(handling_timeout, () => @handle(datagram)),
+    datagram => tasks.uncanceled(state.save_timeout, () => @handle(datagram)),
   )
 }
 
@@ -40,10 +37,12 @@ fn next_datagram(socket: net.Socket) -> tasks.Next<Datagram> {
 }
 
 fn Server.handle(self, datagram: Datagram) {
-  packet = signing.verify(@yard_key, datagram.bytes) else return
+  key = if packets.needs_collector_key(datagram.bytes) { @collector_key } else { @yard_key }
+  packet = signing.verify(key, datagram.bytes) else return
   match packets.parse(packet) else return {
     :report(record) => @reply(datagram.sender, packets.receipt(record, save(record)))
     :query(query) => @reply(datagram.sender, @answer(query) else return)
+    :ack(ack) => acknowledge(ack)
   }
 }
 
@@ -58,6 +57,16 @@ fn save(record: Record) -> Outcome {
   if database.state().has(record) { return :stored }
   database.change(rules.no_caller(), (state, tx) => state.add(record, tx.now.seconds())) catch e {
     if e.status == 507 { :full } else { :try_again }
+  }
+}
+
+// If this isn't saved, the batches are sent again, and the collector acknowledges them again.
+fn acknowledge(ack: Ack) {
+  database.change(rules.no_caller(), (state, tx) => {
+    tx.allow_when_full()
+    state.acknowledge(ack)
+  }) catch e {
+    Log.line("can't save an ack: {e}")
   }
 }
 

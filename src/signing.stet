@@ -10,6 +10,13 @@ pub fn yard_key() -> Key {
   Keys.get_signing_key("YARD_KEY") else fail settings.invalid("YARD_KEY", "it has to be set")
 }
 
+// The key that the collector shares with the server. It's another one, so that a stolen probe can't
+// acknowledge batches.
+pub fn collector_key() -> Key {
+  Keys.get_signing_key("COLLECTOR_KEY")
+    else fail settings.invalid("COLLECTOR_KEY", "it has to be set")
+}
+
 // Returns the datagram for a packet, or none if the host couldn't sign it in time.
 pub fn sign(key: Key, packet: [u8]) -> List<u8>? {
   :ok(signature) = Keys.sign(key, packet) else return none

@@ -34,6 +34,9 @@ pub State is store.Tables
 
 pub const database = saved_state.Database<State>.new()
 
+// A change that has begun gets this long to finish, even during a shutdown.
+pub const save_timeout = 10s
+
 pub State is saved_state.Stored {
   // This runs after every change, and nothing is saved if a rule is broken.
   fn rules(before: State, after: State, edit tx: saved_state.Tx) {
