@@ -19,3 +19,6 @@
 - A hot reading that's dated a little ahead counts once its time has come. A cold reading or a turn takes effect at once.
 - A pile that was never turned counts from its first reading, and one that was never heard of has no credit. To use a pile's number again, report a turn.
 - Restarting with another threshold, duration or gap applies it to the stored readings too.
+- A turn that's refused because the server is at capacity still restarts the pile's credit. It's forwarded only once it has been reported again and stored.
+- A duplicate is confirmed and not forwarded again, unless the first copy has been dropped to make room. So the collector may get one record in two batches.
+- Starting with a lower `--capacity` drops acknowledged records down to it, and no others.

@@ -7,6 +7,7 @@ import serving
 import settings
 import system
 import tasks
+import server/rules
 import server/saved_state
 import ./credit { Policy }
 import ./forward { Collector }
@@ -20,13 +21,16 @@ type Span = Duration
   where 1 <= it.seconds() <= u32.max_value() and it == Duration.from_seconds(it.seconds()),
     "must be a whole number of seconds, from 1s to 136 years"
 
+type Capacity = Size where it >= 1, "must be at least 1"
+
 data Options is cli.Cli {
-  listen: net.Address,       // where probes send their datagrams
+  listen: net.Address,  // where probes send their datagrams
   collector: settings.Peer,  // where the batches go
-  threshold: Celsius,        // the lowest temperature that counts as hot, in degrees Celsius
-  duration: Span,            // how long a pile has to stay hot
-  max_gap: Span,             // the longest time between readings that doesn't break a pile's credit
-  data: cli.File?,           // the folder that holds the records (data by default)
+  threshold: Celsius,  // the lowest temperature that counts as hot, in degrees Celsius
+  duration: Span,  // how long a pile has to stay hot
+  max_gap: Span,  // the longest time between readings that doesn't break a pile's credit
+  capacity: Capacity = 1_000_000,  // the most records to keep
+  data: cli.File?,  // the folder that holds the records (data by default)
 }
 
 fn Options.policy(self) -> Policy {
@@ -37,10 +41,30 @@ fn Options.policy(self) -> Policy {
   }
 }
 
+// The capacity may be lower than it was in the last run.
+fn shrink_to(capacity: Size) {
+  loop {
+    has_more = database.change(rules.no_caller(), (state, tx) => {
+      tx.allow_when_full()
+      state.shrink_toward(capacity)
+    })
+
+    if not has_more { return }
+  }
+}
+
 fn run(options: Options, yard_key: keys.Key, collector_key: keys.Key) -> u8 {
+  shrink_to(options.capacity)
   _serving = serving.begin()
   socket = net.listen_udp(options.listen.host, options.listen.port)
-  server = Server { socket, yard_key, collector_key, policy: options.policy() }
+  server = Server {
+    socket,
+    yard_key,
+    collector_key,
+    policy: options.policy(),
+    capacity: options.capacity,
+  }
+
   collector = Collector { address: options.collector, key: collector_key }
   Console.line("listening on {options.listen}")
   was_told_to_stop = tasks.cancel_when(

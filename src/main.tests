@@ -24,10 +24,14 @@ const midnight = 1_803_859_200
 const flags =
   "--listen 127.0.0.1:8090 --collector 127.0.0.1:9000 --threshold 55 --duration 3h --max-gap 1h"
 
-fn with_server(scene: fn()) {
-  var settings = copy both_keys
-  for word in flags.words() { settings.push(word) }
-  scenarios.run(main, settings: settings, () => {
+fn arguments(more_flags: Str) -> List<Text> {
+  var words = List<Text>()
+  for word in "{flags} {more_flags}".words() { words.push(word) }
+  words
+}
+
+fn with_server(more_flags: Str = "", scene: fn()) {
+  scenarios.run(main, settings: both_keys + arguments(more_flags), () => {
     udp_listen_at("collector", 9000)
     scene()
   })
@@ -79,7 +83,13 @@ fn report_all(records: [List<u8>]) {
 }
 
 // The lengths are in minutes.
-data Answer { current: Int, longest: Int, is_met: Bool = false, turned_at: Int = 0 }
+data Answer {
+  current: Int,
+  longest: Int,
+  is_met: Bool = false,
+  turned_at: Int = 0,
+  forgotten_through: Int = 0,
+}
 
 fn ask(pile: u16 = 1) -> Answer {
   id_and_pile = concat([[9, 8, 7, 6], pile.be_bytes()])
@@ -92,6 +102,7 @@ fn ask(pile: u16 = 1) -> Answer {
     longest: fields.be32() / 60,
     is_met: fields.u8() == 1,
     turned_at: fields.be32(),
+    forgotten_through: fields.be32(),
   }
 
   expect fields.is_at_end()
@@ -303,5 +314,38 @@ test "delivered readings still count for credit, and their duplicates aren't for
     report_all([reading(500), reading(530)])
     expect next_batch(10s) is none
     expect ask() == Answer { current: 30, longest: 30 }
+  })
+}
+
+// ## Storage
+
+test "a full store refuses new records until the collector has taken some" {
+  with_server("--capacity 3", () => {
+    first = forwarded(reading(500))
+    report_all([reading(510), reading(520)])
+    expect report(reading(530)) == full
+
+    acknowledge(first)
+    expect report(reading(530)) == stored
+    expect ask() == Answer { current: 20, longest: 20, forgotten_through: midnight + 500 * 60 }
+  })
+}
+
+test "when several probes want the last place, one gets it" {
+  with_server("--capacity 1", () => {
+    outcomes = simulate(only: [], () => tasks.map_index(3, i => report(reading(i), "probe-{i}")))
+    expect outcomes.count(outcome => outcome == stored) == 1
+    expect outcomes.count(outcome => outcome == full) == 2
+  })
+}
+
+test "a lower capacity drops delivered records at startup, and keeps the others" {
+  with_server(() => {
+    acknowledge(forwarded(reading(0)))
+    report_all([reading(1), reading(2)])
+    send_sigterm()
+    start(arguments("--capacity 1"))
+    expect stored_rows("records").size == 2
+    expect report(reading(3)) == full
   })
 }

@@ -101,6 +101,7 @@ pub fn answer(query: Query, credit: Credit, cutoffs: Cutoffs) -> List<u8> {
   packet.put_be32(credit.longest)
   packet.push(if credit.is_met { 1 } else { 0 })
   packet.put_be32(cutoffs.turned_at)
+  packet.put_be32(cutoffs.forgotten_through)
   packet
 }
 

@@ -13,7 +13,13 @@ import ./state { database }
 // Reports that are handled together share a sync. Further ones wait in the socket's buffer.
 const max_datagrams_at_once = 256
 
-pub data Server { socket: net.Socket, yard_key: keys.Key, collector_key: keys.Key, policy: Policy }
+pub data Server {
+  socket: net.Socket,
+  yard_key: keys.Key,
+  collector_key: keys.Key,
+  policy: Policy,
+  capacity: Size,
+}
 
 data Datagram { sender: net.Peer, bytes: List<u8> }
 
@@ -40,7 +46,7 @@ fn Server.handle(self, datagram: Datagram) {
   key = if packets.needs_collector_key(datagram.bytes) { @collector_key } else { @yard_key }
   packet = signing.verify(key, datagram.bytes) else return
   match packets.parse(packet) else return {
-    :report(record) => @reply(datagram.sender, packets.receipt(record, save(record)))
+    :report(record) => @reply(datagram.sender, packets.receipt(record, save(record, @capacity)))
     :query(query) => @reply(datagram.sender, @answer(query) else return)
     :ack(ack) => acknowledge(ack)
   }
@@ -53,9 +59,12 @@ fn Server.reply(self, to: net.Peer, packet: [u8]) {
 }
 
 // Returns :stored only once the record is synced to disk.
-fn save(record: Record) -> Outcome {
+fn save(record: Record, capacity: Size) -> Outcome {
   if database.state().has(record) { return :stored }
-  database.change(rules.no_caller(), (state, tx) => state.add(record, tx.now.seconds())) catch e {
+  database.change(
+    rules.no_caller(),
+    (state, tx) => state.add(record, tx.now.seconds(), capacity),
+  ) catch e {
     if e.status == 507 { :full } else { :try_again }
   }
 }

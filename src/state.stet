@@ -11,6 +11,8 @@ const max_clock_lead = 60
 // The most batches that may be unacknowledged at once. The other records wait for their turn.
 const window = 32
 
+const max_forgotten_at_once = 10_000  // This keeps one change small.
+
 // How far a record has got on its way to the collector.
 type Stage = waiting | batched | delivered
 
@@ -20,8 +22,16 @@ RecordIndexes is store.Indexes<Key, Stage> {
   fn add_keys(edit self, key: Key, stage: Stage) { @by_stage.add((stage.name, key.1)) }
 }
 
-// A pile's readings count only if they're later than this. It's 0 if there has been no turn.
-pub data Cutoffs { turned_at: Time = 0 }
+// A pile's readings count only if they're later than both of these, which start at 0.
+pub data Cutoffs {
+  turned_at: Time = 0,
+
+  // The time of the latest record that was dropped to make room. That may have been a cold reading,
+  // so no stretch may run across it.
+  forgotten_through: Time = 0,
+}
+
+fn Cutoffs.latest(self) -> Time { max(@turned_at, @forgotten_through) }
 
 pub type State {
   records: store.Table<Key, Stage, store.InMemory, RecordIndexes> = store.Table(),
@@ -62,18 +72,47 @@ pub fn State.has(self, record: Record) -> Bool { @records.has(record.key()) }
 
 // ## Reports
 
-// Stores a record, unless it's a duplicate.
-pub fn State.add(edit self, record: Record, now: Int) -> Outcome {
+// Stores a record, unless it's a duplicate. If there are already `capacity` records, it takes the
+// place of the oldest delivered one.
+pub fn State.add(edit self, record: Record, now: Int, capacity: Size) -> Outcome {
   if @has(record) { return :stored }
   if Int(record.at) - max_clock_lead > now { return :future }
+
+  // The pile's old credit has to go even if there's no room for the report.
   if record.event is :turn { @note_turn(record.pile, record.at) }
+  if @records.size() >= capacity and not @forget_oldest() { return :full }
   @records.insert(record.key(), :waiting)
   :stored
 }
 
 fn State.note_turn(edit self, pile: Pile, at: Time) {
   cutoffs = @cutoffs_of(pile)
-  if at > cutoffs.turned_at { @cutoffs.put(pile, Cutoffs { turned_at: at }) }
+  if at > cutoffs.turned_at { @cutoffs.put(pile, Cutoffs { ..cutoffs, turned_at: at }) }
+}
+
+// ## Making room
+
+// Drops the oldest delivered record. Returns false if there's none.
+fn State.forget_oldest(edit self) -> Bool {
+  [key] = @oldest(:delivered, 1) else return false
+  Record { pile, at, .. } = Record.from_key(key)
+  cutoffs = @cutoffs_of(pile)
+  if at > cutoffs.forgotten_through {
+    @cutoffs.put(pile, Cutoffs { ..cutoffs, forgotten_through: at })
+  }
+
+  @records.remove(key)
+  true
+}
+
+// Drops some of the delivered records that are over a capacity which has been lowered. Returns
+// whether there may be more to drop.
+pub fn State.shrink_toward(edit self, capacity: Size) -> Bool {
+  for _ in 0..max_forgotten_at_once {
+    if @records.size() <= capacity or not @forget_oldest() { return false }
+  }
+
+  true
 }
 
 // ## Batches
@@ -114,7 +153,7 @@ pub fn State.cutoffs_of(self, pile: Pile) -> Cutoffs { @cutoffs.get(pile) else C
 // Credit is never stored, so it can't depend on the order of the reports, or on an earlier policy.
 pub fn State.credit(self, pile: Pile, policy: Policy, now: Int) -> Credit {
   var samples = List<Sample>()
-  for row in @records.all().under(pile).after((pile, @cutoffs_of(pile).turned_at)) {
+  for row in @records.all().under(pile).after((pile, @cutoffs_of(pile).latest())) {
     Record { at, event, .. } = Record.from_key(row.key())
     if event is :reading(_, temperature) { samples.push(Sample { at, temperature }) }
   }

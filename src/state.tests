@@ -1,5 +1,6 @@
 import ./record { NumberRange }
 
+const roomy = 1_000_000
 const policy = Policy { threshold: 1, required: 3, max_gap: 2 }
 
 // With so few values, generated records often collide.
@@ -56,8 +57,10 @@ test "credit matches the model, whatever the order of the reports" (
 ) {
   records = reports.map(report => report.record())
   var forward = State {}, backward_twice = State {}
-  for record in records { expect forward.add(record, now) == :stored }
-  for record in (records + records).reversed() { expect backward_twice.add(record, now) == :stored }
+  for record in records { expect forward.add(record, now, roomy) == :stored }
+  for record in (records + records).reversed() {
+    expect backward_twice.add(record, now, roomy) == :stored
+  }
 
   expected = model_credit(records, now)
   expect forward.credit(1, policy, now) == expected
@@ -71,9 +74,9 @@ test "a record comes back from its key" (record: Record) {
 test "a record may be dated a minute ahead, and one that's stored is confirmed whatever the time" {
   var state = State {}
   record = Record { pile: 1, at: 1_000, event: :turn }
-  expect state.add(record, 939) == :future and state.cutoffs_of(1).turned_at == 0
-  expect state.add(record, 940) == :stored
-  expect state.add(record, 0) == :stored
+  expect state.add(record, 939, roomy) == :future and state.cutoffs_of(1).turned_at == 0
+  expect state.add(record, 940, roomy) == :stored
+  expect state.add(record, 0, roomy) == :stored
 }
 
 // ## Batches
@@ -89,7 +92,7 @@ fn ack(epoch: u64, first: u64, last: u64) -> Ack {
 fn with_batches(count: Int) -> State {
   var state = State {}
   for at in 1..=count {
-    expect state.add(hot(at), at) == :stored
+    expect state.add(hot(at), at, roomy) == :stored
     state.seal_batch(7)
   }
 
@@ -98,7 +101,7 @@ fn with_batches(count: Int) -> State {
 
 test "batches take the oldest records first, a hundred at a time" {
   var state = State {}
-  for at in reverse 0..150 { expect state.add(hot(at), 150) == :stored }
+  for at in reverse 0..150 { expect state.add(hot(at), 150, roomy) == :stored }
   for _ in 0..3 { state.seal_batch(7) }
 
   expect state.batches.all().to_list() == [
@@ -133,7 +136,7 @@ test "one lost batch doesn't hold up the window" {
 test "a duplicate of a delivered record isn't forwarded again" {
   var state = with_batches(1)
   state.acknowledge(ack(7, 1, 1))
-  expect state.add(hot(1), 1) == :stored and state.next_batch_size() == 0
+  expect state.add(hot(1), 1, roomy) == :stored and state.next_batch_size() == 0
 }
 
 // Returns whether the rules allow this edit, when batch 1 was delivered and batch 2 wasn't.
@@ -153,4 +156,70 @@ test "the rules refuse to drop an undelivered record, or to change or reuse a ba
   expect not is_allowed(state => state.records.remove(hot(2).key()))
   expect not is_allowed(state => state.batches.put(each(1, 2, 3), other))
   expect not is_allowed(state => { state.last_batch_number = 1 })
+}
+
+// ## Making room
+
+test "when storage is full, the oldest delivered record goes, and never an undelivered one" {
+  var state = with_batches(4)
+  expect state.add(hot(5), 5, 4) == :full
+
+  state.acknowledge(ack(7, 2, 3))
+  expect state.add(hot(5), 5, 4) == :stored
+  expect state.records.all().keys() == [1, 3, 4, 5].map(at => hot(at).key())
+  expect state.cutoffs_of(1).forgotten_through == 2
+  expect state.add(hot(6), 6, 4) == :stored
+  expect state.add(hot(7), 7, 4) == :full
+}
+
+test "forgetting a cold reading doesn't join the stretches on either side of it" {
+  var state = with_batches(1)
+  expect state.add(Record { pile: 1, at: 2, event: :reading(1, 0) }, 2, 2) == :stored
+  state.seal_batch(7)
+  state.acknowledge(ack(7, 2, 2))
+  expect state.add(hot(3), 3, 2) == :stored
+  expect state.credit(1, policy, 3).longest == 0
+}
+
+test "a turn that there's no room for still restarts the credit" {
+  var state = with_batches(4)
+  expect state.credit(1, policy, 4).is_met
+  expect state.add(Record { pile: 1, at: 4, event: :turn }, 4, 4) == :full
+  expect state.credit(1, policy, 4).longest == 0
+}
+
+type Step = report(Report) | seal | arrive(Small) | lower_capacity
+
+test "in a small store, no confirmed record is lost, and forgetting adds no credit" (
+  steps: List<Step>,
+) {
+  var state = State {}, capacity = 5, confirmed = List<Record>(), at_office = List<Record>()
+  for step in steps {
+    match step {
+      :report(report) => {
+        record = report.record()
+        if state.add(record, 12, capacity) == :stored { confirmed.push(record) }
+      }
+      :seal => state.seal_batch(7)
+      :arrive(pick) => {
+        batches = state.batches.all().to_list()
+        if batches.is_empty() { continue }
+        (number, batch) = batches[pick % batches.size]
+        at_office.extend(batch.records)
+        state.acknowledge(ack(7, number, number))
+      }
+      :lower_capacity => {
+        capacity = 3
+        expect not state.shrink_toward(capacity)
+      }
+    }
+
+    expect state.records.size() <= 5
+    expect state.credit(1, policy, 12).longest <= model_credit(confirmed, 12).longest
+  }
+
+  state.seal_batch(7)
+  for batch in state.batches.all().values() { at_office.extend(batch.records) }
+  expect Set.of(at_office.map(record => record.key()))
+    == Set.of(confirmed.map(record => record.key()))
 }
