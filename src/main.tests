@@ -349,3 +349,70 @@ test "a lower capacity drops delivered records at startup, and keeps the others"
     expect report(reading(3)) == full
   })
 }
+
+// ## Failures
+
+// A collector that's there to check what it's sent.
+type Office { batches: List<Batch> = [] }
+
+// Acknowledges each batch, until none has come for this long.
+fn Office.collect(edit self, quiet: Duration) {
+  while next_batch(quiet) is some(batch) {
+    expect @batches.all(earlier => earlier.number != batch.number or earlier == batch)
+    @batches.push_unique(batch)
+    acknowledge(batch)
+  }
+}
+
+fn Office.records(self) -> List<List<u8>> { @batches.flat_map(batch => batch.records).sorted() }
+
+// This runs many times, each with a different fault inside `simulate`: a crash, a power cut, a full
+// disk or a failed sync, at each write and sync in turn.
+test "whatever fails, each confirmed record reaches the collector, and in just one batch" {
+  set_time_limit(120s)
+  with_server(() => {
+    records = [reading(500), turn(505), reading(510), reading(530)]
+    var office = Office {}
+    outcomes = simulate(() => {
+      outcomes = tasks.map_index(records.size, i => report(records[i], "probe-{i}"))
+      office.collect(2s)
+      outcomes
+    })
+
+    // The probes send again only what wasn't confirmed.
+    for i, outcome in outcomes {
+      if outcome != stored { expect report(records[i], "retry") == stored }
+    }
+
+    power_loss()
+    start([])
+    office.collect(3s)
+    expect office.records() == records.sorted()
+    expect next_batch(5s) is none
+    expect ask() == Answer { current: 20, longest: 20, turned_at: midnight + 505 * 60 }
+  })
+}
+
+test "a record whose sync fails isn't confirmed" {
+  with_server(() => {
+    set_disk_fault(:error)
+    expect report(reading(0)) == try_again
+    expect next_batch(5s) is none
+  })
+}
+
+// A new batch has to be saved before it's sent, so it waits for the disk.
+test "with the disk full, saved batches are still sent, and the rest follow once there's room" {
+  with_server(() => {
+    first = forwarded(reading(0))
+    report_all([reading(1)])
+    set_disk_fault(:full)
+    var office = Office {}
+    office.collect(5s)
+    expect office.batches == [first]
+
+    set_disk_fault(:ok)
+    office.collect(70s)
+    expect office.records() == [reading(0), reading(1)]
+  })
+}
