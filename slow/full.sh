@@ -1,0 +1,9 @@
+#!/bin/sh
+# Runs test/backlog.py at the default capacity, which takes about ten minutes.
+# Usage: PROGRAM=/path/to/windrow PORT=7100 slow/full.sh
+set -e
+project=$(cd "$(dirname "$0")/.." && pwd)
+folder=$(mktemp -d)
+trap 'rm -r "$folder"' EXIT
+cd "$folder"
+python3 "$project/test/backlog.py" 1000000
