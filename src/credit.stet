@@ -24,20 +24,109 @@ data Stretch { first: Time, last: Time } where first <= last
 
 fn Stretch.length(self) -> Seconds { @last - @first }
 
+// The pile was at heat from one reading to another: none in that time was cold, and each was
+// followed by a later one soon enough. Neither the order of the samples nor a repeat matters to it.
+pub spec fn stayed_hot(samples: [Sample], policy: Policy, first: Int, last: Int) -> Bool {
+  first <= last
+    and samples.any(sample => sample.at == first)
+    and samples.any(sample => sample.at == last)
+    and every sample in samples {
+      (if first <= sample.at <= last { sample.temperature >= policy.threshold })
+        and (if first <= sample.at < last {
+          any next in samples { sample.at < next.at <= sample.at + policy.max_gap }
+        })
+    }
+}
+
+// Since the reading at `last`, the pile hasn't been cold, or silent for too long.
+pub spec fn is_still_hot(samples: [Sample], policy: Policy, last: Int, now: Int) -> Bool {
+  now - last <= policy.max_gap and every sample in samples {
+    if sample.at > last { sample.temperature >= policy.threshold }
+  }
+}
+
 // A hot reading doesn't count if another probe was cold in the same second. Nor does it count
 // before its time has come, so that a fast clock can't give credit in advance.
 pub fn assess(samples: [Sample], policy: Policy, now: Int) -> Credit {
   require every i in 1..samples.size { is_in_order(samples[i - 1], samples[i]) }
 
+  // Credit is only given for time that the pile stayed hot.
+  claim result.longest == 0 or any last: Int {
+    last <= now and stayed_hot(samples, policy, last - result.longest, last)
+  }
+
+  claim result.current == 0 or any last: Int {
+    last <= now
+      and stayed_hot(samples, policy, last - result.current, last)
+      and is_still_hot(samples, policy, last, now)
+  }
+
+  // It's given for all of that time.
+  claim every first: Int, last: Int {
+    if last <= now and stayed_hot(samples, policy, first, last) {
+      last - first <= result.longest
+        and (if is_still_hot(samples, policy, last, now) { last - first <= result.current })
+    }
+  }
+
+  claim result.is_met == (result.longest >= policy.required)
+
+  proof order_is_transitive(samples)
+  spec var longest_ends = 0
   var latest: Stretch? = none, cold_at: Time? = none, longest: Seconds = 0
-  for sample in samples {
+  for done, sample in samples {
+    invariant if cold_at is some(time) {
+      any i in 0..done {
+        samples[i].at == time and samples[i].temperature < policy.threshold
+      }
+    }
+
+    invariant every i in 0..done {
+      if samples[i].temperature < policy.threshold {
+        cold_at is some(time) and samples[i].at <= time
+      }
+    }
+
+    invariant if latest is some(run) {
+      run.last <= now
+        and stayed_hot(samples, policy, run.first, run.last)
+        and is_break(samples, policy, run.first)
+        and (any i in 0..done { samples[i].at == run.last })
+        and (if cold_at is some(time) { time < run.first })
+    }
+
+    invariant every i in 0..done {
+      if samples[i].at <= now and (if cold_at is some(time) { time < samples[i].at }) {
+        latest is some(run)
+          and samples[i].at <= run.last
+          and (samples[i].at >= run.first or run.first - samples[i].at > policy.max_gap)
+      }
+    }
+
+    invariant longest == 0
+      or (longest_ends <= now and stayed_hot(samples, policy, longest_ends - longest, longest_ends))
+    invariant every i in 0..done {
+      every first: Int {
+        if samples[i].at <= now and stayed_hot(samples, policy, first, samples[i].at) {
+          samples[i].at - first <= longest
+        }
+      }
+    }
+
     at = sample.at
     if sample.temperature < policy.threshold {
       latest = none
       cold_at = at
     } else if at != cold_at and at <= now {
       first = if latest is some(run) and at - run.last <= policy.max_gap { run.first } else { at }
+      prove every other in samples {
+        if other.at == at { other.temperature >= policy.threshold }
+      }
+
+      prove stayed_hot(samples, policy, first, at)
+      prove is_break(samples, policy, first)
       stretch = Stretch { first, last: at }
+      spec longest_ends = if stretch.length() > longest { Int(at) } else { longest_ends }
       longest = max(longest, stretch.length())
       latest = stretch
     }
@@ -45,6 +134,23 @@ pub fn assess(samples: [Sample], policy: Policy, now: Int) -> Credit {
 
   current = if latest is some(run) and now - run.last <= policy.max_gap { run.length() } else { 0 }
   Credit { current, longest, is_met: longest >= policy.required }
+}
+
+// No stretch at heat runs up to this time from an earlier one.
+spec fn is_break(samples: [Sample], policy: Policy, at: Int) -> Bool {
+  every first: Int, last: Int {
+    if first < at <= last { not stayed_hot(samples, policy, first, last) }
+  }
+}
+
+proof fn order_is_transitive(samples: [Sample]) {
+  require every i in 1..samples.size { is_in_order(samples[i - 1], samples[i]) }
+
+  claim every j in 0..samples.size {
+    every i in 0..j { is_in_order(samples[i], samples[j]) }
+  }
+
+  if samples.size > 1 { order_is_transitive(samples[..samples.size - 1]) }
 }
 
 // Samples go by time, and those of one second from the coldest up.
