@@ -54,17 +54,28 @@ pub State is saved_state.Stored {
       before.records,
       (_, was, now) => now is not none or was == :delivered,
     )
-    tx.guard_rule("a record is kept until it's delivered", only_delivered_go)
+    kept_records = tx.keeps_rule("a record is kept until it's delivered", only_delivered_go)
+    proved require kept_records
 
     batches_are_fixed = after.batches.all_changes(
       before.batches,
       (number, _, now) => now is none
         or before.last_batch_number < number <= after.last_batch_number,
     )
-    tx.guard_rule(
+    kept_batches = tx.keeps_rule(
       "a batch never changes, and its number is never used again",
       batches_are_fixed and after.last_batch_number >= before.last_batch_number,
     )
+    proved require kept_batches
+
+    cutoffs_advance = after.cutoffs.all_changes(
+      before.cutoffs,
+      (_, was, now) => now is some(later)
+        and later.turned_at >= (was?.turned_at else 0)
+        and later.forgotten_through >= (was?.forgotten_through else 0),
+    )
+    kept_cutoffs = tx.keeps_rule("a late report never undoes a turn", cutoffs_advance)
+    proved require kept_cutoffs
   }
 }
 
@@ -75,12 +86,23 @@ pub fn State.has(self, record: Record) -> Bool { @records.has(record.key()) }
 // Stores a record, unless it's a duplicate. If there are already `capacity` records, it takes the
 // place of the oldest delivered one.
 pub fn State.add(edit self, record: Record, now: Int, capacity: Size) -> Outcome {
+  spec is_new = (old @records).row(record.key()) is none
+  spec is_timely = record.at <= now + max_clock_lead
+
+  // A record is confirmed only if it's here, and a new one is then on its way to the collector.
+  claim (result is :stored) == (@records.row(record.key()) is not none)
+  claim if is_new and result is :stored { @records.row(record.key()) == :waiting }
+  claim if is_timely and (old @records).size() < capacity { result is :stored }
+  claim if is_new and is_timely and record.event is :turn {
+    (@cutoffs.row(record.pile)?.turned_at else 0) >= record.at
+  }
+
   if @has(record) { return :stored }
   if Int(record.at) - max_clock_lead > now { return :future }
 
   // The pile's old credit has to go even if there's no room for the report.
   if record.event is :turn { @note_turn(record.pile, record.at) }
-  if @records.size() >= capacity and not @forget_oldest() { return :full }
+  if @records.size() >= capacity and @forget_delivered(1) == 0 { return :full }
   @records.insert(record.key(), :waiting)
   :stored
 }
@@ -92,27 +114,27 @@ fn State.note_turn(edit self, pile: Pile, at: Time) {
 
 // ## Making room
 
-// Drops the oldest delivered record. Returns false if there's none.
-fn State.forget_oldest(edit self) -> Bool {
-  [key] = @oldest(:delivered, 1) else return false
-  Record { pile, at, .. } = Record.from_key(key)
-  cutoffs = @cutoffs_of(pile)
-  if at > cutoffs.forgotten_through {
-    @cutoffs.put(pile, Cutoffs { ..cutoffs, forgotten_through: at })
+// Drops up to `count` of the oldest delivered records, and returns how many it dropped.
+fn State.forget_delivered(edit self, count: Int) -> Size {
+  keys = @oldest(:delivered, count)
+  for key in keys {
+    Record { pile, at, .. } = Record.from_key(key)
+    cutoffs = @cutoffs_of(pile)
+    if at > cutoffs.forgotten_through {
+      @cutoffs.put(pile, Cutoffs { ..cutoffs, forgotten_through: at })
+    }
+
+    @records.remove(key)
   }
 
-  @records.remove(key)
-  true
+  keys.size
 }
 
 // Drops some of the delivered records that are over a capacity which has been lowered. Returns
 // whether there may be more to drop.
 pub fn State.shrink_toward(edit self, capacity: Size) -> Bool {
-  for _ in 0..max_forgotten_at_once {
-    if @records.size() <= capacity or not @forget_oldest() { return false }
-  }
-
-  true
+  excess = @records.size() - capacity
+  excess > 0 and @forget_delivered(min(excess, max_forgotten_at_once)) > 0
 }
 
 // ## Batches
@@ -129,6 +151,14 @@ pub fn State.next_batch_size(self) -> Size {
 
 // Puts the oldest waiting records in a new batch, if there are any and the window has room.
 pub fn State.seal_batch(edit self, epoch: u64) {
+  // A record stops waiting only by going into the new batch.
+  claim every key: Key {
+    @records.row(key) == (old @records).row(key)
+      or (@records.row(key) == :batched
+        and @batches.row(@last_batch_number) is some(batch)
+        and batch.records.has(Record.from_key(key)))
+  }
+
   keys = @oldest(:waiting, @next_batch_size())
   if keys.is_empty() { return }
   for key in keys { @records.put(key, :batched) }
@@ -139,11 +169,63 @@ pub fn State.seal_batch(edit self, epoch: u64) {
 
 // An ack may be late or repeated, so it's no fault if it names batches that aren't here.
 pub fn State.acknowledge(edit self, ack: Ack) {
-  for (number, batch) in @batches.all().to_list() {
-    if not ack.covers(number, batch) { continue }
-    for record in batch.records { @records.put(record.key(), :delivered) }
-    @batches.remove(number)
+  // Just the batches that the ack names are dropped.
+  claim every number: u64 {
+    if (old @batches).row(number) is some(batch) {
+      (@batches.row(number) is none)
+        == (batch.epoch == ack.epoch
+          and ack.ranges.any(range => range.first <= number <= range.last))
+    }
   }
+
+  // No record counts as delivered unless it was in one of them.
+  claim every key: Key {
+    @records.row(key) == (old @records).row(key) or any number: u64 {
+      (old @batches).row(number) is some(batch)
+        and @batches.row(number) is none
+        and batch.records.any(record => record.key() == key)
+    }
+  }
+
+  numbers = @batches.all().keys()
+  for done, number in numbers {
+    invariant every other: u64 {
+      @batches.row(other)
+        == if numbers[..done].has(other)
+            and (old @batches).row(other) is some(batch)
+            and ack.covers(other, batch) {
+              none
+            } else {
+              (old @batches).row(other)
+            }
+    }
+
+    invariant every key: Key {
+      @records.row(key) == (old @records).row(key) or any other: u64 {
+        (old @batches).row(other) is some(batch)
+          and @batches.row(other) is none
+          and batch.records.any(record => record.key() == key)
+      }
+    }
+
+    if @batches.get(number) is some(batch) and ack.covers(number, batch) {
+      @mark_delivered(batch.records)
+      @batches.remove(number)
+    }
+  }
+}
+
+fn State.mark_delivered(edit self, records: [Record]) {
+  claim every key: Key {
+    @records.row(key)
+      == if records.any(record => record.key() == key) {
+        some(Stage.delivered)
+      } else {
+        (old @records).row(key)
+      }
+  }
+
+  for record in records { @records.put(record.key(), :delivered) }
 }
 
 // ## Credit
@@ -152,10 +234,19 @@ pub fn State.cutoffs_of(self, pile: Pile) -> Cutoffs { @cutoffs.get(pile) else C
 
 // Credit is never stored, so it can't depend on the order of the reports, or on an earlier policy.
 pub fn State.credit(self, pile: Pile, policy: Policy, now: Int) -> Credit {
+  // Whatever is stored, a pile's credit is less than the time since it was turned.
+  spec turned_at = @cutoffs.row(pile)?.turned_at else 0
+  claim every length in [result.current, result.longest] { length == 0 or length < now - turned_at }
+
   var samples = List<Sample>()
-  for row in @records.all().under(pile).after((pile, @cutoffs_of(pile).latest())) {
+  cutoff = @cutoffs_of(pile).latest()
+  for row in @records.all().under(pile).from((pile, cutoff)) {
+    invariant every sample in samples { sample.at > turned_at }
+
     Record { at, event, .. } = Record.from_key(row.key())
-    if event is :reading(_, temperature) { samples.push(Sample { at, temperature }) }
+    if at > cutoff and event is :reading(_, temperature) {
+      samples.push(Sample { at, temperature })
+    }
   }
 
   credit.assess(samples, policy, now)

@@ -143,6 +143,7 @@ test "a duplicate of a delivered record isn't forwarded again" {
 fn is_allowed(make_edit: fn(edit State)) -> Bool {
   var before = with_batches(2)
   before.acknowledge(ack(7, 1, 1))
+  before.note_turn(2, 5)
 
   var after = copy before, tx = saved_state.fake_tx("", Moment.epoch())
   make_edit(edit after)
@@ -150,12 +151,14 @@ fn is_allowed(make_edit: fn(edit State)) -> Bool {
   tx.broken_rule is none
 }
 
-test "the rules refuse to drop an undelivered record, or to change or reuse a batch" {
+test "the rules refuse to drop an undelivered record, to change or reuse a batch, or to undo a turn" {
   other = Batch { epoch: 7, records: [hot(9)] }
   expect is_allowed(state => state.records.remove(hot(1).key()))
   expect not is_allowed(state => state.records.remove(hot(2).key()))
   expect not is_allowed(state => state.batches.put(each(1, 2, 3), other))
   expect not is_allowed(state => { state.last_batch_number = 1 })
+  expect not is_allowed(state => state.cutoffs.put(2, Cutoffs { turned_at: 4 }))
+  expect not is_allowed(state => state.cutoffs.remove(2))
 }
 
 // ## Making room
@@ -210,7 +213,7 @@ test "in a small store, no confirmed record is lost, and forgetting adds no cred
       }
       :lower_capacity => {
         capacity = 3
-        expect not state.shrink_toward(capacity)
+        while state.shrink_toward(capacity) {}
       }
     }
 
