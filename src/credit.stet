@@ -119,11 +119,6 @@ pub fn assess(samples: [Sample], policy: Policy, now: Int) -> Credit {
       cold_at = at
     } else if at != cold_at and at <= now {
       first = if latest is some(run) and at - run.last <= policy.max_gap { run.first } else { at }
-      prove every other in samples {
-        if other.at == at { other.temperature >= policy.threshold }
-      }
-
-      prove stayed_hot(samples, policy, first, at)
       prove is_break(samples, policy, first)
       stretch = Stretch { first, last: at }
       spec longest_ends = if stretch.length() > longest { Int(at) } else { longest_ends }

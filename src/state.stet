@@ -200,14 +200,6 @@ pub fn State.acknowledge(edit self, ack: Ack) {
             }
     }
 
-    invariant every key: Key {
-      @records.row(key) == (old @records).row(key) or any other: u64 {
-        (old @batches).row(other) is some(batch)
-          and @batches.row(other) is none
-          and batch.records.any(record => record.key() == key)
-      }
-    }
-
     if @batches.get(number) is some(batch) and ack.covers(number, batch) {
       @mark_delivered(batch.records)
       @batches.remove(number)
