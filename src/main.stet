@@ -21,7 +21,7 @@ type Span = Duration
   where 1 <= it.seconds() <= u32.max_value() and it == Duration.from_seconds(it.seconds()),
     "must be a whole number of seconds, from 1s to 136 years"
 
-type Capacity = Size where it >= 1, "must be at least 1"
+type Capacity = Int where it >= 1
 
 data Options is cli.Cli {
   listen: net.Address,  // where probes send their datagrams
@@ -42,7 +42,7 @@ fn Options.policy(self) -> Policy {
 }
 
 // The capacity may be lower than it was in the last run.
-fn shrink_to(capacity: Size) {
+fn shrink_to(capacity: Int) {
   loop {
     has_more = database.change(rules.no_caller(), (state, tx) => {
       tx.allow_when_full()

@@ -18,7 +18,7 @@ pub data Server {
   yard_key: keys.Key,
   collector_key: keys.Key,
   policy: Policy,
-  capacity: Size,
+  capacity: Int,
 }
 
 data Datagram { sender: net.Peer, bytes: List<u8> }
@@ -59,7 +59,7 @@ fn Server.reply(self, to: net.Peer, packet: [u8]) {
 }
 
 // Returns :stored only once the record is synced to disk.
-fn save(record: Record, capacity: Size) -> Outcome {
+fn save(record: Record, capacity: Int) -> Outcome {
   if database.state().has(record) { return :stored }
   database.change(
     rules.no_caller(),

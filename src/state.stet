@@ -85,7 +85,7 @@ pub fn State.has(self, record: Record) -> Bool { @records.has(record.key()) }
 
 // Stores a record, unless it's a duplicate. If there are already `capacity` records, it takes the
 // place of the oldest delivered one.
-pub fn State.add(edit self, record: Record, now: Int, capacity: Size) -> Outcome {
+pub fn State.add(edit self, record: Record, now: Int, capacity: Int) -> Outcome {
   spec is_new = (old @records).row(record.key()) is none
   spec is_timely = record.at <= now + max_clock_lead
 
@@ -132,7 +132,7 @@ fn State.forget_delivered(edit self, count: Int) -> Size {
 
 // Drops some of the delivered records that are over a capacity which has been lowered. Returns
 // whether there may be more to drop.
-pub fn State.shrink_toward(edit self, capacity: Size) -> Bool {
+pub fn State.shrink_toward(edit self, capacity: Int) -> Bool {
   excess = @records.size() - capacity
   excess > 0 and @forget_delivered(min(excess, max_forgotten_at_once)) > 0
 }
