@@ -215,6 +215,17 @@ test "a record from the future is refused until its time is near" {
   })
 }
 
+test "a new policy applies to the readings that are already stored" {
+  with_server(() => {
+    report_all([reading(490, tenths: 549), reading(510), reading(530)])
+    expect ask() == Answer { current: 20, longest: 20 }
+
+    send_sigterm()
+    start(flags.replace("55", "54.9").replace("3h", "40m").split(' ').map(word => copy word))
+    expect ask() == Answer { current: 40, longest: 40, is_met: true }
+  })
+}
+
 test "a policy that makes no sense is refused" {
   (good, bad) = each(("55", "5000"), ("55", "55.55"), ("3h", "0s"), ("1h", "1500ms"))
   scenarios.run(main, autostart: false, settings: both_keys, () => {
@@ -305,6 +316,14 @@ test "an ack counts only with the collector's key and the batch's epoch" {
     send_ack(batch.epoch ^ 1, [(1, 1)])
     expect next_batch(3s) == batch
     expect exchange("office", signed(collector_key, concat([[1], turn(0)]))).is_empty()
+  })
+}
+
+test "an ack may have 72 ranges" {
+  with_server(() => {
+    batch = forwarded(reading(0))
+    send_ack(batch.epoch, List.filled_by(72, i => (u64(143 - 2 * i), u64(143 - 2 * i))))
+    expect next_batch(10s) is none
   })
 }
 

@@ -52,3 +52,17 @@ test "only an ack needs the collector's key" {
   expect not needs_collector_key(concat([[1], reading_bytes]))
   expect not needs_collector_key([3, 0, 0, 1, 0, 0, 7]) and not needs_collector_key([])
 }
+
+test "no bytes make the parser panic, and a report has just one encoding" (
+  kind: u8,
+  rest: List<u8>,
+) {
+  packet = concat([[kind % 7], rest])
+  expect parse(packet) is not some(:report(_)) or packet.size == 12
+
+  if parse(concat([[1, kind % 3], rest.first_items(10)])) is some(:report(record)) {
+    var written = List<u8>()
+    put_record(edit written, record)
+    expect written == concat([[kind % 3], rest.first_items(10)])
+  }
+}
