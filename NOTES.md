@@ -1,7 +1,7 @@
 # Notes
 
 ## Open questions
-- **Does a pile that had its required time lose it by cooling?** The spec calls credit "unbroken time at heat", so a cold reading or a long silence takes it to zero. But the pathogens stay dead, so an answer also gives the longest stretch since the turn, and goes by that to say whether the requirement is met. Only a turn takes that away, or late news of a cold reading inside the stretch.
+- **Does a pile that had its required time lose it by cooling?** The spec calls credit "unbroken time at heat", so a cold reading or a long silence takes it to zero. But the pathogens stay dead, so an answer also gives the longest stretch since the turn, and goes by that to say whether the requirement is met. A turn takes that away, and so does late news of a cold reading inside the stretch, or dropping its readings to make room.
 - **What if a pile has several probes?** Any probe's cold reading breaks the stretch, and any probe's hot reading fills a gap. The server has no list of probes, so it doesn't notice that one has died while another still reports.
 - **Is an absurd temperature a fault?** The spec gives no range, so a broken probe that reports 3,000 degrees counts as hot.
 
@@ -10,7 +10,7 @@
 2. Only the batches that the collector hasn't acknowledged are sent again, and a batch never changes.
 3. Turning a pile restarts its credit from zero, by when things happened and not by when the messages came.
 4. Duplicate readings, cold spells and long silences never add credit.
-5. A pile gets credit for all the unbroken time at heat that its stored readings show.
+5. A pile gets credit for all the unbroken time at heat that its readings show, since it was turned or had a record dropped to make room.
 6. A stranger can't add a reading, report a turn or acknowledge a batch.
 
 ## Other rules
