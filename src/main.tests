@@ -37,20 +37,28 @@ fn with_server(more_flags: Str = "", scene: fn()) {
   })
 }
 
-fn record_bytes(kind: u8, pile: u16, minute: Int, probe: u16, tenths: Int) -> List<u8> {
+fn record_bytes(kind: u8, pile: u16, second: Int, probe: u16, tenths: Int) -> List<u8> {
   var bytes: List<u8> = [kind]
   bytes.put_be16(pile)
-  bytes.put_be32(u32(midnight + 60 * minute))
+  bytes.put_be32(u32(midnight + second))
   bytes.put_be16(probe)
   bytes.put_be16(u16.wrap(tenths))
   bytes
 }
 
-fn reading(minute: Int, tenths: Int = 600, pile: u16 = 1, probe: u16 = 1) -> List<u8> {
-  record_bytes(1, pile, minute, probe, tenths)
+fn reading(
+  minute: Int,
+  second: Int = 0,
+  tenths: Int = 600,
+  pile: u16 = 1,
+  probe: u16 = 1,
+) -> List<u8> {
+  record_bytes(1, pile, 60 * minute + second, probe, tenths)
 }
 
-fn turn(minute: Int, pile: u16 = 1) -> List<u8> { record_bytes(2, pile, minute, 0, 0) }
+fn turn(minute: Int, second: Int = 0, pile: u16 = 1) -> List<u8> {
+  record_bytes(2, pile, 60 * minute + second, 0, 0)
+}
 
 fn signed(key: Str, packet: [u8]) -> List<u8> {
   concat([packet, sha256.hmac(key, packet).to_send()])
@@ -82,10 +90,9 @@ fn report_all(records: [List<u8>]) {
   for record in records { expect report(record) == stored }
 }
 
-// The lengths are in minutes.
 data Answer {
-  current: Int,
-  longest: Int,
+  current: Duration,
+  longest: Duration,
   is_met: Bool = false,
   turned_at: Int = 0,
   forgotten_through: Int = 0,
@@ -98,9 +105,13 @@ fn ask(pile: u16 = 1) -> Answer {
   expect packet.starts_with(concat([[4], id_and_pile]))
   var fields = cursor.new(packet[7..])
   answer = Answer {
-    current: fields.be32() / 60,
-    longest: fields.be32() / 60,
-    is_met: fields.u8() == 1,
+    current: Duration.from_seconds(fields.be32()),
+    longest: Duration.from_seconds(fields.be32()),
+    is_met: match fields.u8() {
+      0 => false
+      1 => true
+      else => panic("`met` is neither 0 nor 1")
+    },
     turned_at: fields.be32(),
     forgotten_through: fields.be32(),
   }
@@ -186,20 +197,49 @@ test "a shutdown waits for a record that's being saved" {
 
 test "a pile earns credit, loses it to a late turn, and keeps what it has through a power cut" {
   with_server(() => {
-    expect ask() == Answer { current: 0, longest: 0 }
+    expect ask() == Answer { current: 0s, longest: 0s }
     report_all([reading(480), reading(300), reading(420, tenths: 550), reading(360, probe: 2)])
     report_all([reading(400, tenths: 200, pile: 2), turn(400, pile: 2)])
-    expect ask() == Answer { current: 180, longest: 180, is_met: true }
+    expect ask() == Answer { current: 180m, longest: 180m, is_met: true }
 
     report_all([turn(360), turn(10)])
     turned_at = midnight + 360 * 60
-    expect ask() == Answer { current: 60, longest: 60, turned_at }
+    expect ask() == Answer { current: 60m, longest: 60m, turned_at }
 
     power_loss()
     start([])
-    expect ask() == Answer { current: 60, longest: 60, turned_at }
+    expect ask() == Answer { current: 60m, longest: 60m, turned_at }
     move_clock(1h)
-    expect ask() == Answer { current: 0, longest: 60, turned_at }
+    expect ask() == Answer { current: 0s, longest: 60m, turned_at }
+  })
+}
+
+test "each pile has its own credit, turn and dropped records" {
+  with_server("--capacity 9", () => {
+    acknowledge(forwarded(reading(400, second: 7, pile: 256)))
+    report_all([reading(500, pile: 0), reading(530, second: 1, pile: 0)])
+    report_all([reading(505, pile: 256), reading(520, second: 59, pile: 256)])
+    report_all([reading(521, tenths: -10, pile: 256), turn(510, second: 30, pile: 65_535)])
+    report_all([510, 511, 535].map(minute => reading(minute, second: 30, pile: 65_535)))
+
+    expect ask(0) == Answer { current: 30m + 1s, longest: 30m + 1s }
+    expect ask(1) == Answer { current: 0s, longest: 0s }
+    expect ask(256)
+      == Answer { current: 0s, longest: 15m + 59s, forgotten_through: midnight + 400 * 60 + 7 }
+    expect ask(65_535) == Answer { current: 24m, longest: 24m, turned_at: midnight + 510 * 60 + 30 }
+  })
+}
+
+test "the required time and the longest gap are exact to the second" {
+  with_server(() => {
+    report_all([200, 260, 320].map(minute => reading(minute)))
+    report_all([reading(379, second: 59)])
+    expect ask() == Answer { current: 0s, longest: 3h - 1s }
+    report_all([reading(380)])
+    expect ask() == Answer { current: 0s, longest: 3h, is_met: true }
+
+    report_all([reading(440, pile: 2), reading(500, second: 1, pile: 2), reading(501, pile: 2)])
+    expect ask(2) == Answer { current: 59s, longest: 59s }
   })
 }
 
@@ -207,22 +247,22 @@ test "a record from the future is refused until its time is near" {
   with_server(() => {
     report_all([reading(500), reading(530)])
     expect report(turn(545)) == future
-    expect ask() == Answer { current: 30, longest: 30 }
+    expect ask() == Answer { current: 30m, longest: 30m }
 
     move_clock(4m)
     expect report(turn(545)) == stored
-    expect ask().longest == 0
+    expect ask().longest == 0s
   })
 }
 
 test "a new policy applies to the readings that are already stored" {
   with_server(() => {
     report_all([reading(490, tenths: 549), reading(510), reading(530)])
-    expect ask() == Answer { current: 20, longest: 20 }
+    expect ask() == Answer { current: 20m, longest: 20m }
 
     send_sigterm()
     start(flags.replace("55", "54.9").replace("3h", "40m").split(' ').map(word => copy word))
-    expect ask() == Answer { current: 40, longest: 40, is_met: true }
+    expect ask() == Answer { current: 40m, longest: 40m, is_met: true }
   })
 }
 
@@ -332,7 +372,7 @@ test "delivered readings still count for credit, and their duplicates aren't for
     for minute in [500, 530] { acknowledge(forwarded(reading(minute))) }
     report_all([reading(500), reading(530)])
     expect next_batch(10s) is none
-    expect ask() == Answer { current: 30, longest: 30 }
+    expect ask() == Answer { current: 30m, longest: 30m }
   })
 }
 
@@ -346,7 +386,7 @@ test "a full store refuses new records until the collector has taken some" {
 
     acknowledge(first)
     expect report(reading(530)) == stored
-    expect ask() == Answer { current: 20, longest: 20, forgotten_through: midnight + 500 * 60 }
+    expect ask() == Answer { current: 20m, longest: 20m, forgotten_through: midnight + 500 * 60 }
   })
 }
 
@@ -408,7 +448,7 @@ test "whatever fails, each confirmed record reaches the collector, and in just o
     office.collect(3s)
     expect office.records() == records.sorted()
     expect next_batch(5s) is none
-    expect ask() == Answer { current: 20, longest: 20, turned_at: midnight + 505 * 60 }
+    expect ask() == Answer { current: 20m, longest: 20m, turned_at: midnight + 505 * 60 }
   })
 }
 

@@ -5,27 +5,39 @@ const policy = Policy { threshold: 1, required: 3, max_gap: 2 }
 
 // With so few values, generated records often collide.
 type Small = u8 where it <= 12
-type Heat = cold | warm | hot | hotter
 
+table Heat | tenths: i16 {
+  frozen   | -1
+  cold     | 0
+  hot      | 1
+  hotter   | 256
+}
+
+// A report is about one pile, unless it's about a neighbor, whose rows are next to that pile's.
 type Report =
   | reading(at: Small, heat: Heat)
   | other_probe(at: Small, heat: Heat)
   | turn(Small)
-  | other_pile(at: Small, is_turn: Bool)
+  | neighbor(is_above: Bool, at: Small, heat: Heat?)
 
-fn Report.record(self) -> Record {
+fn Report.record(self, pile: Pile) -> Record {
   match self {
-    :reading(at, heat) => Record { pile: 1, at, event: :reading(1, i16(Int(heat))) }
-    :other_probe(at, heat) => Record { pile: 1, at, event: :reading(0, i16(Int(heat))) }
-    :turn(at) => Record { pile: 1, at, event: :turn }
-    :other_pile(at, true) => Record { pile: 0, at, event: :turn }
-    :other_pile(at, false) => Record { pile: 2, at, event: :reading(1, 0) }
+    :reading(at, heat) => Record { pile, at, event: :reading(1, heat.tenths) }
+    :other_probe(at, heat) => Record { pile, at, event: :reading(0, heat.tenths) }
+    :turn(at) => Record { pile, at, event: :turn }
+    :neighbor(is_above, at, heat) => Record {
+      pile: if is_above { pile +% 1 } else { pile -% 1 },
+      at,
+      event: if heat is some(known) { :reading(1, known.tenths) } else { :turn },
+    }
   }
 }
 
+fn with_neighbors(pile: Pile) -> [Pile; 3] { [pile -% 1, pile, pile +% 1] }
+
 // The spec's words, tried on every pair of seconds. It shares no code with the server.
-fn model_credit(records: [Record], now: Int) -> Credit {
-  mine = records.filter(record => record.pile == 1)
+fn model_credit(records: [Record], pile: Pile, now: Int) -> Credit {
+  mine = records.filter(record => record.pile == pile)
   var current: u32 = 0, longest: u32 = 0
   for first in 1..=now {
     for last in first..=now {
@@ -53,18 +65,21 @@ fn stayed_hot(records: [Record], first: Int, last: Int) -> Bool {
 
 test "credit matches the model, whatever the order of the reports" (
   reports: List<Report>,
+  middle: Pile,
   now: Small,
 ) {
-  records = reports.map(report => report.record())
+  records = reports.map(report => report.record(middle))
   var forward = State {}, backward_twice = State {}
   for record in records { expect forward.add(record, now, roomy) == :stored }
   for record in (records + records).reversed() {
     expect backward_twice.add(record, now, roomy) == :stored
   }
 
-  expected = model_credit(records, now)
-  expect forward.credit(1, policy, now) == expected
-  expect backward_twice.credit(1, policy, now) == expected
+  for pile in with_neighbors(middle) {
+    expected = model_credit(records, pile, now)
+    expect forward.credit(pile, policy, now) == expected
+    expect backward_twice.credit(pile, policy, now) == expected
+  }
 }
 
 test "a record comes back from its key" (record: Record) {
@@ -195,12 +210,13 @@ type Step = report(Report) | seal | arrive(Small) | lower_capacity
 
 test "in a small store, no confirmed record is lost, and forgetting adds no credit" (
   steps: List<Step>,
+  middle: Pile,
 ) {
   var state = State {}, capacity = 5, confirmed = List<Record>(), at_office = List<Record>()
   for step in steps {
     match step {
       :report(report) => {
-        record = report.record()
+        record = report.record(middle)
         if state.add(record, 12, capacity) == :stored { confirmed.push(record) }
       }
       :seal => state.seal_batch(7)
@@ -218,7 +234,9 @@ test "in a small store, no confirmed record is lost, and forgetting adds no cred
     }
 
     expect state.records.size() <= 5
-    expect state.credit(1, policy, 12).longest <= model_credit(confirmed, 12).longest
+    for pile in with_neighbors(middle) {
+      expect state.credit(pile, policy, 12).longest <= model_credit(confirmed, pile, 12).longest
+    }
   }
 
   state.seal_batch(7)
