@@ -149,6 +149,6 @@ proof fn order_is_transitive(samples: [Sample]) {
 }
 
 // Samples go by time, and those of one second from the coldest up.
-fn is_in_order(a: Sample, b: Sample) -> Bool {
+pub fn is_in_order(a: Sample, b: Sample) -> Bool {
   a.at < b.at or (a.at == b.at and a.temperature <= b.temperature)
 }

@@ -224,22 +224,171 @@ fn State.mark_delivered(edit self, records: [Record]) {
 
 pub fn State.cutoffs_of(self, pile: Pile) -> Cutoffs { @cutoffs.get(pile) else Cutoffs {} }
 
+// Whether this is the key of a stored reading of the pile.
+spec fn State.has_reading(self, pile: Pile, key: Key) -> Bool {
+  @records.row(key) is not none and key.0 == pile and not key.2
+}
+
+// Whether this time is later than the pile's turn, and than any record of it that was dropped.
+spec fn State.is_past_cutoffs(self, pile: Pile, at: Int) -> Bool {
+  at > @turned_at(pile) and at > @forgotten_through(pile)
+}
+
+spec fn State.turned_at(self, pile: Pile) -> Int { @cutoffs.row(pile)?.turned_at else 0 }
+
+spec fn State.forgotten_through(self, pile: Pile) -> Int {
+  @cutoffs.row(pile)?.forgotten_through else 0
+}
+
+// By what's stored, the pile was at heat from one of its readings to another: it hasn't been turned
+// since, none in that time was cold, and each was followed by a later one soon enough.
+spec fn State.shows_heat(self, pile: Pile, policy: Policy, first: Int, last: Int) -> Bool {
+  @is_past_cutoffs(pile, first)
+    and first <= last
+    and (any key: Key { @has_reading(pile, key) and key.1 == first })
+    and (any key: Key { @has_reading(pile, key) and key.1 == last })
+    and every key: Key {
+      if @has_reading(pile, key) {
+        (if first <= key.1 <= last { key.3 >= policy.threshold })
+          and (if first <= key.1 < last {
+            any next: Key {
+              @has_reading(pile, next) and key.1 < next.1 <= key.1 + policy.max_gap
+            }
+          })
+      }
+    }
+}
+
+// Since its reading at `last`, the pile hasn't been cold, or silent for too long.
+spec fn State.shows_no_break(self, pile: Pile, policy: Policy, last: Int, now: Int) -> Bool {
+  now - last <= policy.max_gap and every key: Key {
+    if @has_reading(pile, key) and key.1 > last { key.3 >= policy.threshold }
+  }
+}
+
 // Credit is never stored, so it can't depend on the order of the reports, or on an earlier policy.
 pub fn State.credit(self, pile: Pile, policy: Policy, now: Int) -> Credit {
+  // Credit is only given for time that this pile's stored readings show it stayed hot.
+  claim result.longest == 0 or any last: Int {
+    last <= now and @shows_heat(pile, policy, last - result.longest, last)
+  }
+
+  claim result.current == 0 or any last: Int {
+    last <= now
+      and @shows_heat(pile, policy, last - result.current, last)
+      and @shows_no_break(pile, policy, last, now)
+  }
+
+  // It's given for all of that time.
+  claim every first: Int, last: Int {
+    if last <= now and @shows_heat(pile, policy, first, last) {
+      last - first <= result.longest
+        and (if @shows_no_break(pile, policy, last, now) { last - first <= result.current })
+    }
+  }
+
+  claim result.is_met == (result.longest >= policy.required)
+
   // Whatever is stored, a pile's credit is less than the time since it was turned.
-  spec turned_at = @cutoffs.row(pile)?.turned_at else 0
-  claim every length in [result.current, result.longest] { length == 0 or length < now - turned_at }
+  claim every length in [result.current, result.longest] {
+    length == 0 or length < now - @turned_at(pile)
+  }
 
-  var samples = List<Sample>()
-  cutoff = @cutoffs_of(pile).latest()
-  for row in @records.all().under(pile).from((pile, cutoff)) {
-    invariant every sample in samples { sample.at > turned_at }
+  // Nor does it reach back across a dropped record, which may have been a cold reading.
+  claim every length in [result.current, result.longest] {
+    length == 0 or length < now - @forgotten_through(pile)
+  }
 
-    Record { at, event, .. } = Record.from_key(row.key())
-    if at > cutoff and event is :reading(_, temperature) {
-      samples.push(Sample { at, temperature })
+  samples = @samples_of(pile)
+  prove every first: Int, last: Int {
+    credit.stayed_hot(samples, policy, first, last) == @shows_heat(pile, policy, first, last)
+  } by {
+    same_heat(self, pile, samples, policy, first, last)
+  }
+
+  prove every last: Int {
+    if @is_past_cutoffs(pile, last) {
+      credit.is_still_hot(samples, policy, last, now) == @shows_no_break(pile, policy, last, now)
     }
   }
 
   credit.assess(samples, policy, now)
+}
+
+proof fn same_heat(
+  state: State,
+  pile: Pile,
+  samples: [Sample],
+  policy: Policy,
+  first: Int,
+  last: Int,
+) {
+  require state.has_samples(pile, samples)
+  claim if credit.stayed_hot(samples, policy, first, last) {
+    state.shows_heat(pile, policy, first, last)
+  }
+
+  claim if state.shows_heat(pile, policy, first, last) {
+    credit.stayed_hot(samples, policy, first, last)
+  }
+}
+
+// The samples are all of the pile's readings that are past its cutoffs, and no others.
+spec fn State.has_samples(self, pile: Pile, samples: [Sample]) -> Bool {
+  (every sample in samples {
+    @is_past_cutoffs(pile, sample.at) and any key: Key {
+      @has_reading(pile, key) and key.1 == sample.at and key.3 == sample.temperature
+    }
+  })
+    and every key: Key {
+      if @has_reading(pile, key) and @is_past_cutoffs(pile, key.1) {
+        samples.has(Sample { at: key.1, temperature: key.3 })
+      }
+    }
+}
+
+// This walks back from the newest row, since a proof can't tell where `from` would start.
+fn State.samples_of(self, pile: Pile) -> List<Sample> {
+  claim @has_samples(pile, result)
+  claim every i in 1..result.size { credit.is_in_order(result[i - 1], result[i]) }
+
+  spec var previous: Key = (pile, 0, false, 0, 0)  // the key of the last sample
+  var samples = List<Sample>()
+  cutoff = @cutoffs_of(pile).latest()
+  for row in @records.all().under(pile).reversed() {
+    invariant every sample in samples {
+      sample.at > cutoff and any key: Key {
+        @has_reading(pile, key) and key.1 == sample.at and key.3 == sample.temperature
+      }
+    }
+
+    invariant every key: Key {
+      if @has_reading(pile, key) {
+        _rest.rows_left().get(key) is not none
+          or samples.has(Sample { at: key.1, temperature: key.3 })
+      }
+    }
+
+    invariant every i in 1..samples.size { credit.is_in_order(samples[i], samples[i - 1]) }
+    invariant samples.size == 0
+      or (not previous.2
+        and samples[samples.size - 1] == Sample { at: previous.1, temperature: previous.3 }
+        and previous.0 == pile)
+    invariant every key: Key {
+      if samples.size > 0 and _rest.rows_left().get(key) is not none { key < previous }
+    }
+
+    key = row.key()
+    prove key.0 == pile and @records.row(key) is not none
+    Record { at, event, .. } = Record.from_key(key)
+    if at <= cutoff { break }
+    if event is :reading(_, temperature) {
+      prove @has_reading(pile, key) and key.1 == at and key.3 == temperature
+      spec previous = key
+      samples.push(Sample { at, temperature })
+    }
+  }
+
+  samples.reverse()
+  samples
 }
