@@ -20,6 +20,9 @@ pub fn Record.from_key(key: Key) -> Record {
 }
 
 pub fn Record.key(self) -> Key {
+  // No two records share a key, so none is taken for a duplicate of another.
+  claim Record.from_key(result) == self
+
   match @event {
     :reading(probe, temperature) => (@pile, @at, false, temperature, probe)
     :turn => (@pile, @at, true, 0, 0)

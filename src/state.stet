@@ -76,7 +76,49 @@ pub State is saved_state.Stored {
     )
     kept_cutoffs = tx.keeps_rule("a late report never undoes a turn", cutoffs_advance)
     proved require kept_cutoffs
+
+    cutoffs_keep_up = after.records.all_changes(before.records, (key, _, now) => {
+      (pile, at, is_turn, _, _) = key
+      match now {
+        none => after.cutoffs_of(pile).forgotten_through >= at
+        some(:waiting) if is_turn => after.cutoffs_of(pile).turned_at >= at
+        else => true
+      }
+    })
+
+    kept_up = tx.keeps_rule("credit never runs across a turn or a dropped record", cutoffs_keep_up)
+    proved require kept_up
+
+    // This reads whole tables, so it's only proved, and never runs.
+    if not tx.skips_proof {
+      proved require forgets_exactly(before, after)
+    }
   }
+}
+
+spec fn State.turned_at(self, pile: Pile) -> Int { @cutoffs.row(pile)?.turned_at else 0 }
+
+spec fn State.forgotten_through(self, pile: Pile) -> Int {
+  @cutoffs.row(pile)?.forgotten_through else 0
+}
+
+spec fn is_dropped(before: State, after: State, key: Key) -> Bool {
+  before.records.row(key) is not none and after.records.row(key) is none
+}
+
+// Each pile's `forgotten_through` has moved up to its latest dropped record, and no further.
+spec fn forgets_exactly(before: State, after: State) -> Bool {
+  (every key: Key {
+    if is_dropped(before, after, key) { after.forgotten_through(key.0) >= key.1 }
+  })
+    and every pile: Pile {
+      after.forgotten_through(pile) >= before.forgotten_through(pile)
+        and (after.forgotten_through(pile) == before.forgotten_through(pile) or any key: Key {
+          is_dropped(before, after, key)
+            and key.0 == pile
+            and key.1 == after.forgotten_through(pile)
+        })
+    }
 }
 
 pub fn State.has(self, record: Record) -> Bool { @records.has(record.key()) }
@@ -93,8 +135,38 @@ pub fn State.add(edit self, record: Record, now: Int, capacity: Int) -> Outcome 
   claim (result is :stored) == (@records.row(record.key()) is not none)
   claim if is_new and result is :stored { @records.row(record.key()) == :waiting }
   claim if is_timely and (old @records).size() < capacity { result is :stored }
-  claim if is_new and is_timely and record.event is :turn {
-    (@cutoffs.row(record.pile)?.turned_at else 0) >= record.at
+
+  // It's refused only for the reason that's given, and a duplicate changes nothing.
+  claim (result is :future) == (is_new and not is_timely)
+  claim result is not :try_again
+  claim if result is :full {
+    every key: Key { (old @records).row(key) != :delivered }
+  }
+
+  claim if not is_new or not is_timely { identical(self, old self) }
+
+  // A turn moves its own pile's `turned_at` up to its own time, and nothing else moves that.
+  claim every pile: Pile {
+    @turned_at(pile)
+      == if is_new and is_timely and record.event is :turn and pile == record.pile {
+        max((old self).turned_at(pile), record.at)
+      } else {
+        (old self).turned_at(pile)
+      }
+  }
+
+  // No other record is added, and one is dropped only if its place is needed.
+  claim every key: Key {
+    key == record.key()
+      or @records.row(key) == (old @records).row(key)
+      or is_dropped(old self, self, key)
+  }
+
+  claim @records.size()
+    == (old @records).size()
+      + if is_new and result is :stored and (old @records).size() < capacity { 1 } else { 0 }
+  claim if result is not :stored or (old @records).size() < capacity {
+    every key: Key { not is_dropped(old self, self, key) }
   }
 
   if @has(record) { return :stored }
@@ -116,8 +188,30 @@ fn State.note_turn(edit self, pile: Pile, at: Time) {
 
 // Drops up to `count` of the oldest delivered records, and returns how many it dropped.
 fn State.forget_delivered(edit self, count: Int) -> Size {
+  claim forgets_exactly(old self, self)
+  claim (old @records).size() - @records.size() <= result <= max(count, 0)
+  claim if result > 0 { @records.size() < (old @records).size() }
+  claim if count > 0 and result == 0 {
+    every key: Key { (old @records).row(key) != :delivered }
+  }
+
+  claim if result == 0 { identical(self, old self) }
+  claim every pile: Pile { @turned_at(pile) == (old self).turned_at(pile) }
+  claim every key: Key {
+    @records.row(key) == (old @records).row(key)
+      or ((old @records).row(key) == :delivered and @records.row(key) is none)
+  }
+
   keys = @oldest(:delivered, count)
-  for key in keys {
+  for done, key in keys {
+    invariant forgets_exactly(old self, self)
+    invariant if done == 0 { identical(self, old self) }
+    invariant every other: Key {
+      @records.row(other) == if keys[..done].has(other) { none } else { (old @records).row(other) }
+    }
+
+    invariant min(done, 1) <= (old @records).size() - @records.size() <= done
+
     Record { pile, at, .. } = Record.from_key(key)
     cutoffs = @cutoffs_of(pile)
     if at > cutoffs.forgotten_through {
@@ -133,6 +227,11 @@ fn State.forget_delivered(edit self, count: Int) -> Size {
 // Drops some of the delivered records that are over a capacity which has been lowered. Returns
 // whether there may be more to drop.
 pub fn State.shrink_toward(edit self, capacity: Int) -> Bool {
+  // It goes on until the capacity is met or nothing more can go, and no further.
+  claim @records.size() >= min((old @records).size(), capacity)
+  claim result or @records.size() <= capacity or every key: Key { @records.row(key) != :delivered }
+  claim every pile: Pile { @turned_at(pile) == (old self).turned_at(pile) }
+
   excess = @records.size() - capacity
   excess > 0 and @forget_delivered(min(excess, max_forgotten_at_once)) > 0
 }
@@ -141,6 +240,14 @@ pub fn State.shrink_toward(edit self, capacity: Int) -> Bool {
 
 // Returns up to `count` of the oldest records at a stage.
 fn State.oldest(self, stage: Stage, count: Int) -> List<Key> {
+  claim result.size <= max(count, 0)
+  claim every key in result { @records.row(key) == stage }
+  claim every key: Key {
+    if @records.row(key) == stage {
+      result.has(key) or result.size >= min(count, max_forgotten_at_once)
+    }
+  }
+
   @records.all_by(it => it.by_stage).under(stage.name).limit(count).keys()
 }
 
@@ -222,7 +329,12 @@ fn State.mark_delivered(edit self, records: [Record]) {
 
 // ## Credit
 
-pub fn State.cutoffs_of(self, pile: Pile) -> Cutoffs { @cutoffs.get(pile) else Cutoffs {} }
+pub fn State.cutoffs_of(self, pile: Pile) -> Cutoffs {
+  claim result.turned_at == @turned_at(pile)
+    and result.forgotten_through == @forgotten_through(pile)
+
+  @cutoffs.get(pile) else Cutoffs {}
+}
 
 // Whether this is the key of a stored reading of the pile.
 spec fn State.has_reading(self, pile: Pile, key: Key) -> Bool {
@@ -232,12 +344,6 @@ spec fn State.has_reading(self, pile: Pile, key: Key) -> Bool {
 // Whether this time is later than the pile's turn, and than any record of it that was dropped.
 spec fn State.is_past_cutoffs(self, pile: Pile, at: Int) -> Bool {
   at > @turned_at(pile) and at > @forgotten_through(pile)
-}
-
-spec fn State.turned_at(self, pile: Pile) -> Int { @cutoffs.row(pile)?.turned_at else 0 }
-
-spec fn State.forgotten_through(self, pile: Pile) -> Int {
-  @cutoffs.row(pile)?.forgotten_through else 0
 }
 
 // By what's stored, the pile was at heat from one of its readings to another: it hasn't been turned
@@ -313,6 +419,59 @@ pub fn State.credit(self, pile: Pile, policy: Policy, now: Int) -> Credit {
   }
 
   credit.assess(samples, policy, now)
+}
+
+// Whatever else a change does, such as dropping records to make room, or storing a duplicate, a
+// turn or a cold reading, a pile's credit goes up only if it has a hot reading that it didn't have.
+pub proof fn only_heat_adds_credit(
+  before: State,
+  after: State,
+  pile: Pile,
+  policy: Policy,
+  now: Int,
+) {
+  // `State.rules` proves these two of every change.
+  require forgets_exactly(before, after), after.turned_at(pile) >= before.turned_at(pile)
+  require every key: Key {
+    if after.has_reading(pile, key) and key.3 >= policy.threshold { before.has_reading(pile, key) }
+  }
+
+  claim after.credit(pile, policy, now).longest <= before.credit(pile, policy, now).longest
+  claim after.credit(pile, policy, now).current <= before.credit(pile, policy, now).current
+
+  prove every key: Key {
+    if before.has_reading(pile, key) and after.is_past_cutoffs(pile, key.1) {
+      after.has_reading(pile, key)
+    }
+  }
+
+  prove every first: Int, last: Int {
+    if after.shows_heat(pile, policy, first, last) { before.shows_heat(pile, policy, first, last) }
+  } by {
+    prove every key: Key {
+      if before.has_reading(pile, key) and first <= key.1 <= last { after.has_reading(pile, key) }
+    }
+
+    prove every key: Key {
+      if after.has_reading(pile, key) and first <= key.1 <= last { before.has_reading(pile, key) }
+    }
+
+    prove every key: Key {
+      if before.has_reading(pile, key) and first <= key.1 < last {
+        any next: Key {
+          after.has_reading(pile, next)
+            and key.1 < next.1 <= key.1 + policy.max_gap
+            and next.1 <= last
+        }
+      }
+    }
+  }
+
+  prove every last: Int {
+    if after.is_past_cutoffs(pile, last) and after.shows_no_break(pile, policy, last, now) {
+      before.shows_no_break(pile, policy, last, now)
+    }
+  }
 }
 
 proof fn same_heat(

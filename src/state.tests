@@ -166,14 +166,30 @@ fn is_allowed(make_edit: fn(edit State)) -> Bool {
   tx.broken_rule is none
 }
 
+// Drops a record properly, except that it doesn't ask whether the record was delivered.
+fn State.drop(edit self, record: Record) {
+  @records.remove(record.key())
+  @cutoffs.put(record.pile, Cutoffs { forgotten_through: record.at })
+}
+
 test "the rules refuse to drop an undelivered record, to change or reuse a batch, or to undo a turn" {
   other = Batch { epoch: 7, records: [hot(9)] }
-  expect is_allowed(state => state.records.remove(hot(1).key()))
-  expect not is_allowed(state => state.records.remove(hot(2).key()))
+  expect is_allowed(state => state.drop(hot(1)))
+  expect not is_allowed(state => state.drop(hot(2)))
   expect not is_allowed(state => state.batches.put(each(1, 2, 3), other))
   expect not is_allowed(state => { state.last_batch_number = 1 })
   expect not is_allowed(state => state.cutoffs.put(2, Cutoffs { turned_at: 4 }))
   expect not is_allowed(state => state.cutoffs.remove(2))
+}
+
+test "the rules refuse to drop a record, or to store a turn, without moving the pile's cutoff" {
+  expect not is_allowed(state => state.records.remove(hot(1).key()))
+  expect is_allowed(
+    state => state.records.put(Record { pile: 2, at: 5, event: :turn }.key(), :waiting)
+  )
+  expect not is_allowed(
+    state => state.records.put(Record { pile: 2, at: 6, event: :turn }.key(), :waiting)
+  )
 }
 
 // ## Making room
