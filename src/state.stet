@@ -253,45 +253,92 @@ fn State.oldest(self, stage: Stage, count: Int) -> List<Key> {
 
 // Returns how many records a new batch would get, which is 0 while the window is full.
 pub fn State.next_batch_size(self) -> Size {
+  claim (result > 0)
+    == (@batches.size() < window and any key: Key { @records.row(key) == :waiting })
+
   if @batches.size() >= window { 0 } else { @oldest(:waiting, record.max_batch_size).size }
 }
 
 // Puts the oldest waiting records in a new batch, if there are any and the window has room.
 pub fn State.seal_batch(edit self, epoch: u64) {
+  spec number = old @last_batch_number + 1
+  spec is_due = (old @batches).size() < window
+    and any key: Key { (old @records).row(key) == :waiting }
+
+  // It makes one batch if it can, and otherwise changes nothing.
+  claim if is_due {
+    @last_batch_number == number
+      and @batches.row(@last_batch_number)?.epoch == epoch
+      and (old @batches).row(@last_batch_number) is none
+      and @batches.differs_only_at(old @batches, @last_batch_number)
+  } else {
+    identical(self, old self)
+  }
+
   // A record stops waiting only by going into the new batch.
   claim every key: Key {
     @records.row(key) == (old @records).row(key)
-      or (@records.row(key) == :batched
+      or ((old @records).row(key) == :waiting
+        and @records.row(key) == :batched
         and @batches.row(@last_batch_number) is some(batch)
         and batch.records.has(Record.from_key(key)))
   }
 
-  keys = @oldest(:waiting, @next_batch_size())
-  if keys.is_empty() { return }
-  for key in keys { @records.put(key, :batched) }
+  // The batch has no other records, and leaves one waiting only if it's full.
+  claim if is_due and @batches.row(@last_batch_number) is some(batch) {
+    (every record in batch.records {
+      any key: Key {
+        record == Record.from_key(key)
+          and (old @records).row(key) == :waiting
+          and @records.row(key) == :batched
+      }
+    })
+      and (batch.records.size == record.max_batch_size
+        or every key: Key { @records.row(key) != :waiting })
+  }
+
+  if @next_batch_size() == 0 { return }
+  keys = @oldest(:waiting, record.max_batch_size)
+  for done, key in keys {
+    invariant every other: Key {
+      @records.row(other)
+        == if keys[..done].has(other) { some(Stage.batched) } else { (old @records).row(other) }
+    }
+
+    @records.put(key, :batched)
+  }
 
   @last_batch_number += 1
   @batches.insert(@last_batch_number, Batch { epoch, records: keys.map(Record.from_key) })
 }
 
+spec fn State.is_in_batch(self, key: Key, number: u64) -> Bool {
+  @batches.row(number) is some(batch) and batch.records.any(record => record.key() == key)
+}
+
+spec fn State.is_named_by(self, ack: Ack, number: u64) -> Bool {
+  @batches.row(number)?.epoch == ack.epoch
+    and ack.ranges.any(range => range.first <= number <= range.last)
+}
+
 // An ack may be late or repeated, so it's no fault if it names batches that aren't here.
 pub fn State.acknowledge(edit self, ack: Ack) {
-  // Just the batches that the ack names are dropped.
+  // Just the batches that the ack names are dropped, and the rest stay as they were.
   claim every number: u64 {
-    if (old @batches).row(number) is some(batch) {
-      (@batches.row(number) is none)
-        == (batch.epoch == ack.epoch
-          and ack.ranges.any(range => range.first <= number <= range.last))
-    }
+    @batches.row(number)
+      == if (old self).is_named_by(ack, number) { none } else { (old @batches).row(number) }
   }
 
-  // No record counts as delivered unless it was in one of them.
+  // Every record in them is marked as delivered, and no other record changes.
   claim every key: Key {
-    @records.row(key) == (old @records).row(key) or any number: u64 {
-      (old @batches).row(number) is some(batch)
-        and @batches.row(number) is none
-        and batch.records.any(record => record.key() == key)
-    }
+    @records.row(key)
+      == if any number: u64 {
+        (old self).is_named_by(ack, number) and (old self).is_in_batch(key, number)
+      } {
+        some(Stage.delivered)
+      } else {
+        (old @records).row(key)
+      }
   }
 
   numbers = @batches.all().keys()
@@ -305,6 +352,17 @@ pub fn State.acknowledge(edit self, ack: Ack) {
             } else {
               (old @batches).row(other)
             }
+    }
+
+    invariant every key: Key {
+      @records.row(key)
+        == if any other: u64 {
+          @batches.row(other) is none and (old self).is_in_batch(key, other)
+        } {
+          some(Stage.delivered)
+        } else {
+          (old @records).row(key)
+        }
     }
 
     if @batches.get(number) is some(batch) and ack.covers(number, batch) {
