@@ -89,9 +89,90 @@ pub State is saved_state.Stored {
     kept_up = tx.keeps_rule("credit never runs across a turn or a dropped record", cutoffs_keep_up)
     proved require kept_up
 
-    // This reads whole tables, so it's only proved, and never runs.
+    // These read whole tables, so they're only proved, and never run.
     if not tx.skips_proof {
       proved require forgets_exactly(before, after)
+      proved require if before.is_valid() { after.is_valid() }
+      proved require if before.is_valid() { moves_forward(before, after) }
+    }
+  }
+}
+
+// What's true of every state that the server can reach.
+spec fn State.is_valid(self) -> Bool {
+  @has_only_records()
+    and @strands_nothing()
+    and @resends_nothing()
+    and @knows_its_turns()
+    and every number: u64 {
+      @batches.row(number) is none or 1 <= number <= @last_batch_number
+    }
+}
+
+pub proof fn new_state_is_valid() { claim State {}.is_valid() }
+
+// Once there's no batch left to send or to make, every record has been delivered.
+pub proof fn an_idle_server_owes_nothing(state: State, record: Record) {
+  require state.is_valid(), state.batches.size() == 0, state.next_batch_size() == 0
+
+  claim state.records.row(record.key()) is some(:delivered) | none
+}
+
+// No stretch at heat that gets credit begins before a stored turn, whichever was reported first.
+pub proof fn a_turn_restarts_credit(state: State, turn: Record, policy: Policy, now: Int) {
+  require state.is_valid(), turn.event is :turn, state.has(turn)
+
+  spec answer = state.credit(turn.pile, policy, now)
+  claim every length in [answer.current, answer.longest] { length == 0 or length < now - turn.at }
+}
+
+// Each row is a record's, so that record's ack will find it.
+spec fn State.has_only_records(self) -> Bool {
+  every key: Key {
+    @records.row(key) is none or Record.from_key(key).key() == key
+  }
+}
+
+// A record that has stopped waiting and isn't delivered is in an unacknowledged batch.
+spec fn State.strands_nothing(self) -> Bool {
+  every key: Key {
+    if @records.row(key) == :batched {
+      any number: u64 { @is_in_batch(key, number) }
+    }
+  }
+}
+
+// An unacknowledged batch has no record that's waiting, delivered or in another batch.
+spec fn State.resends_nothing(self) -> Bool {
+  (every key: Key, number: u64 {
+    if @is_in_batch(key, number) { @records.row(key) == :batched }
+  })
+    and every key: Key, number: u64, other: u64 {
+      if @is_in_batch(key, number) and @is_in_batch(key, other) { number == other }
+    }
+}
+
+// No stored turn is later than its pile's `turned_at`.
+spec fn State.knows_its_turns(self) -> Bool {
+  every key: Key {
+    if key.2 and @records.row(key) is not none { @turned_at(key.0) >= key.1 }
+  }
+}
+
+// A record is marked as delivered just when its batch is dropped, and never goes back a stage.
+spec fn moves_forward(before: State, after: State) -> Bool {
+  every key: Key {
+    if any number: u64 {
+      before.is_in_batch(key, number) and after.batches.row(number) is none
+    } {
+      after.records.row(key) == :delivered
+    } else {
+      match before.records.row(key) {
+        none => after.records.row(key) != :delivered
+        some(:waiting) => after.records.row(key) is some(:waiting | :batched)
+        some(:batched) => after.records.row(key) == :batched
+        some(:delivered) => after.records.row(key) is some(:delivered) | none
+      }
     }
   }
 }
@@ -135,6 +216,8 @@ pub fn State.add(edit self, record: Record, now: Int, capacity: Int) -> Outcome 
   claim (result is :stored) == (@records.row(record.key()) is not none)
   claim if is_new and result is :stored { @records.row(record.key()) == :waiting }
   claim if is_timely and (old @records).size() < capacity { result is :stored }
+
+  claim if (old self).is_valid() { @is_valid() }
 
   // It's refused only for the reason that's given, and a duplicate changes nothing.
   claim (result is :future) == (is_new and not is_timely)
@@ -227,6 +310,8 @@ fn State.forget_delivered(edit self, count: Int) -> Size {
 // Drops some of the delivered records that are over a capacity which has been lowered. Returns
 // whether there may be more to drop.
 pub fn State.shrink_toward(edit self, capacity: Int) -> Bool {
+  claim if (old self).is_valid() { @is_valid() }
+
   // It goes on until the capacity is met or nothing more can go, and no further.
   claim @records.size() >= min((old @records).size(), capacity)
   claim result or @records.size() <= capacity or every key: Key { @records.row(key) != :delivered }
@@ -264,6 +349,8 @@ pub fn State.seal_batch(edit self, epoch: u64) {
   spec number = old @last_batch_number + 1
   spec is_due = (old @batches).size() < window
     and any key: Key { (old @records).row(key) == :waiting }
+
+  claim if (old self).is_valid() { @is_valid() }
 
   // It makes one batch if it can, and otherwise changes nothing.
   claim if is_due {
@@ -323,6 +410,8 @@ spec fn State.is_named_by(self, ack: Ack, number: u64) -> Bool {
 
 // An ack may be late or repeated, so it's no fault if it names batches that aren't here.
 pub fn State.acknowledge(edit self, ack: Ack) {
+  claim if (old self).is_valid() { @is_valid() }
+
   // Just the batches that the ack names are dropped, and the rest stay as they were.
   claim every number: u64 {
     @batches.row(number)
