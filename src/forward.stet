@@ -4,7 +4,6 @@ import keys
 import net
 import settings
 import tasks
-import server/rules
 import ./packets
 import ./signing
 import ./state { database }
@@ -39,7 +38,7 @@ pub fn run(socket: net.Socket, collector: Collector) {
 fn seal_batches(epoch: u64) {
   if database.state().next_batch_size() == 0 { return }
   tasks.uncanceled(state.save_timeout, () => {
-    database.change(rules.no_caller(), (state, tx) => {
+    state.change((state, tx) => {
       tx.allow_when_full()
       while state.next_batch_size() > 0 { state.seal_batch(epoch) }
     })

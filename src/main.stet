@@ -7,13 +7,15 @@ import serving
 import settings
 import system
 import tasks
-import server/rules
 import server/saved_state
 import ./credit { Policy }
 import ./forward { Collector }
 import ./serve { Server }
 import ./signing
 import ./state { database }
+
+// Every change goes through one of these two, so none but an ack can drop a batch.
+claim never uses saved_state.Database.change except [state.change, state.save_ack]
 
 type Celsius = Decimal(1) where i16.of(it.units) is not none, "must be from -3276.8 to 3276.7"
 
@@ -44,7 +46,7 @@ fn Options.policy(self) -> Policy {
 // The capacity may be lower than it was in the last run.
 fn shrink_to(capacity: Int) {
   loop {
-    has_more = database.change(rules.no_caller(), (state, tx) => {
+    has_more = state.change((state, tx) => {
       tx.allow_when_full()
       state.shrink_toward(capacity)
     })

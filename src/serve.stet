@@ -3,7 +3,6 @@ import cores
 import keys
 import net
 import tasks
-import server/rules
 import ./credit { Policy }
 import ./packets { Query }
 import ./record { Ack, Outcome, Record }
@@ -61,22 +60,14 @@ fn Server.reply(self, to: net.Peer, packet: [u8]) {
 // Returns :stored only once the record is synced to disk.
 fn save(record: Record, capacity: Int) -> Outcome {
   if database.state().has(record) { return :stored }
-  database.change(
-    rules.no_caller(),
-    (state, tx) => state.add(record, tx.now.seconds(), capacity),
-  ) catch e {
+  state.change((state, tx) => state.add(record, tx.now.seconds(), capacity)) catch e {
     if e.status == 507 { :full } else { :try_again }
   }
 }
 
 // If this isn't saved, the batches are sent again, and the collector acknowledges them again.
 fn acknowledge(ack: Ack) {
-  database.change(rules.no_caller(), (state, tx) => {
-    tx.allow_when_full()
-    state.acknowledge(ack)
-  }) catch e {
-    Log.line("can't save an ack: {e}")
-  }
+  state.save_ack(ack) catch e { Log.line("can't save an ack: {e}") }
 }
 
 // A pile may have many readings, so other datagrams are handled while they're read. Returns none if

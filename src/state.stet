@@ -1,4 +1,5 @@
 // The stored data, and the rules that every change to it has to follow.
+import server/rules
 import server/saved_state
 import server/store
 import ./credit { Credit, Policy, Sample }
@@ -46,6 +47,35 @@ pub const database = saved_state.Database<State>.new()
 
 // A change that has begun gets this long to finish, even during a shutdown.
 pub const save_timeout = 10s
+
+// Saves any change but an ack, and returns once it's synced to disk.
+pub fn change<T: Copy + Owned>(make_edit: saved_state.Edit<State, T>) -> T {
+  database.change(
+    rules.no_caller(),
+    (state, tx) => edit_keeping_batches(edit state, edit tx, make_edit),
+  )
+}
+
+fn edit_keeping_batches<T: Copy + Owned>(
+  edit state: State,
+  edit tx: saved_state.Tx,
+  make_edit: saved_state.Edit<State, T>,
+) -> T {
+  // Only an ack drops a batch. This isn't in `State.rules`, which can't see what made a change.
+  claim every number: u64 {
+    (old state).batches.row(number) is none or state.batches.row(number) is not none
+  }
+
+  make_edit(edit state, edit tx)
+}
+
+// This is the only way that a batch is dropped, and so that a record is marked as delivered.
+pub fn save_ack(ack: Ack) {
+  database.change(rules.no_caller(), (state, tx) => {
+    tx.allow_when_full()
+    state.acknowledge(ack)
+  })
+}
 
 pub State is saved_state.Stored {
   // This runs after every change, and nothing is saved if a rule is broken.
@@ -409,7 +439,7 @@ spec fn State.is_named_by(self, ack: Ack, number: u64) -> Bool {
 }
 
 // An ack may be late or repeated, so it's no fault if it names batches that aren't here.
-pub fn State.acknowledge(edit self, ack: Ack) {
+fn State.acknowledge(edit self, ack: Ack) {
   claim if (old self).is_valid() { @is_valid() }
 
   // Just the batches that the ack names are dropped, and the rest stay as they were.
