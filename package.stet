@@ -6,4 +6,4 @@ limits src/main.stet
   may read $BACKUP_SENT
   may edit $--data, data
   may connect to $--collector
-  nobody may use saved_state.Tx.skip_proof
+  nobody may use saved_state.Tx.skip_proof, saved_state.Tx.rollback, saved_state.Tx.dry_run

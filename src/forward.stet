@@ -4,9 +4,10 @@ import keys
 import net
 import settings
 import tasks
+import server/saved_state
 import ./packets
 import ./signing
-import ./state { database }
+import ./state { State, database }
 
 // The records that arrive during one pause go out together, and it sets the pace of a backlog.
 const pause = 1s
@@ -64,6 +65,12 @@ fn send_due_batches(socket: net.Socket, collector: Collector, edit retries: Map<
 
 // A batch that can't be sent is treated as lost on the way.
 fn send_batch(socket: net.Socket, collector: Collector, number: u64) {
+  // What's sent is the batch that's on disk under that number, and hasn't been acknowledged.
+  claim before packets.batch(labeled, contents) {
+    last saved_state.Database<State>.state() returned synced
+      and synced.batches.row(labeled) == contents
+  }
+
   // An ack may have come while an earlier batch was being sent.
   batch = database.state().batches.get(number) else return
   datagram = signing.sign(collector.key, packets.batch(number, batch)) else return

@@ -17,6 +17,14 @@ import ./state { database }
 // Every change goes through one of these two, so none but an ack can drop a batch.
 claim never uses saved_state.Database.change except [state.change, state.save_ack]
 
+// A record or an ack gets in only by a datagram, and `Server.handle` checks its signature.
+claim never uses state.State.add except [serve.save]
+claim never uses serve.save except [serve.Server.handle]
+claim never uses state.save_ack except [serve.Server.handle]
+
+// `send_batch` sees that a batch is still unacknowledged.
+claim never uses Udp.send except [forward.send_batch]
+
 type Celsius = Decimal(1) where i16.of(it.units) is not none, "must be from -3276.8 to 3276.7"
 
 type Span = Duration

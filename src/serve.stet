@@ -3,11 +3,12 @@ import cores
 import keys
 import net
 import tasks
+import server/saved_state
 import ./credit { Policy }
 import ./packets { Query }
 import ./record { Ack, Outcome, Record }
 import ./signing
-import ./state { database }
+import ./state { State, database }
 
 // Reports that are handled together share a sync. Further ones wait in the socket's buffer.
 const max_datagrams_at_once = 256
@@ -42,12 +43,30 @@ fn next_datagram(socket: net.Socket) -> tasks.Next<Datagram> {
 }
 
 fn Server.handle(self, datagram: Datagram) {
+  // What's saved is just what this datagram says, and only if it's signed with the right key.
+  claim before save(record, _) { was_signed(datagram.bytes, @yard_key, :report(record)) }
+  claim before state.save_ack(ack) { was_signed(datagram.bytes, @collector_key, :ack(ack)) }
+
+  // A receipt says what became of its own record.
+  claim before packets.receipt(record, outcome) {
+    any save(saved, _) returned was { saved == record and was == outcome }
+  }
+
   key = if packets.needs_collector_key(datagram.bytes) { @collector_key } else { @yard_key }
   packet = signing.verify(key, datagram.bytes) else return
   match packets.parse(packet) else return {
     :report(record) => @reply(datagram.sender, packets.receipt(record, save(record, @capacity)))
     :query(query) => @reply(datagram.sender, @answer(query) else return)
     :ack(ack) => acknowledge(ack)
+  }
+}
+
+spec fn was_signed(datagram: [u8], key: keys.Key, request: packets.Request) -> Bool {
+  any signing.verify(used, bytes) returned verified {
+    identical(used, key)
+      and bytes == datagram
+      and verified is some(packet)
+      and packets.parse(packet) == request
   }
 }
 
@@ -59,8 +78,17 @@ fn Server.reply(self, to: net.Peer, packet: [u8]) {
 
 // Returns :stored only once the record is synced to disk.
 fn save(record: Record, capacity: Int) -> Outcome {
+  claim if result is :stored {
+    (any saved_state.Database<State>.state() returned synced { synced.has(record) })
+      or any state.change<Outcome>(_) returned outcome { outcome is :stored }
+  }
+
   if database.state().has(record) { return :stored }
-  state.change((state, tx) => state.add(record, tx.now.seconds(), capacity)) catch e {
+  state.change((state, tx) => {
+    claim if succeeds and result is :stored { state.has(record) }
+
+    state.add(record, tx.now.seconds(), capacity)
+  }) catch e {
     if e.status == 507 { :full } else { :try_again }
   }
 }
@@ -73,6 +101,16 @@ fn acknowledge(ack: Ack) {
 // A pile may have many readings, so other datagrams are handled while they're read. Returns none if
 // the server is too busy.
 fn Server.answer(self, query: Query) -> List<u8>? {
+  // The answer is for the query's pile, by the operator's policy, from one state that's on disk.
+  claim before packets.answer(asked, credit, cutoffs) {
+    asked == query and any saved_state.Database<State>.state() returned synced {
+      cutoffs == synced.cutoffs_of(query.pile)
+        and any Clock.now() returned time {
+          credit == synced.credit(query.pile, @policy, time.seconds())
+        }
+    }
+  }
+
   state = database.state()
   policy = @policy
   now = Clock.now().seconds()

@@ -25,6 +25,15 @@ pub fn sign(key: Key, packet: [u8]) -> List<u8>? {
 
 // Returns a datagram's packet, or none unless it's known to be signed with this key.
 pub fn verify(key: Key, datagram: [u8]) -> [u8]? {
+  claim if result is some(packet) {
+    any keys.verify(used, message, signature) returned verified {
+      identical(used, key)
+        and message == packet
+        and message + signature == datagram
+        and verified is not none
+    }
+  }
+
   size = try Size.of(datagram.size - signature_size)
   verified = keys.verify(key, datagram[..size], datagram[size..]) catch _ { return none }
   if verified is none { none } else { datagram[..size] }

@@ -50,6 +50,10 @@ pub const save_timeout = 10s
 
 // Saves any change but an ack, and returns once it's synced to disk.
 pub fn change<T: Copy + Owned>(make_edit: saved_state.Edit<State, T>) -> T {
+  claim if succeeds {
+    any saved_state.Database<State>.change<T>(_, _) returned saved { identical(saved, result) }
+  }
+
   database.change(
     rules.no_caller(),
     (state, tx) => edit_keeping_batches(edit state, edit tx, make_edit),
