@@ -26,11 +26,40 @@ pub type Request = report(Record) | query(Query) | ack(Ack)
 
 type Malformed {}
 
+// Whether the record is at this place in the packet.
+spec fn has_record(packet: [u8], at: Int, record: Record) -> Bool {
+  packet.be16(at + 1) == record.pile and packet.be32(at + 3) == record.at and match record.event {
+    :reading(probe, temperature) => packet.get(at) == 1
+      and packet.be16(at + 7) == probe
+      and packet.be16(at + 9) == u16.wrap(temperature)
+    :turn => packet.get(at) == 2 and packet.be16(at + 7) == 0 and packet.be16(at + 9) == 0
+  }
+}
+
+// Whether these ranges, and nothing else, follow an ack's epoch.
+spec fn has_ranges(packet: [u8], ranges: [NumberRange]) -> Bool {
+  packet.size == 9 + 16 * ranges.size and every i, range in ranges {
+    packet.be64(9 + 16 * i) == range.first and packet.be64(17 + 16 * i) == range.last
+  }
+}
+
 // The collector sends only acks, and nobody else may.
 pub fn needs_collector_key(datagram: [u8]) -> Bool { datagram.first() == Kind.ack.code }
 
 // Returns none unless the whole packet is one request.
 pub fn parse(packet: [u8]) -> Request? {
+  // A request is just what its bytes say.
+  claim if result is some(request) {
+    match request {
+      :report(record) => packet.size == 12 and packet[0] == 1 and has_record(packet, 1, record)
+      :query(query) => packet.size == 7
+        and packet[0] == 3
+        and packet.be32(1) == query.id
+        and packet.be16(5) == query.pile
+      :ack(ack) => packet.be64(1) == ack.epoch and packet[0] == 6 and has_ranges(packet, ack.ranges)
+    }
+  }
+
   var input = cursor.new(packet)
   request = read_request(edit input) catch _ { return none }
   if input.is_at_end() { request } else { none }
@@ -87,6 +116,9 @@ fn put_record(edit packet: List<u8>, record: Record) {
 
 // A receipt repeats its record, so a late one can't be taken for another's.
 pub fn receipt(record: Record, outcome: Outcome) -> List<u8> {
+  claim result.size == 13 and result[0] == 2 and has_record(result, 1, record)
+  claim (result.get(12) == 0) == (outcome is :stored)
+
   var packet: List<u8> = [Kind.receipt.code]
   put_record(edit packet, record)
   packet.push(outcome.code)
@@ -94,6 +126,12 @@ pub fn receipt(record: Record, outcome: Outcome) -> List<u8> {
 }
 
 pub fn answer(query: Query, credit: Credit, cutoffs: Cutoffs) -> List<u8> {
+  claim result.size == 24 and result[0] == 4
+  claim result.be32(1) == query.id and result.be16(5) == query.pile
+  claim result.be32(7) == credit.current and result.be32(11) == credit.longest
+  claim result.get(15) == if credit.is_met { 1 } else { 0 }
+  claim result.be32(16) == cutoffs.turned_at and result.be32(20) == cutoffs.forgotten_through
+
   var packet: List<u8> = [Kind.answer.code]
   packet.put_be32(query.id)
   packet.put_be16(query.pile)
@@ -106,6 +144,11 @@ pub fn answer(query: Query, credit: Credit, cutoffs: Cutoffs) -> List<u8> {
 }
 
 pub fn batch(number: u64, contents: Batch) -> List<u8> {
+  // It has every record of the batch, since its ack will count for them all.
+  claim result.size == 17 + 11 * contents.records.size and result[0] == 5
+  claim result.be64(1) == contents.epoch and result.be64(9) == number
+  claim every i, record in contents.records { has_record(result, 17 + 11 * i, record) }
+
   var packet: List<u8> = [Kind.batch.code]
   packet.put_be64(contents.epoch)
   packet.put_be64(number)

@@ -42,6 +42,13 @@ test "an ack has an epoch, and then whole ranges that don't run backward" {
   expect parse(ack_packet([9, 5, 5, 3, 1])) is none
 }
 
+// The claims on `parse` would hold if it refused everything.
+test "every well-formed ack and query is read" (ack: Ack, query: Query) {
+  numbers = ack.ranges.flat_map(range => [range.first, range.last])
+  expect parse(ack_packet([ack.epoch] + numbers)) == :ack(ack)
+  expect parse(concat([[3], query.id.be_bytes(), query.pile.be_bytes()])) == :query(query)
+}
+
 test "the largest batch fits in a datagram with its signature" {
   largest = Batch { epoch: 1, records: List.filled(record.max_batch_size, reading) }
   expect batch(1, largest).size + 32 <= max_datagram_size
