@@ -172,6 +172,21 @@ test "a report that's unsigned, forged or damaged isn't stored" {
   })
 }
 
+test "a query is answered only if it's signed with the yard's key" {
+  with_server(() => {
+    packet: List<u8> = [3, 9, 8, 7, 6, 0, 1]
+    for datagram in [
+      packet,
+      signed("the key of a stranger", packet),
+      signed(collector_key, packet),
+    ] {
+      expect exchange("stranger", datagram).is_empty()
+    }
+
+    expect not exchange("operator", signed(yard_key, packet)).is_empty()
+  })
+}
+
 test "the server won't start without both keys" {
   (given, missing) = each((both_keys[0], "COLLECTOR_KEY"), (both_keys[1], "YARD_KEY"))
   scenarios.run(main, autostart: false, settings: [given], () => {
@@ -255,6 +270,21 @@ test "a record from the future is refused until its time is near" {
   })
 }
 
+test "a record may be dated a minute ahead of the server's clock, and not a second more" {
+  with_server(() => {
+    expect report(reading(541, second: 1)) == future
+    expect report(reading(541)) == stored
+  })
+}
+
+test "a threshold may be below zero" {
+  scenarios.run(main, autostart: false, settings: both_keys, () => {
+    start(flags.replace("--threshold 55", "--threshold=-0.5").split(' ').map(word => copy word))
+    report_all([reading(500, tenths: -6), reading(510, tenths: -5), reading(530, tenths: 0)])
+    expect ask() == Answer { current: 20m, longest: 20m }
+  })
+}
+
 test "a new policy applies to the readings that are already stored" {
   with_server(() => {
     report_all([reading(490, tenths: 549), reading(510), reading(530)])
@@ -328,6 +358,26 @@ test "a batch is sent again, less and less often, until it's acknowledged" {
   })
 }
 
+test "a batch is still being sent when the collector first starts, a day later" {
+  scenarios.run(main, settings: both_keys + arguments(""), () => {
+    report_all([reading(0)])
+    wait(24h, jumps: 200)
+    udp_listen_at("collector", 9000)
+    expect next_batch(61s)?.records == [reading(0)]
+    expect report(reading(1)) == stored
+  })
+}
+
+test "more records than fit in a batch all go out within a second" {
+  with_server(() => {
+    records = List.filled_by(101, minute => reading(minute))
+    outcomes = tasks.map_index(records.size, i => report(records[i], "probe-{i}"))
+    expect outcomes.all(outcome => outcome == stored)
+    expect next_batch(1s)?.records == records[..100]
+    expect next_batch(100ms)?.records == records[100..]
+  })
+}
+
 test "only the missing batch is sent again, even after a power cut" {
   with_server(() => {
     first = forwarded(reading(1))
@@ -395,6 +445,30 @@ test "when several probes want the last place, one gets it" {
     outcomes = simulate(only: [], () => tasks.map_index(3, i => report(reading(i), "probe-{i}")))
     expect outcomes.count(outcome => outcome == stored) == 1
     expect outcomes.count(outcome => outcome == full) == 2
+  })
+}
+
+// The cold reading can go as soon as the ack is saved, and the hot one is stored only if it has.
+test "while an ack, a report and a query race, credit never runs across a cold reading" {
+  with_server("--capacity 3", () => {
+    cold = forwarded(reading(510, tenths: 200))
+    report_all([reading(500), reading(520)])
+    (_, outcome, answer) = simulate(only: [], () => {
+      tasks.all(() => acknowledge(cold), () => report(reading(530)), () => ask())
+    })
+
+    before = Answer { current: 0s, longest: 0s }
+    after = Answer { current: 10m, longest: 10m, forgotten_through: midnight + 510 * 60 }
+    expect (outcome == full and answer == before)
+      or (outcome == stored and [before, after].has(answer))
+
+    expect report(reading(530)) == stored
+    power_loss()
+    start([])
+    expect ask() == after
+    var office = Office {}
+    office.collect(3s)
+    expect office.records() == [reading(500), reading(520), reading(530)]
   })
 }
 

@@ -125,6 +125,21 @@ test "batches take the oldest records first, a hundred at a time" {
   ]
 }
 
+test "records go out, and later make room, oldest first whatever their piles" {
+  records =
+    [(9, 1), (2, 2), (5, 3), (1, 4)].map(((pile, at)) => Record { ..hot(at), pile: u16(pile) })
+  var state = State {}
+  for record in records.reversed() { expect state.add(record, 4, 4) == :stored }
+  state.seal_batch(7)
+  expect state.batches.get(1)?.records == records
+
+  state.acknowledge(ack(7, 1, 1))
+  for dropped in 1..=4 {
+    expect state.add(hot(10 + dropped), 20, 4) == :stored
+    expect records.filter(record => state.has(record)) == records[dropped..]
+  }
+}
+
 test "an ack removes just the batches that it names, in its own epoch" {
   var state = with_batches(6)
   state.acknowledge(ack(8, 0, u64.max_value()))
