@@ -38,10 +38,14 @@ pub fn run(socket: net.Socket, collector: Collector) {
 // A batch is saved before it's first sent, so that no restart can give its number to another.
 fn seal_batches(epoch: u64) {
   if database.state().next_batch_size() == 0 { return }
-  tasks.uncanceled(state.save_timeout, () => {
-    state.change((state, tx) => {
-      tx.allow_when_full()
-      while state.next_batch_size() > 0 { state.seal_batch(epoch) }
+
+  // Near the memory limit this may be stopped, which would otherwise end the server.
+  tasks.isolated(() => {
+    tasks.uncanceled(state.save_timeout, () => {
+      state.change((state, tx) => {
+        tx.allow_when_full()
+        while state.next_batch_size() > 0 { state.seal_batch(epoch) }
+      })
     })
   }) catch e {
     Log.line("can't save a batch: {e}")

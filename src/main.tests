@@ -1,6 +1,7 @@
 // These tests run the real main on a simulated network, disk and clock. They write and read packets
 // as README.md describes them, without the server's own code.
 import cursor
+import runtime
 import sha256
 import server/scenarios {
   checkpoint, move_clock, power_loss, run_command, send_sigterm, set_disk_fault, start, stored_rows,
@@ -437,6 +438,35 @@ test "a full store refuses new records until the collector has taken some" {
     acknowledge(first)
     expect report(reading(530)) == stored
     expect ask() == Answer { current: 20m, longest: 20m, forgotten_through: midnight + 500 * 60 }
+  })
+}
+
+// This shortage is past three quarters of the limit, where the store saves no new batch. Records
+// alone don't take the server that far, as slow/memory.py shows.
+test "with memory full, nothing is lost, acks still count, and forwarding resumes once there's room" {
+  with_server(() => {
+    first = forwarded(reading(500))
+    report_all([reading(520)])
+    runtime.simulate_memory_shortage(true)
+    expect report(reading(530)) == full and report(reading(500)) == stored
+    expect ask() == Answer { current: 20m, longest: 20m }
+    acknowledge(first)
+    expect next_batch(10s) is none
+
+    runtime.simulate_memory_shortage(false)
+    expect next_batch()?.records == [reading(520)]
+    expect report(reading(530)) == stored
+    expect ask() == Answer { current: 30m, longest: 30m }
+  })
+}
+
+// The earlier turn gives the pile a row of cutoffs, which the store wouldn't add in this shortage.
+test "when memory is short, a turn is refused as at capacity, and so still restarts the credit" {
+  with_server(() => {
+    report_all([turn(400), reading(500), reading(520)])
+    runtime.simulate_memory_shortage(true)
+    expect report(turn(530)) == full
+    expect ask().longest == 0s
   })
 }
 

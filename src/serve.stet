@@ -2,6 +2,7 @@
 import cores
 import keys
 import net
+import runtime
 import tasks
 import server/saved_state
 import ./credit { Policy }
@@ -84,13 +85,21 @@ fn save(record: Record, capacity: Int) -> Outcome {
   }
 
   if database.state().has(record) { return :stored }
+  room = if is_short_of_memory() { 0 } else { capacity }
   state.change((state, tx) => {
     claim if succeeds and result is :stored { state.has(record) }
 
-    state.add(record, tx.now.seconds(), capacity)
+    state.add(record, tx.now.seconds(), room)
   }) catch e {
     if e.status == 507 { :full } else { :try_again }
   }
+}
+
+// The records may take only half of the memory limit. The store would let them take three quarters,
+// but that leaves too little to make a batch with, and they would never be sent.
+fn is_short_of_memory() -> Bool {
+  limit = runtime.read(:memory_limit) else return false
+  runtime.read(:memory_long_lived) is some(used) and used >= limit / 2
 }
 
 // If this isn't saved, the batches are sent again, and the collector acknowledges them again.

@@ -19,9 +19,9 @@ START = int(time.time()) - COUNT - 1
 os.environ.update(YARD_KEY=os.urandom(16).hex(), COLLECTOR_KEY=os.urandom(16).hex())
 
 
-def start_server():
+def start_server(capacity=COUNT):
     flags = (
-        f"--listen 127.0.0.1:{PORT} --collector 127.0.0.1:{PORT + 1} --capacity {COUNT} "
+        f"--listen 127.0.0.1:{PORT} --collector 127.0.0.1:{PORT + 1} --capacity {capacity} "
         "--threshold 55 --duration 10m --max-gap 2h"
     )
     server = subprocess.Popen([os.environ["PROGRAM"], *flags.split()], stdout=subprocess.PIPE)
@@ -53,13 +53,13 @@ def report_all(records):
         assert not unconfirmed
 
 
-def collect_all():
+def collect_all(expected=COUNT):
     """Returns the records of all the batches. One in ten loses its first copy or its first ack."""
     link = socket.socket(type=socket.SOCK_DGRAM)
     link.bind(("127.0.0.1", PORT + 1))
     link.settimeout(70)
     batches, unacknowledged, count = {}, set(), 0
-    while count < COUNT or unacknowledged:
+    while count < expected or unacknowledged:
         sender, epoch, number, records = peer.receive_batch(link)
         is_unlucky = number % 10 == 0 and number not in unacknowledged
         unacknowledged.add(number)
@@ -81,22 +81,27 @@ def timed(name, work):
     return result
 
 
-readings = [reading(index) for index in range(COUNT)]
-one_more = peer.RECORD.pack(*reading(COUNT))
-server = start_server()
-try:
-    timed("report", lambda: report_all(random.Random(1).sample(readings, COUNT)))
-    assert peer.report(PORT, one_more) == "full"
+def main():
+    readings = [reading(index) for index in range(COUNT)]
+    one_more = peer.RECORD.pack(*reading(COUNT))
+    server = start_server()
+    try:
+        timed("report", lambda: report_all(random.Random(1).sample(readings, COUNT)))
+        assert peer.report(PORT, one_more) == "full"
 
-    server.kill()
-    server.wait()
-    server = timed("restart", start_server)
-    assert timed("query", lambda: peer.credit(PORT, 1)) == (COUNT - 1, COUNT - 1, True, 0, 0)
-    assert sorted(timed("drain", collect_all)) == readings
+        server.kill()
+        server.wait()
+        server = timed("restart", start_server)
+        assert timed("query", lambda: peer.credit(PORT, 1)) == (COUNT - 1, COUNT - 1, True, 0, 0)
+        assert sorted(timed("drain", collect_all)) == readings
 
-    assert peer.report(PORT, one_more) == "stored"
-    assert peer.credit(PORT, 1) == (COUNT - 1, COUNT - 1, True, 0, START)
-    server.terminate()
-    assert server.wait(20) == 0
-finally:
-    server.kill()
+        assert peer.report(PORT, one_more) == "stored"
+        assert peer.credit(PORT, 1) == (COUNT - 1, COUNT - 1, True, 0, START)
+        server.terminate()
+        assert server.wait(20) == 0
+    finally:
+        server.kill()
+
+
+if __name__ == "__main__":
+    main()
