@@ -43,6 +43,10 @@ fn seal_batches(epoch: u64) {
   tasks.isolated(() => {
     tasks.uncanceled(state.save_timeout, () => {
       state.change((state, tx) => {
+        // Nothing is left waiting unless the window is full, and a full disk's reserve may be used.
+        claim if succeeds { state.next_batch_size() == 0 }
+        claim saved_state.Tx.allow_when_full called
+
         tx.allow_when_full()
         while state.next_batch_size() > 0 { state.seal_batch(epoch) }
       })

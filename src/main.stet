@@ -53,8 +53,14 @@ fn Options.policy(self) -> Policy {
 
 // The capacity may be lower than it was in the last run.
 fn shrink_to(capacity: Int) {
+  // One change drops only so many, so it goes on until there are no more to drop.
+  claim if succeeds { last state.change<Bool> returned false }
+
   loop {
     has_more = state.change((state, tx) => {
+      // This is how an operator frees a full disk.
+      claim saved_state.Tx.allow_when_full called
+
       tx.allow_when_full()
       state.shrink_toward(capacity)
     })

@@ -76,6 +76,9 @@ fn edit_keeping_batches<T: Copy + Owned>(
 // This is the only way that a batch is dropped, and so that a record is marked as delivered.
 pub fn save_ack(ack: Ack) {
   database.change(rules.no_caller(), (state, tx) => {
+    // Acks are what make room, so they have to be saved when there's none.
+    claim saved_state.Tx.allow_when_full called
+
     tx.allow_when_full()
     state.acknowledge(ack)
   })
