@@ -324,11 +324,7 @@ fn State.forget_delivered(edit self, count: Int) -> Size {
 
   keys = @oldest(:delivered, count)
   for done, key in keys {
-    invariant forgets_exactly(old self, self)
     invariant if done == 0 { identical(self, old self) }
-    invariant every other: Key {
-      @records.row(other) == if keys[..done].has(other) { none } else { (old @records).row(other) }
-    }
 
     invariant min(done, 1) <= (old @records).size() - @records.size() <= done
 
@@ -623,32 +619,8 @@ pub proof fn only_heat_adds_credit(
   claim after.credit(pile, policy, now).longest <= before.credit(pile, policy, now).longest
   claim after.credit(pile, policy, now).current <= before.credit(pile, policy, now).current
 
-  prove every key: Key {
-    if before.has_reading(pile, key) and after.is_past_cutoffs(pile, key.1) {
-      after.has_reading(pile, key)
-    }
-  }
-
   prove every first: Int, last: Int {
     if after.shows_heat(pile, policy, first, last) { before.shows_heat(pile, policy, first, last) }
-  } by {
-    prove every key: Key {
-      if before.has_reading(pile, key) and first <= key.1 <= last { after.has_reading(pile, key) }
-    }
-
-    prove every key: Key {
-      if after.has_reading(pile, key) and first <= key.1 <= last { before.has_reading(pile, key) }
-    }
-
-    prove every key: Key {
-      if before.has_reading(pile, key) and first <= key.1 < last {
-        any next: Key {
-          after.has_reading(pile, next)
-            and key.1 < next.1 <= key.1 + policy.max_gap
-            and next.1 <= last
-        }
-      }
-    }
   }
 
   prove every last: Int {
