@@ -23,6 +23,10 @@ pub fn Record.key(self) -> Key {
   // No two records share a key, so none is taken for a duplicate of another.
   claim Record.from_key(result) == self
 
+  // The claims about credit read a stored record from these parts of its key.
+  claim result.0 == @pile and result.1 == @at and result.2 == (@event is :turn)
+  claim if @event is :reading(_, temperature) { result.3 == temperature }
+
   match @event {
     :reading(probe, temperature) => (@pile, @at, false, temperature, probe)
     :turn => (@pile, @at, true, 0, 0)

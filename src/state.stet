@@ -135,6 +135,8 @@ pub State is saved_state.Stored {
   }
 }
 
+// ## What every change is proved to keep
+
 // What's true of every state that the server can reach.
 spec fn State.is_valid(self) -> Bool {
   @has_only_records()
@@ -239,9 +241,9 @@ spec fn forgets_exactly(before: State, after: State) -> Bool {
     }
 }
 
-pub fn State.has(self, record: Record) -> Bool { @records.has(record.key()) }
-
 // ## Reports
+
+pub fn State.has(self, record: Record) -> Bool { @records.has(record.key()) }
 
 // Stores a record, unless it's a duplicate. If there are already `capacity` records, it takes the
 // place of the oldest delivered one.
@@ -516,7 +518,8 @@ pub fn State.cutoffs_of(self, pile: Pile) -> Cutoffs {
   @cutoffs.get(pile) else Cutoffs {}
 }
 
-// Whether this is the key of a stored reading of the pile.
+// Whether this is the key of a stored reading of the pile. Its time is then `key.1`, and its
+// temperature is `key.3`.
 spec fn State.has_reading(self, pile: Pile, key: Key) -> Bool {
   @records.row(key) is not none and key.0 == pile and not key.2
 }
