@@ -10,6 +10,7 @@ import tasks
 import server/saved_state
 import ./credit { Policy }
 import ./forward { Collector }
+import ./packets
 import ./serve { Server }
 import ./signing
 import ./state { database }
@@ -22,7 +23,10 @@ claim never uses state.State.add except [serve.save]
 claim never uses serve.save except [serve.Server.handle]
 claim never uses state.save_ack except [serve.Server.handle]
 
-// `send_batch` sees that a batch is still unacknowledged.
+// Each packet is made in one place, whose claims tie it to what's on disk.
+claim never uses packets.receipt except [serve.Server.handle]
+claim never uses packets.answer except [serve.Server.answer]
+claim never uses packets.batch except [forward.send_batch]
 claim never uses Udp.send except [forward.send_batch]
 
 type Celsius = Decimal(1) where i16.of(it.units) is not none, "must be from -3276.8 to 3276.7"
