@@ -4,6 +4,7 @@
 - **Does a pile that had its required time lose it by cooling?** The spec calls credit "unbroken time at heat", so a cold reading or a long silence takes it to zero. But the pathogens stay dead, so an answer also gives the longest stretch since the turn, and goes by that to say whether the requirement is met. A turn takes that away, and so does late news of a cold reading inside the stretch, or dropping its readings to make room.
 - **What if a pile has several probes?** Any probe's cold reading breaks the stretch, and any probe's hot reading fills a gap. The server has no list of probes, so it doesn't notice that one has died while another still reports.
 - **Is an absurd temperature a fault?** The spec gives no range, so a broken probe that reports 3,000 degrees counts as hot.
+- **Should a refused cold reading break the stretch at once?** It doesn't. Like one that's still on its way, it counts only when it has been sent again and stored, so until then an answer can give credit across it. The same goes for a turn that couldn't be saved at all, as on a full disk.
 
 ## Rules that must always hold
 1. A reading or a turn that was confirmed is kept until the collector acknowledges it, even through a power cut or when storage is full.
@@ -17,7 +18,7 @@
 - A reading exactly at the threshold is hot, and a gap of exactly `--max-gap` is tolerated.
 - A reading in the same second as a turn doesn't count, since it may have been taken before the turn. Nor does a hot reading in the same second as a cold one, even from the same probe.
 - A hot reading that's dated a little ahead counts once its time has come. A cold reading or a turn takes effect at once.
-- A pile that was never turned counts from its first reading, and one that was never heard of has no credit. To use a pile's number again, report a turn.
+- A pile that was never turned counts from its first reading that's dated after second 0, and one that was never heard of has no credit. To use a pile's number again, report a turn.
 - Restarting with another threshold, duration or gap applies it to the stored readings too.
 - A turn that's refused because the server is at capacity still restarts the pile's credit. It's forwarded only once it has been reported again and stored.
 - A duplicate is confirmed and not forwarded again, unless the first copy has been dropped to make room. So the collector may get one record in two batches.
