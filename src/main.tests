@@ -579,3 +579,13 @@ test "with the disk full, saved batches are still sent, and the rest follow once
     expect office.records() == [reading(0), reading(1)]
   })
 }
+
+test "the server comes back from a power cut while the disk is full" {
+  with_server(() => {
+    batch = forwarded(reading(500))
+    power_loss()
+    set_disk_fault(:full)
+    start([])
+    expect next_batch() == batch
+  })
+}
