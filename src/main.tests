@@ -515,6 +515,20 @@ test "a lower capacity drops delivered records at startup, and keeps the others"
 
 // ## Failures
 
+// What can keep the server from saving.
+type Trouble = full_disk | full_memory
+
+fn Trouble.begin(self) {
+  match self {
+    :full_disk => set_disk_fault(:full)
+    :full_memory => runtime.simulate_memory_shortage(true)
+  }
+}
+
+fn Trouble.end(self) {
+  if self is :full_memory { runtime.simulate_memory_shortage(false) } else { set_disk_fault(:ok) }
+}
+
 // A collector that's there to check what it's sent.
 type Office { batches: List<Batch> = [] }
 
@@ -587,5 +601,30 @@ test "the server comes back from a power cut while the disk is full" {
     set_disk_fault(:full)
     start([])
     expect next_batch() == batch
+  })
+}
+
+// Whatever can be done without saving has to be done, and the rest once saving works again.
+test "however it stopped, the server starts with no room to save, and serves what it has" {
+  is_clean = each(true, false)
+  trouble = each(Trouble.all)
+  capacity = each(1, 9)
+  with_server(() => {
+    acknowledge(forwarded(turn(400)))
+    batch = forwarded(reading(500))
+    report_all([reading(520)])
+    if is_clean { send_sigterm() } else { power_loss() }
+
+    trouble.begin()
+    start(arguments("--capacity {capacity}"))
+    expect next_batch() == batch
+    expect report(reading(520)) == stored
+    expect ask().longest == 20m
+
+    trouble.end()
+    var office = Office {}
+    office.collect(70s)
+    expect office.records() == [reading(500), reading(520)]
+    expect report(reading(530)) == stored
   })
 }
