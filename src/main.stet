@@ -74,7 +74,11 @@ fn shrink_to(capacity: Int) {
 }
 
 fn run(options: Options, yard_key: keys.Key, collector_key: keys.Key) -> u8 {
-  shrink_to(options.capacity)
+  // What's stored has to be served even if nothing can be saved, as on a full disk.
+  shrink_to(options.capacity) catch e {
+    Log.line("any records over the capacity will stay until the next start: {e}")
+  }
+
   _serving = serving.begin()
   socket = net.listen_udp(options.listen.host, options.listen.port)
   server = Server {
