@@ -129,6 +129,7 @@ pub State is saved_state.Stored {
     // These read whole tables, so they're only proved, and never run.
     if not tx.skips_proof {
       proved require forgets_exactly(before, after)
+      proved require moves_one_batch(before, after)
       proved require if before.is_valid() { after.is_valid() }
       proved require if before.is_valid() { moves_forward(before, after) }
     }
@@ -213,6 +214,16 @@ spec fn moves_forward(before: State, after: State) -> Bool {
         some(:delivered) => after.records.row(key) is some(:delivered) | none
       }
     }
+  }
+}
+
+// A change makes or drops at most one batch. It holds what it edits in memory until it's saved, and
+// forwarding has to go on when there's little left.
+spec fn moves_one_batch(before: State, after: State) -> Bool {
+  every number: u64, other: u64 {
+    number == other
+      or after.batches.row(number) == before.batches.row(number)
+      or after.batches.row(other) == before.batches.row(other)
   }
 }
 
