@@ -40,19 +40,29 @@ fn seal_batches(epoch: u64) {
   if database.state().next_batch_size() == 0 { return }
 
   // Near the memory limit this may be stopped, which would otherwise end the server.
-  tasks.isolated(() => {
-    tasks.uncanceled(state.save_timeout, () => {
-      state.change((state, tx) => {
-        // Nothing is left waiting unless the window is full, and a full disk's reserve may be used.
-        claim if succeeds { state.next_batch_size() == 0 }
-        claim saved_state.Tx.allow_when_full called
-
-        tx.allow_when_full()
-        while state.next_batch_size() > 0 { state.seal_batch(epoch) }
-      })
-    })
-  }) catch e {
+  tasks.isolated(() => tasks.uncanceled(state.save_timeout, () => fill_window(epoch))) catch e {
     Log.line("can't save a batch: {e}")
+  }
+}
+
+fn fill_window(epoch: u64) {
+  // One change makes one batch, so it goes on until nothing is waiting or the window is full.
+  claim if succeeds { last state.change<Bool> returned false }
+
+  loop {
+    has_more = state.change((state, tx) => {
+      claim State.seal_batch called
+      claim if succeeds { result == (state.next_batch_size() > 0) }
+
+      // A full disk's reserve may be used.
+      claim saved_state.Tx.allow_when_full called
+
+      tx.allow_when_full()
+      state.seal_batch(epoch)
+      state.next_batch_size() > 0
+    })
+
+    if not has_more { return }
   }
 }
 

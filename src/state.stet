@@ -75,13 +75,32 @@ fn edit_keeping_batches<T: Copy + Owned>(
 
 // This is the only way that a batch is dropped, and so that a record is marked as delivered.
 pub fn save_ack(ack: Ack) {
-  database.change(rules.no_caller(), (state, tx) => {
-    // Acks are what make room, so they have to be saved when there's none.
-    claim saved_state.Tx.allow_when_full called
+  // One change drops one batch, so it goes on until the ack names no more.
+  claim if succeeds {
+    last saved_state.Database<State>.change<Bool>(_, _) returned false
+  }
 
-    tx.allow_when_full()
-    state.acknowledge(ack)
-  })
+  loop {
+    has_dropped = database.change(rules.no_caller(), (state, tx) => {
+      // It goes by this ack, and no other.
+      claim every number: u64 {
+        state.batches.row(number) == (old state).batches.row(number)
+          or (old state).is_named_by(ack, number)
+      }
+
+      claim if succeeds and not result {
+        every number: u64 { not state.is_named_by(ack, number) }
+      }
+
+      // Acks are what make room, so they have to be saved when there's none.
+      claim saved_state.Tx.allow_when_full called
+
+      tx.allow_when_full()
+      state.acknowledge_one(ack) is not none
+    })
+
+    if not has_dropped { return }
+  }
 }
 
 pub State is saved_state.Stored {
@@ -454,22 +473,23 @@ spec fn State.is_named_by(self, ack: Ack, number: u64) -> Bool {
     and ack.ranges.any(range => range.first <= number <= range.last)
 }
 
-// An ack may be late or repeated, so it's no fault if it names batches that aren't here.
-fn State.acknowledge(edit self, ack: Ack) {
+// Drops one of the batches that the ack names, and returns its number. An ack may be late or
+// repeated, so it's no fault if none of them is here.
+fn State.acknowledge_one(edit self, ack: Ack) -> u64? {
   claim if (old self).is_valid() { @is_valid() }
 
-  // Just the batches that the ack names are dropped, and the rest stay as they were.
-  claim every number: u64 {
-    @batches.row(number)
-      == if (old self).is_named_by(ack, number) { none } else { (old @batches).row(number) }
+  // Just that batch is dropped, and the rest stay as they were.
+  claim match result {
+    some(number) => (old self).is_named_by(ack, number)
+      and @batches.row(number) is none
+      and @batches.differs_only_at(old @batches, number)
+    none => identical(self, old self) and every number: u64 { not @is_named_by(ack, number) }
   }
 
-  // Every record in them is marked as delivered, and no other record changes.
+  // Every record in it is marked as delivered, and no other record changes.
   claim every key: Key {
     @records.row(key)
-      == if any number: u64 {
-        (old self).is_named_by(ack, number) and (old self).is_in_batch(key, number)
-      } {
+      == if result is some(number) and (old self).is_in_batch(key, number) {
         some(Stage.delivered)
       } else {
         (old @records).row(key)
@@ -478,33 +498,17 @@ fn State.acknowledge(edit self, ack: Ack) {
 
   numbers = @batches.all().keys()
   for done, number in numbers {
-    invariant every other: u64 {
-      @batches.row(other)
-        == if numbers[..done].has(other)
-            and (old @batches).row(other) is some(batch)
-            and ack.covers(other, batch) {
-              none
-            } else {
-              (old @batches).row(other)
-            }
-    }
-
-    invariant every key: Key {
-      @records.row(key)
-        == if any other: u64 {
-          @batches.row(other) is none and (old self).is_in_batch(key, other)
-        } {
-          some(Stage.delivered)
-        } else {
-          (old @records).row(key)
-        }
-    }
+    invariant identical(self, old self)
+    invariant every other in numbers[..done] { not @is_named_by(ack, other) }
 
     if @batches.get(number) is some(batch) and ack.covers(number, batch) {
       @mark_delivered(batch.records)
       @batches.remove(number)
+      return number
     }
   }
+
+  none
 }
 
 fn State.mark_delivered(edit self, records: [Record]) {

@@ -102,6 +102,10 @@ fn ack(epoch: u64, first: u64, last: u64) -> Ack {
   Ack { epoch, ranges: [NumberRange { first, last }] }
 }
 
+fn State.acknowledge(edit self, ack: Ack) {
+  while @acknowledge_one(ack) is not none {}
+}
+
 // Returns a State whose readings are at seconds 1 to `count`, each in a batch of that number while
 // the window has room.
 fn with_batches(count: Int) -> State {
