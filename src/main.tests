@@ -470,6 +470,23 @@ test "when memory is short, a turn is refused as at capacity, and so still resta
   })
 }
 
+test "a cold reading that there's no room for still breaks the stretch" {
+  with_server("--capacity 4", () => {
+    report_all([340, 400, 460, 520].map(minute => reading(minute)))
+    expect report(reading(430, tenths: 200, probe: 2)) == full
+    expect ask() == Answer { current: 1h, longest: 1h, forgotten_through: midnight + 430 * 60 }
+  })
+}
+
+test "a turn that a full disk can't take still restarts the credit" {
+  with_server(() => {
+    report_all([340, 400, 460, 520].map(minute => reading(minute)))
+    set_disk_fault(:full)
+    expect report(turn(530)) == full
+    expect ask() == Answer { current: 0s, longest: 0s, turned_at: midnight + 530 * 60 }
+  })
+}
+
 test "when several probes want the last place, one gets it" {
   with_server("--capacity 1", () => {
     outcomes = simulate(only: [], () => tasks.map_index(3, i => report(reading(i), "probe-{i}")))
