@@ -533,11 +533,12 @@ test "a lower capacity drops delivered records at startup, and keeps the others"
 // ## Failures
 
 // What can keep the server from saving.
-type Trouble = full_disk | full_memory
+type Trouble = full_disk | failing_disk | full_memory
 
 fn Trouble.begin(self) {
   match self {
     :full_disk => set_disk_fault(:full)
+    :failing_disk => set_disk_fault(:error)
     :full_memory => runtime.simulate_memory_shortage(true)
   }
 }
@@ -624,7 +625,7 @@ test "the server comes back from a power cut while the disk is full" {
 // Whatever can be done without saving has to be done, and the rest once saving works again.
 test "however it stopped, the server starts with no room to save, and serves what it has" {
   is_clean = each(true, false)
-  trouble = each(Trouble.all)
+  trouble = each(Trouble.full_disk, Trouble.full_memory)  // The store won't open if syncs fail.
   capacity = each(1, 9)
   with_server(() => {
     acknowledge(forwarded(turn(400)))
@@ -643,5 +644,52 @@ test "however it stopped, the server starts with no room to save, and serves wha
     office.collect(70s)
     expect office.records() == [reading(500), reading(520)]
     expect report(reading(530)) == stored
+  })
+}
+
+// A report, and the longest stretch that it leaves of one from minute 340 to minute 520.
+table News   | longest: Duration {
+  early_cold | 120m
+  late_cold  | 60m
+  early_turn | 120m
+  late_turn  | 60m
+  hot        | 180m
+  elsewhere  | 180m
+}
+
+fn News.record(self) -> List<u8> {
+  match self {
+    :early_cold => reading(370, tenths: 549, probe: 2)
+    :late_cold => reading(430, tenths: 549, probe: 2)
+    :early_turn => turn(340)
+    :late_turn => turn(440)
+    :hot => reading(470, tenths: 550)
+    :elsewhere => reading(430, tenths: 0, pile: 2)
+  }
+}
+
+// With no trouble, it's the capacity that's in the way.
+test "no credit runs across a refused turn or cold reading, whatever the cause and the order" (
+  trouble: Trouble?,
+  all_news: [News; 3],
+) {
+  with_server(if trouble is none { "--capacity 4" } else { "" }, () => {
+    report_all([340, 400, 460, 520].map(minute => reading(minute)))
+    wait(2s)
+    if trouble is some(cause) { cause.begin() }
+    var longest = 180m
+    for news in all_news {
+      expect report(news.record()) == if trouble == :failing_disk { try_again } else { full }
+      longest = min(longest, news.longest)
+      expect ask().longest == longest
+    }
+
+    if trouble is some(cause) {
+      cause.end()
+      wait(1m)
+      report_all(all_news.map(news => news.record()))
+      answer = ask()
+      expect answer.longest == longest and answer.forgotten_through == 0
+    }
   })
 }
