@@ -4,14 +4,14 @@
 - **Does a pile that had its required time lose it by cooling?** The spec calls credit "unbroken time at heat", so a cold reading or a long silence takes it to zero. But the pathogens stay dead, so an answer also gives the longest stretch since the turn, and goes by that to say whether the requirement is met. A turn takes that away, and so does late news of a cold reading inside the stretch, or dropping its readings to make room.
 - **What if a pile has several probes?** Any probe's cold reading breaks the stretch, and any probe's hot reading fills a gap. The server has no list of probes, so it doesn't notice that one has died while another still reports.
 - **Is an absurd temperature a fault?** The spec gives no range, so a broken probe that reports 3,000 degrees counts as hot.
-- **Should a refused cold reading break the stretch at once?** It doesn't. Like one that's still on its way, it counts only when it has been sent again and stored, so until then an answer can give credit across it. The same goes for a turn that couldn't be saved at all, as on a full disk.
+- **Should a refused cold reading hide the credit from before it?** It does, until it's stored, so a pile that had its time and has cooled shows as not met while storage is full. The alternative is to remember every refused reading, which needs the room that has run out.
 
 ## Rules that must always hold
 1. A reading or a turn that was confirmed is kept until the collector acknowledges it, even through a power cut or when storage is full.
 2. Only the batches that the collector hasn't acknowledged are sent again, and a batch never changes.
 3. Turning a pile restarts its credit from zero, by when things happened and not by when the messages came.
 4. Duplicate readings, cold spells and long silences never add credit.
-5. A pile gets credit for all the unbroken time at heat that its readings show, since it was turned or had a record dropped to make room.
+5. A pile gets credit for all the unbroken time at heat that its readings show, since it was turned, had a record dropped to make room, or had a cold reading refused that isn't stored yet.
 6. A stranger can't add a reading, report a turn or acknowledge a batch.
 
 ## Other rules
@@ -20,6 +20,6 @@
 - A hot reading that's dated a little ahead counts once its time has come. A cold reading or a turn takes effect at once.
 - A pile that was never turned counts from its first reading that's dated after second 0, and one that was never heard of has no credit. To use a pile's number again, report a turn.
 - Restarting with another threshold, duration or gap applies it to the stored readings too.
-- A turn that's refused because the server is at capacity still restarts the pile's credit. It's forwarded only once it has been reported again and stored.
+- A refused turn is forwarded only once it has been reported again and stored. If it was refused for the capacity, a restart doesn't undo what it did to the pile's credit.
 - A duplicate is confirmed and not forwarded again, unless the first copy has been dropped to make room. So the collector may get one record in two batches.
 - Starting with a lower `--capacity` drops acknowledged records down to it, and no others.

@@ -11,6 +11,7 @@ import server/saved_state
 import ./credit { Policy }
 import ./forward { Collector }
 import ./packets
+import ./refused { Refused }
 import ./serve { Server }
 import ./signing
 import ./state { database }
@@ -109,7 +110,8 @@ fn main() -> u8 {
   yard_key = signing.yard_key()
   collector_key = signing.collector_key()
   data: Path = options.data?.path() else "data"
-  with saved_state.Store = database.open_in(data, saved_state.Options {}) {
+  with saved_state.Store = database.open_in(data, saved_state.Options {}),
+      Refused = refused.no_breaks() {
     database.upkeep().run(() => run(options, yard_key, collector_key))
   }
 }

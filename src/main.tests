@@ -487,6 +487,49 @@ test "a turn that a full disk can't take still restarts the credit" {
   })
 }
 
+test "a refused cold reading hides the credit before it only until it's stored" {
+  with_server(() => {
+    report_all([340, 400, 460, 520].map(minute => reading(minute)))
+    runtime.simulate_memory_shortage(true)
+    expect report(reading(530, tenths: 200)) == full
+    expect ask() == Answer { current: 0s, longest: 0s, forgotten_through: midnight + 530 * 60 }
+
+    runtime.simulate_memory_shortage(false)
+    report_all([reading(530, tenths: 200)])
+    expect ask() == Answer { current: 0s, longest: 3h, is_met: true }
+
+    // The one that has been stored doesn't stand in for an earlier one.
+    runtime.simulate_memory_shortage(true)
+    expect report(reading(430, tenths: 200)) == full
+    expect ask() == Answer { current: 0s, longest: 1h, forgotten_through: midnight + 430 * 60 }
+  })
+}
+
+// After this start the store takes no change at all, so the turn's date isn't what it's refused
+// for.
+test "a refused turn with a wrong year takes no credit away" {
+  with_server(() => {
+    report_all([reading(500), reading(520)])
+    power_loss()
+    set_disk_fault(:full)
+    start([])
+    expect report(turn(600_000)) == full
+    expect ask() == Answer { current: 20m, longest: 20m }
+  })
+}
+
+test "when several cold readings are refused at once, the latest counts" {
+  with_server("--capacity 4", () => {
+    report_all([340, 400, 460, 520].map(minute => reading(minute)))
+    outcomes = simulate(only: [], () => {
+      tasks.map([370, 430, 350], minute => report(reading(minute, tenths: 200), "probe-{minute}"))
+    })
+
+    expect outcomes.all(outcome => outcome == full)
+    expect ask() == Answer { current: 1h, longest: 1h, forgotten_through: midnight + 430 * 60 }
+  })
+}
+
 test "when several probes want the last place, one gets it" {
   with_server("--capacity 1", () => {
     outcomes = simulate(only: [], () => tasks.map_index(3, i => report(reading(i), "probe-{i}")))

@@ -8,6 +8,7 @@ import server/saved_state
 import ./credit { Policy }
 import ./packets { Query }
 import ./record { Ack, Outcome, Record }
+import ./refused
 import ./signing
 import ./state { State, database }
 
@@ -53,10 +54,19 @@ fn Server.handle(self, datagram: Datagram) {
     any save(saved, _) returned was { saved == record and was == outcome }
   }
 
+  // One that couldn't be stored has been noted by then.
+  claim before packets.receipt(record, outcome) {
+    if outcome is :full | :try_again { refused.note(record, @policy) called }
+  }
+
   key = if packets.needs_collector_key(datagram.bytes) { @collector_key } else { @yard_key }
   packet = signing.verify(key, datagram.bytes) else return
   match packets.parse(packet) else return {
-    :report(record) => @reply(datagram.sender, packets.receipt(record, save(record, @capacity)))
+    :report(record) => {
+      outcome = save(record, @capacity)
+      if outcome is :full | :try_again { refused.note(record, @policy) }
+      @reply(datagram.sender, packets.receipt(record, outcome))
+    }
     :query(query) => @reply(datagram.sender, @answer(query) else return)
     :ack(ack) => acknowledge(ack)
   }
@@ -111,18 +121,24 @@ fn acknowledge(ack: Ack) {
 // the server is too busy.
 fn Server.answer(self, query: Query) -> List<u8>? {
   // The answer is for the query's pile, by the operator's policy, from one state that's on disk.
+  // It counts nothing from before a refused turn or cold reading which that state lacks.
   claim before packets.answer(asked, credit, cutoffs) {
     asked == query and any saved_state.Database<State>.state() returned synced {
-      cutoffs == synced.cutoffs_of(query.pile)
-        and any Clock.now() returned time {
-          credit == synced.credit(query.pile, @policy, time.seconds())
-        }
+      any refused.latest_break(known, pile) returned missing {
+        identical(known, synced.value)
+          and pile == query.pile
+          and cutoffs == synced.cutoffs_of(query.pile).including(missing)
+          and any Clock.now() returned time {
+            credit == synced.credit(query.pile, @policy, time.seconds(), cutoffs.latest())
+          }
+      }
     }
   }
 
   state = database.state()
   policy = @policy
   now = Clock.now().seconds()
-  credit = try cores.compute(() => state.credit(query.pile, policy, now))
-  packets.answer(query, credit, state.cutoffs_of(query.pile))
+  cutoffs = state.cutoffs_of(query.pile).including(refused.latest_break(state, query.pile))
+  credit = try cores.compute(() => state.credit(query.pile, policy, now, cutoffs.latest()))
+  packets.answer(query, credit, cutoffs)
 }

@@ -32,7 +32,18 @@ pub data Cutoffs {
   forgotten_through: Time = 0,
 }
 
-fn Cutoffs.latest(self) -> Time { max(@turned_at, @forgotten_through) }
+pub fn Cutoffs.latest(self) -> Time { max(@turned_at, @forgotten_through) }
+
+// Moves them up to a record that was refused. A reading is then treated as one that was dropped.
+pub fn Cutoffs.including(self, refused: Record?) -> Cutoffs {
+  claim result.latest() == max(@latest(), refused?.at else 0)
+
+  Record { at, event, .. } = refused else return self
+  match event {
+    :turn => Cutoffs { ..self, turned_at: max(@turned_at, at) }
+    :reading(_, _) => Cutoffs { ..self, forgotten_through: max(@forgotten_through, at) }
+  }
+}
 
 pub type State {
   records: store.Table<Key, Stage, store.InMemory, RecordIndexes> = store.Table(),
@@ -275,6 +286,8 @@ spec fn forgets_exactly(before: State, after: State) -> Bool {
 
 pub fn State.has(self, record: Record) -> Bool { @records.has(record.key()) }
 
+pub fn is_too_far_ahead(record: Record, now: Int) -> Bool { Int(record.at) - max_clock_lead > now }
+
 // Stores a record, unless it's a duplicate. If there are already `capacity` records, it takes the
 // place of the oldest delivered one.
 pub fn State.add(edit self, record: Record, now: Int, capacity: Int) -> Outcome {
@@ -322,7 +335,7 @@ pub fn State.add(edit self, record: Record, now: Int, capacity: Int) -> Outcome 
   }
 
   if @has(record) { return :stored }
-  if Int(record.at) - max_clock_lead > now { return :future }
+  if is_too_far_ahead(record, now) { return :future }
 
   // The pile's old credit has to go even if there's no room for the report.
   if record.event is :turn { @note_turn(record.pile, record.at) }
@@ -571,21 +584,25 @@ spec fn State.shows_no_break(self, pile: Pile, policy: Policy, last: Int, now: I
 }
 
 // Credit is never stored, so it can't depend on the order of the reports, or on an earlier policy.
-pub fn State.credit(self, pile: Pile, policy: Policy, now: Int) -> Credit {
+// It counts only the readings that are later than `after`, as well as the pile's stored cutoffs.
+pub fn State.credit(self, pile: Pile, policy: Policy, now: Int, after: Time = 0) -> Credit {
   // Credit is only given for time that this pile's stored readings show it stayed hot.
   claim result.longest == 0 or any last: Int {
-    last <= now and @shows_heat(pile, policy, last - result.longest, last)
+    last <= now
+      and last - result.longest > after
+      and @shows_heat(pile, policy, last - result.longest, last)
   }
 
   claim result.current == 0 or any last: Int {
     last <= now
+      and last - result.current > after
       and @shows_heat(pile, policy, last - result.current, last)
       and @shows_no_break(pile, policy, last, now)
   }
 
   // It's given for all of that time.
   claim every first: Int, last: Int {
-    if last <= now and @shows_heat(pile, policy, first, last) {
+    if after < first and last <= now and @shows_heat(pile, policy, first, last) {
       last - first <= result.longest
         and (if @shows_no_break(pile, policy, last, now) { last - first <= result.current })
     }
@@ -603,15 +620,16 @@ pub fn State.credit(self, pile: Pile, policy: Policy, now: Int) -> Credit {
     length == 0 or length < now - @forgotten_through(pile)
   }
 
-  samples = @samples_of(pile)
+  samples = @samples_of(pile, after)
   prove every first: Int, last: Int {
-    credit.stayed_hot(samples, policy, first, last) == @shows_heat(pile, policy, first, last)
+    credit.stayed_hot(samples, policy, first, last)
+      == (after < first and @shows_heat(pile, policy, first, last))
   } by {
-    same_heat(self, pile, samples, policy, first, last)
+    same_heat(self, pile, after, samples, policy, first, last)
   }
 
   prove every last: Int {
-    if @is_past_cutoffs(pile, last) {
+    if after < last and @is_past_cutoffs(pile, last) {
       credit.is_still_hot(samples, policy, last, now) == @shows_no_break(pile, policy, last, now)
     }
   }
@@ -651,43 +669,44 @@ pub proof fn only_heat_adds_credit(
 proof fn same_heat(
   state: State,
   pile: Pile,
+  after: Time,
   samples: [Sample],
   policy: Policy,
   first: Int,
   last: Int,
 ) {
-  require state.has_samples(pile, samples)
+  require state.has_samples(pile, after, samples)
   claim if credit.stayed_hot(samples, policy, first, last) {
-    state.shows_heat(pile, policy, first, last)
+    after < first and state.shows_heat(pile, policy, first, last)
   }
 
-  claim if state.shows_heat(pile, policy, first, last) {
+  claim if after < first and state.shows_heat(pile, policy, first, last) {
     credit.stayed_hot(samples, policy, first, last)
   }
 }
 
-// The samples are all of the pile's readings that are past its cutoffs, and no others.
-spec fn State.has_samples(self, pile: Pile, samples: [Sample]) -> Bool {
+// The samples are all of the pile's readings that are past its cutoffs and `after`, and no others.
+spec fn State.has_samples(self, pile: Pile, after: Time, samples: [Sample]) -> Bool {
   (every sample in samples {
-    @is_past_cutoffs(pile, sample.at) and any key: Key {
+    after < sample.at and @is_past_cutoffs(pile, sample.at) and any key: Key {
       @has_reading(pile, key) and key.1 == sample.at and key.3 == sample.temperature
     }
   })
     and every key: Key {
-      if @has_reading(pile, key) and @is_past_cutoffs(pile, key.1) {
+      if @has_reading(pile, key) and after < key.1 and @is_past_cutoffs(pile, key.1) {
         samples.has(Sample { at: key.1, temperature: key.3 })
       }
     }
 }
 
 // This walks back from the newest row, since a proof can't tell where `from` would start.
-fn State.samples_of(self, pile: Pile) -> List<Sample> {
-  claim @has_samples(pile, result)
+fn State.samples_of(self, pile: Pile, after: Time) -> List<Sample> {
+  claim @has_samples(pile, after, result)
   claim every i in 1..result.size { credit.is_in_order(result[i - 1], result[i]) }
 
   spec var previous: Key = (pile, 0, false, 0, 0)  // the key of the last sample
   var samples = List<Sample>()
-  cutoff = @cutoffs_of(pile).latest()
+  cutoff = max(@cutoffs_of(pile).latest(), after)
   for row in @records.all().under(pile).reversed() {
     invariant every sample in samples {
       sample.at > cutoff and any key: Key {

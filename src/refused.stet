@@ -1,0 +1,30 @@
+// Remembers the turns and cold readings that couldn't be stored, so that no answer gives credit
+// across them. They can't be on disk, which may be why they were refused, but their senders repeat
+// them every few seconds.
+import ./credit { Policy }
+import ./record { Pile, Record }
+import ./state { State, database }
+
+// Each pile needs only its latest, since credit then counts just what came after that.
+pub type Breaks { latest: Map<Pile, Record> = Map() }
+
+fn Breaks.get(self, pile: Pile) -> Record? { @latest.get(pile) }
+fn Breaks.put(edit self, record: Record) { @latest[record.pile] = record }
+
+pub fn no_breaks() -> Breaks { Breaks {} }
+
+pub shared port Refused = Breaks { get, put }
+
+// Call this for a record that there was no room for, or whose save failed.
+pub fn note(record: Record, policy: Policy) {
+  is_hot = record.event is :reading(_, temperature) and temperature >= policy.threshold
+  if is_hot or state.is_too_far_ahead(record, Clock.now().seconds()) { return }
+  if latest_break(database.state(), record.pile) is some(known) and known.at >= record.at { return }
+  Refused.put(record)
+}
+
+// Returns the pile's latest refused turn or cold reading, unless that has been stored since.
+pub fn latest_break(state: State, pile: Pile) -> Record? {
+  record = try Refused.get(pile)
+  if state.has(record) { none } else { record }
+}
