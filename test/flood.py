@@ -1,0 +1,62 @@
+#!/usr/bin/env python3
+"""Repeats an overheard datagram at the built server, as anyone on its network can, and checks that
+readings are still confirmed, forwarded and acknowledged meanwhile.
+"""
+import socket
+import threading
+import time
+
+import backlog
+from backlog import PORT, peer
+
+COUNT = 200_000  # in one pile, so that its query is costly
+
+
+def flood(datagram, is_over):
+    """Sends up to 2,000 a second, for at most two minutes."""
+    link = socket.socket(type=socket.SOCK_DGRAM)
+    for _ in range(12_000):
+        for _ in range(20):
+            link.sendto(datagram, ("127.0.0.1", PORT))
+        if is_over.wait(0.01):
+            return
+
+
+def check_service(collector, records):
+    """Each report gets peer.py's five tries. The backlog's next batches come only if acks count."""
+    for record in records:
+        assert peer.report(PORT, peer.RECORD.pack(*record)) == "stored"
+    numbers = set()
+    while len(numbers) < 100:
+        sender, epoch, number, _ = peer.receive_batch(collector)
+        numbers.add(number)
+        peer.acknowledge(collector, sender, epoch, number)
+
+
+def main():
+    readings = [backlog.reading(index - COUNT) for index in range(COUNT)]
+    overheard = {
+        "query": peer.sign("YARD_KEY", peer.QUERY + b"\0\0\0\0\0\1"),
+    }
+
+    server = backlog.start_server(2 * COUNT)
+    try:
+        backlog.report_all(readings)
+        collector = socket.socket(type=socket.SOCK_DGRAM)
+        collector.bind(("127.0.0.1", PORT + 1))
+        collector.settimeout(70)
+        for probe, (name, datagram) in enumerate(overheard.items()):
+            is_over = threading.Event()
+            threading.Thread(target=flood, args=(datagram, is_over), daemon=True).start()
+            time.sleep(1)
+            records = [(peer.READING, 2, backlog.START + at, probe, 600) for at in range(20)]
+            backlog.timed(name, lambda: check_service(collector, records))
+            is_over.set()
+
+        server.terminate()
+        assert server.wait(20) == 0
+    finally:
+        server.kill()
+
+
+main()
