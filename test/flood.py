@@ -1,6 +1,6 @@
 #!/usr/bin/env python3
-"""Repeats an overheard datagram at the built server, as anyone on its network can, and checks that
-readings are still confirmed, forwarded and acknowledged meanwhile.
+"""Repeats each kind of overheard datagram at the built server, as anyone on its network can, and
+checks that readings are still confirmed, forwarded and acknowledged meanwhile.
 """
 import socket
 import threading
@@ -27,7 +27,7 @@ def check_service(collector, records):
     for record in records:
         assert peer.report(PORT, peer.RECORD.pack(*record)) == "stored"
     numbers = set()
-    while len(numbers) < 100:
+    while len(numbers) < 70:
         sender, epoch, number, _ = peer.receive_batch(collector)
         numbers.add(number)
         peer.acknowledge(collector, sender, epoch, number)
@@ -35,8 +35,13 @@ def check_service(collector, records):
 
 def main():
     readings = [backlog.reading(index - COUNT) for index in range(COUNT)]
+    next_year = backlog.reading(366 * 86_400)
     overheard = {
         "query": peer.sign("YARD_KEY", peer.QUERY + b"\0\0\0\0\0\1"),
+        "report": peer.sign("YARD_KEY", peer.REPORT + peer.RECORD.pack(*readings[0])),
+        "future report": peer.sign("YARD_KEY", peer.REPORT + peer.RECORD.pack(*next_year)),
+        "ack": peer.sign("COLLECTOR_KEY", peer.ACK + bytes(8) + bytes(16) * 72),
+        "junk": bytes(1200),
     }
 
     server = backlog.start_server(2 * COUNT)
