@@ -99,9 +99,9 @@ data Answer {
   forgotten_through: Int = 0,
 }
 
-fn ask(pile: u16 = 1) -> Answer {
+fn ask(pile: u16 = 1, sender: Str = "operator") -> Answer {
   id_and_pile = concat([[9, 8, 7, 6], pile.be_bytes()])
-  datagram = exchange("operator", signed(yard_key, concat([[3], id_and_pile])))
+  datagram = exchange(sender, signed(yard_key, concat([[3], id_and_pile])))
   packet = packet_in(yard_key, datagram) else panic("there was no answer")
   expect packet.starts_with(concat([[4], id_and_pile]))
   var fields = cursor.new(packet[7..])
@@ -243,6 +243,14 @@ test "each pile has its own credit, turn and dropped records" {
     expect ask(256)
       == Answer { current: 0s, longest: 15m + 59s, forgotten_through: midnight + 400 * 60 + 7 }
     expect ask(65_535) == Answer { current: 24m, longest: 24m, turned_at: midnight + 510 * 60 + 30 }
+  })
+}
+
+test "hundreds of piles may be asked about at once" {
+  with_server(() => {
+    report_all([reading(500, pile: 299), reading(520, pile: 299)])
+    answers = tasks.map_index(300, pile => ask(u16(pile), "operator-{pile}"))
+    expect answers.map(answer => answer.longest) == List.filled(299, 0s) + [20m]
   })
 }
 

@@ -2,6 +2,7 @@
 import cores
 import keys
 import net
+import queue
 import runtime
 import tasks
 import server/saved_state
@@ -15,6 +16,8 @@ import ./state { State, database }
 // Reports that are handled together share a sync. Further ones wait in the socket's buffer.
 const max_datagrams_at_once = 256
 
+const max_waiting_queries = 1_024  // Any more are dropped, and their senders ask again.
+
 pub data Server {
   socket: net.Socket,
   yard_key: keys.Key,
@@ -25,13 +28,29 @@ pub data Server {
 
 data Datagram { sender: net.Peer, bytes: List<u8> }
 
-// Returns when it's canceled, or when the socket fails.
+data Question { sender: net.Peer, query: Query }
+
+// Returns when it's canceled, or when the socket fails. A query may have a million readings to go
+// through, so queries take turns in a line of their own, and can't crowd out reports and acks.
 pub fn Server.run(self) {
-  tasks.workers<Datagram>(
-    max_tasks: max_datagrams_at_once,
-    limits: tasks.request_limits,
-    () => next_datagram(@socket),
-    datagram => tasks.uncanceled(state.save_timeout, () => @handle(datagram)),
+  queue.Queue<Question>.new(max_waiting_queries).with_handle(
+    questions => tasks.cancel_when(
+      () => tasks.workers<Datagram>(
+        max_tasks: max_datagrams_at_once,
+        limits: tasks.request_limits,
+        () => next_datagram(@socket),
+        datagram => {
+          question = tasks.uncanceled(state.save_timeout, () => @handle(datagram)) else return
+          _ = queue.try_put(questions, question)
+        },
+      ),
+      () => tasks.workers<Question>(
+        max_tasks: 1,
+        limits: tasks.request_limits,
+        () => queue.pop(questions),
+        question => @reply(question.sender, @answer(question.query) else return),
+      ),
+    )
   )
 }
 
@@ -44,10 +63,16 @@ fn next_datagram(socket: net.Socket) -> tasks.Next<Datagram> {
   }
 }
 
-fn Server.handle(self, datagram: Datagram) {
+// Does what a report or an ack asks. A query is returned instead, to be answered in its turn.
+fn Server.handle(self, datagram: Datagram) -> Question? {
   // What's saved is just what this datagram says, and only if it's signed with the right key.
   claim before save(record, _) { was_signed(datagram.bytes, @yard_key, :report(record)) }
   claim before state.save_ack(ack) { was_signed(datagram.bytes, @collector_key, :ack(ack)) }
+
+  // A query is passed on under the same condition.
+  claim if result is some(question) {
+    was_signed(datagram.bytes, @yard_key, :query(question.query))
+  }
 
   // A receipt says what became of its own record.
   claim before packets.receipt(record, outcome) {
@@ -60,16 +85,18 @@ fn Server.handle(self, datagram: Datagram) {
   }
 
   key = if packets.needs_collector_key(datagram.bytes) { @collector_key } else { @yard_key }
-  packet = signing.verify(key, datagram.bytes) else return
-  match packets.parse(packet) else return {
+  packet = try signing.verify(key, datagram.bytes)
+  match try packets.parse(packet) {
     :report(record) => {
       outcome = save(record, @capacity)
       if outcome is :full | :try_again { refused.note(record, @policy) }
       @reply(datagram.sender, packets.receipt(record, outcome))
     }
-    :query(query) => @reply(datagram.sender, @answer(query) else return)
+    :query(query) => return Question { sender: datagram.sender, query }
     :ack(ack) => acknowledge(ack)
   }
+
+  none
 }
 
 spec fn was_signed(datagram: [u8], key: keys.Key, request: packets.Request) -> Bool {
@@ -118,7 +145,7 @@ fn acknowledge(ack: Ack) {
 }
 
 // A pile may have many readings, so other datagrams are handled while they're read. Returns none if
-// the server is too busy.
+// it's canceled.
 fn Server.answer(self, query: Query) -> List<u8>? {
   // The answer is for the query's pile, by the operator's policy, from one state that's on disk.
   // It counts nothing from before a refused turn or cold reading which that state lacks.
