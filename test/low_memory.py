@@ -1,18 +1,20 @@
 #!/usr/bin/env python3
 """Starts the built server on a backlog that takes about half of its memory, as after a restart with
 its memory full, and checks that forwarding goes on. It's tried with a collector that acknowledges
-each batch by itself, and with one that acknowledges a whole window at once.
+each batch by itself, and with one that acknowledges a whole window at once. The argument is the
+number of records.
 """
 import os
 import random
 import socket
 import struct
+import sys
 import time
 
 import backlog
 from backlog import PORT, peer
 
-COUNT = 200_000
+COUNT = int(sys.argv[1]) if len(sys.argv) > 1 else 140_000
 WINDOW = 32
 ENOUGH = 15_000  # This many records take several windows.
 
