@@ -392,6 +392,7 @@ pub fn State.shrink_toward(edit self, capacity: Int) -> Bool {
 
   // It goes on until the capacity is met or nothing more can go, and no further.
   claim @records.size() >= min((old @records).size(), capacity)
+  claim if result { @records.size() < (old @records).size() }
   claim result or @records.size() <= capacity or every key: Key { @records.row(key) != :delivered }
   claim every pile: Pile { @turned_at(pile) == (old self).turned_at(pile) }
 
