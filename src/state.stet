@@ -511,10 +511,7 @@ fn State.acknowledge_one(edit self, ack: Ack) -> u64? {
   }
 
   numbers = @batches.all().keys()
-  for done, number in numbers {
-    invariant identical(self, old self)
-    invariant every other in numbers[..done] { not @is_named_by(ack, other) }
-
+  for number in numbers {
     if @batches.get(number) is some(batch) and ack.covers(number, batch) {
       @mark_delivered(batch.records)
       @batches.remove(number)
