@@ -38,6 +38,18 @@ fn with_server(more_flags: Str = "", scene: fn()) {
   })
 }
 
+// The same, but a pile needs only an hour, and gaps of up to half an hour are tolerated.
+fn with_hour_server(more_flags: Str = "", scene: fn()) {
+  scenarios.run(main, settings: both_keys + hour_arguments(more_flags), () => {
+    udp_listen_at("collector", 9000)
+    scene()
+  })
+}
+
+fn hour_arguments(more_flags: Str) -> List<Text> {
+  arguments(more_flags).map(word => word.replace("1h", "30m").replace("3h", "1h"))
+}
+
 fn record_bytes(kind: u8, pile: u16, second: Int, probe: u16, tenths: Int) -> List<u8> {
   var bytes: List<u8> = [kind]
   bytes.put_be16(pile)
@@ -55,6 +67,11 @@ fn reading(
   probe: u16 = 1,
 ) -> List<u8> {
   record_bytes(1, pile, 60 * minute + second, probe, tenths)
+}
+
+// A reading from this many seconds before the scene began.
+fn ago(seconds: Int, tenths: Int = 600, pile: u16 = 1, probe: u16 = 1) -> List<u8> {
+  reading(540, -seconds, tenths, pile, probe)
 }
 
 fn turn(minute: Int, second: Int = 0, pile: u16 = 1) -> List<u8> {
@@ -578,6 +595,40 @@ test "a lower capacity drops delivered records at startup, and keeps the others"
     start(arguments("--capacity 1"))
     expect stored_rows("records").size == 2
     expect report(reading(3)) == full
+  })
+}
+
+// ## Old reports
+
+test "old reports sent again erase no credit, and all get through while the collector keeps up" {
+  set_time_limit(120s)
+  with_hour_server("--capacity 200", () => {
+    old_ones = List.filled_by(300, i => ago(200_000 - i, pile: 9))
+    later_ones = List.filled_by(197, i => ago(100_000 - i, pile: 9))
+    for records in (old_ones + later_ones + [ago(3700), ago(1900), ago(100)]).chunks(100) {
+      report_all(records)
+      var first_office = Office {}
+      first_office.collect(2s)
+    }
+
+    met = Answer { current: 1h, longest: 1h, is_met: true }
+    expect ask() == met
+    expect old_ones.map(record => report(record) else panic("no receipt came"))
+      == List.filled(2, stored) + List.filled(298, full)
+    expect ask() == met
+    expect report(ago(0, pile: 2)) == stored
+
+    var office = Office {}
+    for record in old_ones[2..] {
+      if report(record) == full {
+        office.collect(2s)
+        expect report(record) == stored
+      }
+    }
+
+    office.collect(2s)
+    expect office.records() == (old_ones + [ago(0, pile: 2)]).sorted()
+    expect ask() == met
   })
 }
 
