@@ -279,3 +279,130 @@ test "in a small store, no confirmed record is lost, and forgetting adds no cred
   expect Set.of(at_office.map(record => record.key()))
     == Set.of(confirmed.map(record => record.key()))
 }
+
+// ## Old reports
+
+// Plays a collector that acknowledges everything, and returns what it was sent.
+fn State.deliver_all(edit self) -> List<Record> {
+  var sent = List<Record>()
+  while @next_batch_size() > 0 {
+    @seal_batch(7)
+    for batch in @batches.all().values() { sent.extend(batch.records) }
+    @acknowledge(ack(7, 0, u64.max_value()))
+  }
+
+  sent
+}
+
+// A capacity, and a hundredth of it.
+table Room  | capacity: Int | hundredth: Int {
+  tiny      | 3             | 1
+  exactly_1 | 100           | 1
+  just_over | 101           | 2
+  nearly_3  | 299           | 3
+}
+
+// One record a second, of every kind, from three piles.
+fn nth_record(at: Int) -> Record {
+  event: record.Event = match at % 5 {
+    0 => :turn
+    1 => :reading(1, 0)
+    else => :reading(1, 600)
+  }
+
+  Record { pile: u16(at % 3), at: u32(at), event }
+}
+
+type Traffic = replay(from: Small, count: Small) | fresh(Small) | seal | deliver
+
+// The first 25 records have been dropped, and are older than all the rest.
+test "old reports never keep out more than a hundredth of the capacity, and all get through" (
+  room: Room,
+  steps: List<Traffic>,
+) {
+  now = 1_000_000
+  old_ones = List.filled_by(25, nth_record)
+  var state = State {}, count = old_ones.size + room.capacity
+  for at in 0..count {
+    if at % room.capacity == 0 { _ = state.deliver_all() }
+    expect state.add(nth_record(at), now, room.capacity) == :stored
+  }
+
+  _ = state.deliver_all()
+  var fresh_owed = 0
+  for step in steps {
+    match step {
+      :replay(from, many) => {
+        for record in old_ones[from..from + many] { _ = state.add(record, now, room.capacity) }
+      }
+      :fresh(many) => {
+        for _ in 0..many {
+          if state.add(nth_record(count), now, room.capacity) == :stored {
+            count += 1
+            fresh_owed += 1
+          } else {
+            expect fresh_owed >= room.capacity - room.hundredth
+          }
+        }
+      }
+      :seal => state.seal_batch(7)
+      :deliver => {
+        _ = state.deliver_all()
+        fresh_owed = 0
+      }
+    }
+
+    for at in count - (room.capacity - room.hundredth)..count { expect state.has(nth_record(at)) }
+  }
+
+  for record in old_ones {
+    _ = state.deliver_all()
+    is_duplicate = state.has(record)
+    expect state.add(record, now, room.capacity) == :stored
+    expect is_duplicate or state.deliver_all() == [record]
+  }
+}
+
+// What has become of the reports, kept in plain lists.
+type Ledger { kept: List<Record> = [], owed: Int = 0, dropped: List<Record> = [] }
+
+fn Ledger.outcome(self, record: Record, capacity: Int) -> Outcome {
+  if @kept.has(record) or @kept.size < capacity { return :stored }
+  is_old = @dropped.any(gone => gone.pile == record.pile and record.at <= gone.at)
+  if @owed == @kept.size or (is_old and 100 * @owed >= capacity) { :full } else { :stored }
+}
+
+test "a report is refused just when nothing can go, or it's old and enough are unacknowledged" (
+  steps: List<Step>,
+  middle: Pile,
+) {
+  var state = State {}, capacity = 3, ledger = Ledger {}
+  for step in steps {
+    match step {
+      :report(report) => {
+        record = report.record(middle)
+        expected = ledger.outcome(record, capacity)
+        expect state.add(record, 12, capacity) == expected
+        if expected == :full {
+          expect ledger.kept.all(kept => state.has(kept))
+        } else if not ledger.kept.has(record) {
+          ledger.kept.push(record)
+          ledger.owed += 1
+        }
+      }
+      :seal => state.seal_batch(7)
+      :arrive(_) => {
+        state.acknowledge(ack(7, 0, u64.max_value()))
+        _ = state.deliver_all()
+        ledger.owed = 0
+      }
+      :lower_capacity => {
+        capacity = 2
+        while state.shrink_toward(capacity) {}
+      }
+    }
+
+    ledger.dropped.extend(ledger.kept.filter(kept => not state.has(kept)))
+    ledger.kept.retain(kept => state.has(kept))
+  }
+}
