@@ -1,7 +1,8 @@
 # Notes
 
 ## Open questions
-- **Does the server have to resist replayed reports?** A stranger who has recorded old reports can send them again. Those that have been dropped to make room look new, so they're stored and forwarded again, and each takes an acknowledged record's place. Enough of them at once would erase every pile's credit. They can't add credit, or lose an unacknowledged record. Refusing old dates would stop it, but would also turn away a probe's real backlog.
+- **Should old reports be held back below the capacity too?** The ticket says only at capacity, and that's what is done. So after `--capacity` is raised, replays can fill the new room, and then keep out more than rule 7 allows until they're acknowledged.
+- **Should the hundredth shrink when memory holds far fewer records than `--capacity`?** It doesn't, as the ticket says. If memory holds 100,000 and the capacity is a million, replays can take a tenth of the places.
 - **Should the server warn when its capacity is too small for the required time?** It doesn't. A million records is under two days of 400 probes that report each minute, and then no pile can reach 72 hours.
 - **Does a pile that had its required time lose it by cooling?** The spec calls credit "unbroken time at heat", so a cold reading or a long silence takes it to zero. But the pathogens stay dead, so an answer also gives the longest stretch since the turn, and goes by that to say whether the requirement is met. A turn takes that away, and so does late news of a cold reading inside the stretch, or dropping its readings to make room.
 - **What if a pile has several probes?** Any probe's cold reading breaks the stretch, and any probe's hot reading fills a gap. The server has no list of probes, so it doesn't notice that one has died while another still reports.
@@ -15,6 +16,8 @@
 4. Duplicate readings, cold spells and long silences never add credit.
 5. A pile gets credit for all the unbroken time at heat that its readings show, since it was turned, had a record dropped to make room, or had a cold reading refused that isn't stored yet.
 6. A stranger can't make up a reading, a turn or an ack, or shut them out by repeating a query.
+7. Old reports sent again, however many, never keep out more than a hundredth of the capacity, rounded up, in records newer than they are. A flood of them doesn't shut out fresh ones.
+8. A real backlog, however old, all reaches the collector if the probe keeps sending and the collector keeps acknowledging.
 
 ## Other rules
 - A reading exactly at the threshold is hot, and a gap of exactly `--max-gap` is tolerated.
@@ -24,4 +27,5 @@
 - Restarting with another threshold, duration or gap applies it to the stored readings too.
 - A refused turn is forwarded only once it has been reported again and stored. If it was refused for the capacity, a restart doesn't undo what it did to the pile's credit.
 - A duplicate is confirmed and not forwarded again, unless the first copy has been dropped to make room. So the collector may get one record in two batches.
+- An old report that's held back is refused like any other, so an old turn still moves `turned_at`.
 - Starting with a lower `--capacity` drops acknowledged records down to it, and no others. If that can't be saved, the server starts anyway, and keeps them.

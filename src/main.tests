@@ -632,6 +632,32 @@ test "old reports sent again erase no credit, and all get through while the coll
   })
 }
 
+test "while memory is short, old reports still get a hundredth of the capacity, even after a restart" {
+  with_server("--capacity 200", () => {
+    acknowledge(forwarded(reading(100)))
+    send_sigterm()
+    start(arguments("--capacity 1"))
+    acknowledge(forwarded(reading(500)))
+    power_loss()
+    start(arguments("--capacity 200"))
+    for minute in [510, 520, 530] { acknowledge(forwarded(reading(minute))) }
+
+    runtime.simulate_memory_shortage(true)
+    expect [98, 99, 100].map(minute => report(reading(minute))) == [stored, stored, full]
+    expect report(reading(535)) == stored
+  })
+}
+
+test "when several old reports come at once, just a hundredth of the capacity get in" {
+  with_server("--capacity 4", () => {
+    for minute in [100, 340, 400, 460, 520] { acknowledge(forwarded(reading(minute))) }
+    outcomes = simulate(only: [], () => tasks.map_index(3, i => report(reading(i), "probe-{i}")))
+    expect outcomes.count(outcome => outcome == stored) == 1
+    expect outcomes.count(outcome => outcome == full) == 2
+    expect ask().longest == 2h
+  })
+}
+
 // ## Failures
 
 // What can keep the server from saving.

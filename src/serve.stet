@@ -122,11 +122,11 @@ fn save(record: Record, capacity: Int) -> Outcome {
   }
 
   if database.state().has(record) { return :stored }
-  room = if is_short_of_memory() { 0 } else { capacity }
+  is_memory_short = is_short_of_memory()
   state.change((state, tx) => {
     claim if succeeds and result is :stored { state.has(record) }
 
-    state.add(record, tx.now.seconds(), room)
+    state.add(record, tx.now.seconds(), capacity, is_memory_short)
   }) catch e {
     if e.status == 507 { :full } else { :try_again }
   }

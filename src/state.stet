@@ -30,9 +30,17 @@ pub data Cutoffs {
   // The time of the latest record that was dropped to make room. That may have been a cold reading,
   // so no stretch may run across it.
   forgotten_through: Time = 0,
+
+  // Whether that is 0 because a record dated second 0 was dropped, and not because none was.
+  forgot_second_0: Bool = false,
 }
 
 pub fn Cutoffs.latest(self) -> Time { max(@turned_at, @forgotten_through) }
+
+// Whether a record with this time, or a later one, was dropped to make room.
+fn Cutoffs.has_forgotten_since(self, at: Time) -> Bool {
+  at <= @forgotten_through and (@forgotten_through > 0 or @forgot_second_0)
+}
 
 // Moves them up to a record that was refused. A reading is then treated as one that was dropped.
 pub fn Cutoffs.including(self, refused: Record?) -> Cutoffs {
@@ -263,6 +271,15 @@ spec fn State.forgotten_through(self, pile: Pile) -> Int {
   @cutoffs.row(pile)?.forgotten_through else 0
 }
 
+// The same, except that it's -1 for a pile that has had no record dropped.
+spec fn State.dropped_through(self, pile: Pile) -> Int {
+  if @forgotten_through(pile) > 0 or @cutoffs.row(pile)?.forgot_second_0 == true {
+    @forgotten_through(pile)
+  } else {
+    -1
+  }
+}
+
 spec fn is_dropped(before: State, after: State, key: Key) -> Bool {
   before.records.row(key) is not none and after.records.row(key) is none
 }
@@ -270,14 +287,12 @@ spec fn is_dropped(before: State, after: State, key: Key) -> Bool {
 // Each pile's `forgotten_through` has moved up to its latest dropped record, and no further.
 spec fn forgets_exactly(before: State, after: State) -> Bool {
   (every key: Key {
-    if is_dropped(before, after, key) { after.forgotten_through(key.0) >= key.1 }
+    if is_dropped(before, after, key) { after.dropped_through(key.0) >= key.1 }
   })
     and every pile: Pile {
-      after.forgotten_through(pile) >= before.forgotten_through(pile)
-        and (after.forgotten_through(pile) == before.forgotten_through(pile) or any key: Key {
-          is_dropped(before, after, key)
-            and key.0 == pile
-            and key.1 == after.forgotten_through(pile)
+      after.dropped_through(pile) >= before.dropped_through(pile)
+        and (after.dropped_through(pile) == before.dropped_through(pile) or any key: Key {
+          is_dropped(before, after, key) and key.0 == pile and key.1 == after.dropped_through(pile)
         })
     }
 }
@@ -288,25 +303,52 @@ pub fn State.has(self, record: Record) -> Bool { @records.has(record.key()) }
 
 pub fn is_too_far_ahead(record: Record, now: Int) -> Bool { Int(record.at) - max_clock_lead > now }
 
-// Stores a record, unless it's a duplicate. If there are already `capacity` records, it takes the
-// place of the oldest delivered one.
-pub fn State.add(edit self, record: Record, now: Int, capacity: Int) -> Outcome {
+// The index counts these without visiting them, so a flood of old reports costs little.
+fn State.unacknowledged_count(self) -> Int {
+  // The store doesn't tell a proof what an index counts.
+  tested claim result == @records.all().values().count(stage => stage is not :delivered)
+
+  @records.size() - @records.all_by(it => it.by_stage).under(Stage.delivered.name).count()
+}
+
+// A report is old if it's no later than a dropped record of its pile. It may be a probe's backlog,
+// or a stranger's replay, and nothing tells them apart. So old ones get in a few at a time, and as
+// they're acknowledged they become the oldest delivered records, whose places the next ones take.
+fn State.holds_back(self, record: Record, capacity: Int) -> Bool {
+  @cutoffs_of(record.pile).has_forgotten_since(record.at)
+    and @unacknowledged_count() >= capacity.ceil_div(100)
+}
+
+// Stores a record, unless it's a duplicate. If there are already `capacity` records, or memory is
+// short, it takes the place of the oldest delivered one.
+pub fn State.add(
+  edit self,
+  record: Record,
+  now: Int,
+  capacity: Int,
+  is_memory_short: Bool = false,
+) -> Outcome {
   spec is_new = (old @records).row(record.key()) is none
   spec is_timely = record.at <= now + max_clock_lead
+  spec has_room = (old @records).size() < capacity and not is_memory_short
+  spec has_to_wait = record.at <= (old self).dropped_through(record.pile)
+    and 100 * (old self).unacknowledged_count() >= capacity
 
   // A record is confirmed only if it's here, and a new one is then on its way to the collector.
   claim (result is :stored) == (@records.row(record.key()) is not none)
   claim if is_new and result is :stored { @records.row(record.key()) == :waiting }
-  claim if is_timely and (old @records).size() < capacity { result is :stored }
+  claim if is_timely and has_room { result is :stored }
 
   claim if (old self).is_valid() { @is_valid() }
 
   // It's refused only for the reason that's given, and a duplicate changes nothing.
   claim (result is :future) == (is_new and not is_timely)
   claim result is not :try_again
-  claim if result is :full {
-    every key: Key { (old @records).row(key) != :delivered }
-  }
+  claim (result is :full)
+    == (is_new
+      and is_timely
+      and not has_room
+      and (has_to_wait or every key: Key { (old @records).row(key) != :delivered }))
 
   claim if not is_new or not is_timely { identical(self, old self) }
 
@@ -328,9 +370,8 @@ pub fn State.add(edit self, record: Record, now: Int, capacity: Int) -> Outcome 
   }
 
   claim @records.size()
-    == (old @records).size()
-      + if is_new and result is :stored and (old @records).size() < capacity { 1 } else { 0 }
-  claim if result is not :stored or (old @records).size() < capacity {
+    == (old @records).size() + if is_new and result is :stored and has_room { 1 } else { 0 }
+  claim if result is not :stored or has_room {
     every key: Key { not is_dropped(old self, self, key) }
   }
 
@@ -339,7 +380,10 @@ pub fn State.add(edit self, record: Record, now: Int, capacity: Int) -> Outcome 
 
   // The pile's old credit has to go even if there's no room for the report.
   if record.event is :turn { @note_turn(record.pile, record.at) }
-  if @records.size() >= capacity and @forget_delivered(1) == 0 { return :full }
+  if is_memory_short or @records.size() >= capacity {
+    if @holds_back(record, capacity) or @forget_delivered(1) == 0 { return :full }
+  }
+
   @records.insert(record.key(), :waiting)
   :stored
 }
@@ -375,8 +419,8 @@ fn State.forget_delivered(edit self, count: Int) -> Size {
 
     Record { pile, at, .. } = Record.from_key(key)
     cutoffs = @cutoffs_of(pile)
-    if at > cutoffs.forgotten_through {
-      @cutoffs.put(pile, Cutoffs { ..cutoffs, forgotten_through: at })
+    if not cutoffs.has_forgotten_since(at) {
+      @cutoffs.put(pile, Cutoffs { ..cutoffs, forgotten_through: at, forgot_second_0: at == 0 })
     }
 
     @records.remove(key)

@@ -285,7 +285,7 @@ test "in a small store, no confirmed record is lost, and forgetting adds no cred
 // Plays a collector that acknowledges everything, and returns what it was sent.
 fn State.deliver_all(edit self) -> List<Record> {
   var sent = List<Record>()
-  while @next_batch_size() > 0 {
+  while @next_batch_size() > 0 or @batches.size() > 0 {
     @seal_batch(7)
     for batch in @batches.all().values() { sent.extend(batch.records) }
     @acknowledge(ack(7, 0, u64.max_value()))
@@ -392,7 +392,6 @@ test "a report is refused just when nothing can go, or it's old and enough are u
       }
       :seal => state.seal_batch(7)
       :arrive(_) => {
-        state.acknowledge(ack(7, 0, u64.max_value()))
         _ = state.deliver_all()
         ledger.owed = 0
       }
