@@ -4,8 +4,8 @@ import cursor
 import runtime
 import sha256
 import server/scenarios {
-  checkpoint, move_clock, power_loss, run_command, send_sigterm, set_disk_fault, start, stored_rows,
-  udp_connect_to, udp_listen_at, wait, write_bytes,
+  checkpoint, move_clock, power_loss, run_command, send_sigterm, set_disk_fault, start,
+  start_command, stored_rows, udp_connect_to, udp_listen_at, wait, write_bytes,
 }
 
 with scenarios
@@ -326,6 +326,34 @@ test "a policy that makes no sense is refused" {
   (good, bad) = each(("55", "5000"), ("55", "55.55"), ("3h", "0s"), ("1h", "1500ms"))
   scenarios.run(main, autostart: false, settings: both_keys, () => {
     expect run_command(flags.replace(good, bad)).exit_code == 2
+  })
+}
+
+test "a threshold may be 100 degrees, and no more" {
+  scenarios.run(main, autostart: false, settings: both_keys, () => {
+    start(arguments("").map(word => word.replace("55", "100")))
+    report_all([reading(500, tenths: 1000), reading(520, tenths: 1000)])
+    expect ask() == Answer { current: 20m, longest: 20m }
+
+    send_sigterm()
+    refusal = start_command(flags.replace("55", "100.1"))
+    expect refusal.wait_for_exit(5s) == 2 and refusal.stderr().contains("--threshold")
+  })
+}
+
+test "a reading above 100 degrees is forwarded, but adds no credit and fills no gap" {
+  with_hour_server(() => {
+    broken = [3610, 1810, 10].map(seconds => ago(seconds, tenths: 32_767))
+    report_all(broken)
+    var office = Office {}
+    office.collect(2s)
+    expect office.records() == broken
+    expect ask() == Answer { current: 0s, longest: 0s }
+
+    report_all([ago(3610, pile: 2), ago(10, pile: 2), ago(1810, tenths: 1001, pile: 2)])
+    expect ask(2) == Answer { current: 0s, longest: 0s }
+    report_all([ago(1810, tenths: 1000, pile: 2, probe: 2)])
+    expect ask(2) == Answer { current: 1h, longest: 1h, is_met: true }
   })
 }
 
