@@ -810,6 +810,7 @@ table News   | longest: Duration {
   early_turn | 120m
   late_turn  | 60m
   hot        | 180m
+  faulty     | 180m
   elsewhere  | 180m
 }
 
@@ -820,6 +821,7 @@ fn News.record(self) -> List<u8> {
     :early_turn => turn(340)
     :late_turn => turn(440)
     :hot => reading(470, tenths: 550)
+    :faulty => reading(470, tenths: 1001)
     :elsewhere => reading(430, tenths: 0, pile: 2)
   }
 }

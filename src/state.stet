@@ -588,10 +588,10 @@ pub fn State.cutoffs_of(self, pile: Pile) -> Cutoffs {
   @cutoffs.get(pile) else Cutoffs {}
 }
 
-// Whether this is the key of a stored reading of the pile. Its time is then `key.1`, and its
-// temperature is `key.3`.
+// Whether this is the key of a stored reading of the pile that isn't a probe's fault. Its time is
+// then `key.1`, and its temperature is `key.3`.
 spec fn State.has_reading(self, pile: Pile, key: Key) -> Bool {
-  @records.row(key) is not none and key.0 == pile and not key.2
+  @records.row(key) is not none and key.0 == pile and not key.2 and key.3 <= 1_000
 }
 
 // Whether this time is later than the pile's turn, and than any record of it that was dropped.
@@ -680,7 +680,7 @@ pub fn State.credit(self, pile: Pile, policy: Policy, now: Int, after: Time = 0)
 }
 
 // Whatever else a change does, such as dropping records to make room, or storing a duplicate, a
-// turn or a cold reading, a pile's credit goes up only if it has a hot reading that it didn't have.
+// turn, or a cold or faulty reading, a pile's credit goes up only if it has a new hot reading.
 pub proof fn only_heat_adds_credit(
   before: State,
   after: State,
@@ -705,6 +705,31 @@ pub proof fn only_heat_adds_credit(
     if after.is_past_cutoffs(pile, last) and after.shows_no_break(pile, policy, last, now) {
       before.shows_no_break(pile, policy, last, now)
     }
+  }
+}
+
+// Readings above 100 degrees make no difference to a pile's credit, either way.
+pub proof fn faults_count_for_nothing(
+  one: State,
+  other: State,
+  pile: Pile,
+  policy: Policy,
+  now: Int,
+  after: Time,
+) {
+  require one.cutoffs.row(pile) == other.cutoffs.row(pile)
+  require every key: Key {
+    key.3 > 1_000 or one.records.row(key) == other.records.row(key)
+  }
+
+  claim one.credit(pile, policy, now, after) == other.credit(pile, policy, now, after)
+
+  prove every first: Int, last: Int {
+    one.shows_heat(pile, policy, first, last) == other.shows_heat(pile, policy, first, last)
+  }
+
+  prove every last: Int {
+    one.shows_no_break(pile, policy, last, now) == other.shows_no_break(pile, policy, last, now)
   }
 }
 

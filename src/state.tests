@@ -11,6 +11,8 @@ table Heat | tenths: i16 {
   cold     | 0
   hot      | 1
   hotter   | 256
+  hottest  | 1_000
+  faulty   | 1_001
 }
 
 // A report is about one pile, unless it's about a neighbor, whose rows are next to that pile's.
@@ -37,7 +39,7 @@ fn with_neighbors(pile: Pile) -> [Pile; 3] { [pile -% 1, pile, pile +% 1] }
 
 // The spec's words, tried on every pair of seconds. It shares no code with the server.
 fn model_credit(records: [Record], pile: Pile, now: Int) -> Credit {
-  mine = records.filter(record => record.pile == pile)
+  mine = records.filter(record => record.pile == pile and not is_faulty(record))
   var current: u32 = 0, longest: u32 = 0
   for first in 1..=now {
     for last in first..=now {
@@ -52,6 +54,10 @@ fn model_credit(records: [Record], pile: Pile, now: Int) -> Credit {
 }
 
 fn is_cold(record: Record) -> Bool { record.event is :reading(_, temperature) and temperature < 1 }
+
+fn is_faulty(record: Record) -> Bool {
+  record.event is :reading(_, temperature) and temperature > 1_000
+}
 
 fn stayed_hot(records: [Record], first: Int, last: Int) -> Bool {
   if records.any(record => record.event is :turn and record.at >= first) { return false }
