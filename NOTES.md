@@ -6,7 +6,6 @@
 - **Should the server warn when its capacity is too small for the required time?** It doesn't. A million records is under two days of 400 probes that report each minute, and then no pile can reach 72 hours.
 - **Does a pile that had its required time lose it by cooling?** The spec calls credit "unbroken time at heat", so a cold reading or a long silence takes it to zero. But the pathogens stay dead, so an answer also gives the longest stretch since the turn, and goes by that to say whether the requirement is met. A turn takes that away, and so does late news of a cold reading inside the stretch, or dropping its readings to make room.
 - **What if a pile has several probes?** Any probe's cold reading breaks the stretch, and any probe's hot reading fills a gap. The server has no list of probes, so it doesn't notice that one has died while another still reports.
-- **Is an absurd temperature a fault?** The spec gives no range, so a broken probe that reports 3,000 degrees counts as hot.
 - **Should a refused cold reading hide the credit from before it?** It does, until it's stored, so a pile that had its time and has cooled shows as not met while storage is full. The alternative is to remember every refused reading, which needs the room that has run out.
 
 ## Rules that must always hold
@@ -18,6 +17,7 @@
 6. A stranger can't make up a reading, a turn or an ack, or shut them out by repeating a query.
 7. Old reports sent again, however many, never keep out more than a hundredth of the capacity, rounded up, in records newer than they are. A flood of them doesn't shut out fresh ones.
 8. A real backlog, however old, all reaches the collector if the probe keeps sending and the collector keeps acknowledging.
+9. A reading above 100.0 degrees never adds credit.
 
 ## Other rules
 - A reading exactly at the threshold is hot, and a gap of exactly `--max-gap` is tolerated.
@@ -27,5 +27,6 @@
 - Restarting with another threshold, duration or gap applies it to the stored readings too.
 - A refused turn is forwarded only once it has been reported again and stored. If it was refused for the capacity, a restart doesn't undo what it did to the pile's credit.
 - A duplicate is confirmed and not forwarded again, unless the first copy has been dropped to make room. So the collector may get one record in two batches.
+- A faulty reading that's dropped to make room moves `forgotten_through`, as any dropped record does.
 - An old report that's held back is refused like any other, so an old turn still moves `turned_at`.
 - Starting with a lower `--capacity` drops acknowledged records down to it, and no others. If that can't be saved, the server starts anyway, and keeps them.

@@ -3,14 +3,20 @@ import ./record { Temperature, Time }
 
 pub type Seconds = u32
 
+// A reading above 100 degrees is a probe's fault, and is neither hot nor cold.
+pub fn is_plausible(temperature: Temperature) -> Bool { temperature <= 1_000 }
+
+// No fault is below a threshold, so none is ever taken for a cold reading.
+pub type Threshold = Temperature where is_plausible(it)
+
 // What the operator asks of a pile.
 pub data Policy {
-  threshold: Temperature,  // A reading at least this high is hot, and any other is cold.
+  threshold: Threshold,  // A plausible reading at least this high is hot, and a lower one is cold.
   required: Seconds,
   max_gap: Seconds,
 }
 
-// One reading, from any of the pile's probes.
+// One plausible reading, from any of the pile's probes.
 pub data Sample { at: Time, temperature: Temperature }
 
 pub data Credit {

@@ -30,7 +30,9 @@ claim never uses packets.answer except [serve.Server.answer]
 claim never uses packets.batch except [forward.send_batch]
 claim never uses Udp.send except [forward.send_batch]
 
-type Celsius = Decimal(1) where i16.of(it.units) is not none, "must be from -3276.8 to 3276.7"
+type Celsius = Decimal(1)
+  where i16.of(it.units) is some(tenths) and credit.is_plausible(tenths),
+    "must be from -3276.8 to 100"
 
 type Span = Duration
   where 1 <= it.seconds() <= u32.max_value() and it == Duration.from_seconds(it.seconds()),
@@ -41,7 +43,7 @@ type Capacity = Int where it >= 1
 data Options is cli.Cli {
   listen: net.Address,  // where probes send their datagrams
   collector: settings.Peer,  // where the batches go
-  threshold: Celsius,  // the lowest temperature that counts as hot, in degrees Celsius
+  threshold: Celsius,  // the lowest temperature that counts as hot, up to 100 degrees Celsius
   duration: Span,  // how long a pile has to stay hot
   max_gap: Span,  // the longest time between readings that doesn't break a pile's credit
   capacity: Capacity = 1_000_000,  // the most records to keep

@@ -17,8 +17,8 @@ pub shared port Refused = Breaks { get, put }
 
 // Call this for a record that there was no room for, or whose save failed.
 pub fn note(record: Record, policy: Policy) {
-  is_hot = record.event is :reading(_, temperature) and temperature >= policy.threshold
-  if is_hot or state.is_too_far_ahead(record, Clock.now().seconds()) { return }
+  is_hot_or_faulty = record.event is :reading(_, temperature) and temperature >= policy.threshold
+  if is_hot_or_faulty or state.is_too_far_ahead(record, Clock.now().seconds()) { return }
   if latest_break(database.state(), record.pile) is some(known) and known.at >= record.at { return }
   Refused.put(record)
 }

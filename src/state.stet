@@ -801,7 +801,7 @@ fn State.samples_of(self, pile: Pile, after: Time) -> List<Sample> {
     prove key.0 == pile and @records.row(key) is not none
     Record { at, event, .. } = Record.from_key(key)
     if at <= cutoff { break }
-    if event is :reading(_, temperature) {
+    if event is :reading(_, temperature) and credit.is_plausible(temperature) {
       prove @has_reading(pile, key) and key.1 == at and key.3 == temperature
       spec previous = key
       samples.push(Sample { at, temperature })
