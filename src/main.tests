@@ -213,6 +213,16 @@ test "the server won't start without both keys" {
   })
 }
 
+test "the server won't start with equal keys" {
+  same_keys: List<Text> = ["YARD_KEY={yard_key}", "COLLECTOR_KEY={yard_key}"]
+  scenarios.run(main, autostart: false, settings: same_keys, () => {
+    server = start_command(flags)
+    expect server.wait_for_exit(5s) == 2 and server.stdout() == ""
+    expect server.stderr().contains("YARD_KEY") and server.stderr().contains("COLLECTOR_KEY")
+    expect not server.stderr().contains(yard_key)
+  })
+}
+
 test "a shutdown waits for a record that's being saved" {
   with_server(() => {
     since = checkpoint()
