@@ -1,5 +1,6 @@
 // These tests run the real main on a simulated network, disk and clock. They write and read packets
 // as README.md describes them, without the server's own code.
+import codec
 import cursor
 import runtime
 import sha256
@@ -220,6 +221,36 @@ test "the server won't start with equal keys" {
     expect server.wait_for_exit(5s) == 2 and server.stdout() == ""
     expect server.stderr().contains("YARD_KEY") and server.stderr().contains("COLLECTOR_KEY")
     expect not server.stderr().contains(yard_key)
+  })
+}
+
+// The ways that a variable can give a key.
+type Spelling = plain | hex | base64
+
+fn Spelling.of(self, key: Str) -> Text {
+  match self {
+    :plain => key
+    :hex => "hex:{codec.hex(key)}"
+    :base64 => "base64:{codec.base64(key)}"
+  }
+}
+
+test "however the keys are written, the server starts just when they differ" {
+  other_key = each(yard_key, "the key of the yare", "the key of the yard 2")
+  variables: List<Text> = [
+    "YARD_KEY={each(Spelling.all).of(yard_key)}",
+    "COLLECTOR_KEY={each(Spelling.all).of(other_key)}",
+  ]
+
+  scenarios.run(main, autostart: false, settings: variables, () => {
+    if other_key == yard_key {
+      expect start_command(flags).wait_for_exit(5s) == 2
+    } else {
+      start(arguments(""))
+      udp_listen_at("collector", 9000)
+      report_all([reading(0)])
+      expect packet_in(other_key, write_bytes("collector", [], 2s).bytes()) is not none
+    }
   })
 }
 
