@@ -18,6 +18,7 @@
 7. Old reports sent again, however many, never keep out more than a hundredth of the capacity, rounded up, in records newer than they are. A flood of them doesn't shut out fresh ones.
 8. A real backlog, however old, all reaches the collector if the probe keeps sending and the collector keeps acknowledging.
 9. A reading above 100.0 degrees never adds credit.
+10. The server never runs with a yard's key that can acknowledge batches.
 
 ## Other rules
 - A reading exactly at the threshold is hot, and a gap of exactly `--max-gap` is tolerated.

@@ -111,6 +111,7 @@ fn main() -> u8 {
   options = cli.read<Options>("windrow") catch e { return cli.report(e) }
   yard_key = signing.yard_key()
   collector_key = signing.collector_key()
+  signing.check_keys_differ(yard_key, collector_key)
   data: Path = options.data?.path() else "data"
   with saved_state.Store = database.open_in(data, saved_state.Options {}),
       Refused = refused.no_breaks() {

@@ -17,6 +17,18 @@ pub fn collector_key() -> Key {
     else fail settings.invalid("COLLECTOR_KEY", "it has to be set")
 }
 
+// Fails if a probe's signature would pass for the collector's. That goes by what the keys do, since
+// one key can be written in several ways, and a variable can hold several.
+pub fn check_keys_differ(yard: Key, collector: Key) {
+  message = "do the keys differ?"
+  :ok(signatures) = Keys.sign_by_each(yard, message) else fail keys.CheckError.refused
+  for signature in signatures {
+    if keys.verify(collector, message, signature) is not none {
+      fail settings.invalid("COLLECTOR_KEY", "it has to differ from YARD_KEY")
+    }
+  }
+}
+
 // Returns the datagram for a packet, or none if the host couldn't sign it in time.
 pub fn sign(key: Key, packet: [u8]) -> List<u8>? {
   :ok(signature) = Keys.sign(key, packet) else return none
