@@ -667,11 +667,28 @@ test "a lower capacity drops delivered records at startup, and keeps the others"
   })
 }
 
+// ## Too small a capacity
+
+fn warnings(since: scenarios.Checkpoint) -> Int {
+  since.log_lines().count(line => line.contains("may never reach") and line.contains("--capacity"))
+}
+
+test "dropping a record that's still needed logs a warning, once" {
+  with_hour_server("--capacity 3", () => {
+    since = checkpoint()
+    for (seconds, expected) in [(3610, 0), (2710, 0), (1810, 0), (910, 0), (10, 1), (0, 1)] {
+      acknowledge(forwarded(ago(seconds)))
+      expect warnings(since) == expected
+    }
+  })
+}
+
 // ## Old reports
 
 test "old reports sent again erase no credit, and all get through while the collector keeps up" {
   set_time_limit(120s)
   with_hour_server("--capacity 200", () => {
+    since = checkpoint()
     old_ones = List.filled_by(300, i => ago(200_000 - i, pile: 9))
     later_ones = List.filled_by(197, i => ago(100_000 - i, pile: 9))
     for records in (old_ones + later_ones + [ago(3700), ago(1900), ago(100)]).chunks(100) {
@@ -697,7 +714,7 @@ test "old reports sent again erase no credit, and all get through while the coll
 
     office.collect(2s)
     expect office.records() == (old_ones + [ago(0, pile: 2)]).sorted()
-    expect ask() == met
+    expect ask() == met and warnings(since) == 0
   })
 }
 
