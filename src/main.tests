@@ -683,6 +683,72 @@ test "dropping a record that's still needed logs a warning, once" {
   })
 }
 
+type Squeeze = at_capacity | short_memory | restart
+
+test "whatever drops a record, there's a warning just when it's younger than the required time" {
+  squeeze = each(Squeeze.all)
+  age = each(3599, 3600)  // when it's dropped, a minute into the scene
+  with_hour_server(if squeeze is :at_capacity { "--capacity 3" } else { "" }, () => {
+    since = checkpoint()
+    for record in [ago(9000, pile: 2), ago(age - 60), ago(10)] { acknowledge(forwarded(record)) }
+    wait(60s - Duration.from_ms(checkpoint().at))
+    if squeeze is :short_memory { runtime.simulate_memory_shortage(true) }
+    if squeeze is :restart {
+      start(hour_arguments("--capacity 1"))
+    } else {
+      report_all([ago(1), ago(0)])
+    }
+
+    expect stored_rows("records").size == if squeeze is :restart { 1 } else { 3 }
+    expect warnings(since) == if age < 3600 { 1 } else { 0 }
+  })
+}
+
+test "the warning comes at the first drop of a run, and then at most once an hour" {
+  with_server("--capacity 2", () => {
+    since = checkpoint()
+    for minute in [530, 531] { acknowledge(forwarded(reading(minute))) }
+    start(arguments("--capacity 1"))
+    expect warnings(since) == 1
+
+    // Setting the clock isn't time passing.
+    move_clock(61m)
+    wait(59m)
+    acknowledge(forwarded(reading(630)))
+    expect warnings(since) == 1
+    wait(1m)
+    acknowledge(forwarded(reading(620)))
+    expect warnings(since) == 2
+    acknowledge(forwarded(reading(640)))
+    expect warnings(since) == 2
+
+    start([])
+    acknowledge(forwarded(reading(610)))
+    expect warnings(since) == 3
+
+    // This drops an old one, which doesn't move `forgotten_through`.
+    start([])
+    acknowledge(forwarded(reading(650)))
+    expect warnings(since) == 4
+  })
+}
+
+test "reports that drop records at once share a warning, and one that isn't saved logs none" {
+  with_server("--capacity 3", () => {
+    since = checkpoint()
+    for minute in [500, 510, 520] { acknowledge(forwarded(reading(minute))) }
+    set_disk_fault(:full)
+    expect report(reading(530)) == full and warnings(since) == 0
+
+    set_disk_fault(:ok)
+    outcomes = simulate(only: [], () => {
+      tasks.map_index(3, i => report(reading(530 + i), "probe-{i}"))
+    })
+
+    expect outcomes.all(outcome => outcome == stored) and warnings(since) == 1
+  })
+}
+
 // ## Old reports
 
 test "old reports sent again erase no credit, and all get through while the collector keeps up" {
