@@ -3,7 +3,6 @@
 ## Open questions
 - **Should old reports be held back below the capacity too?** The ticket says only at capacity, and that's what is done. So after `--capacity` is raised, replays can fill the new room, and then keep out more than rule 7 allows until they're acknowledged.
 - **Should the hundredth shrink when memory holds far fewer records than `--capacity`?** It doesn't, as the ticket says. If memory holds 100,000 and the capacity is a million, replays can take a tenth of the places.
-- **Should the server warn when its capacity is too small for the required time?** It doesn't. A million records is under two days of 400 probes that report each minute, and then no pile can reach 72 hours.
 - **Does a pile that had its required time lose it by cooling?** The spec calls credit "unbroken time at heat", so a cold reading or a long silence takes it to zero. But the pathogens stay dead, so an answer also gives the longest stretch since the turn, and goes by that to say whether the requirement is met. A turn takes that away, and so does late news of a cold reading inside the stretch, or dropping its readings to make room.
 - **What if a pile has several probes?** Any probe's cold reading breaks the stretch, and any probe's hot reading fills a gap. The server has no list of probes, so it doesn't notice that one has died while another still reports.
 - **Should a refused cold reading hide the credit from before it?** It does, until it's stored, so a pile that had its time and has cooled shows as not met while storage is full. The alternative is to remember every refused reading, which needs the room that has run out.

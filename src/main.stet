@@ -11,10 +11,12 @@ import server/saved_state
 import ./credit { Policy }
 import ./forward { Collector }
 import ./packets
+import ./record { Time }
 import ./refused { Refused }
 import ./serve { Server }
 import ./signing
 import ./state { database }
+import ./too_small { Warnings }
 
 // Every change goes through one of these two, so none but an ack can drop a batch.
 claim never uses saved_state.Database.change except [state.change, state.save_ack]
@@ -59,12 +61,12 @@ fn Options.policy(self) -> Policy {
 }
 
 // The capacity may be lower than it was in the last run.
-fn shrink_to(capacity: Int) {
+fn shrink_to(capacity: Int, policy: Policy) {
   // One change drops only so many, so it goes on until there are no more to drop.
-  claim if succeeds { last state.change<Bool> returned false }
+  claim if succeeds { last state.change<Time?> returned none }
 
   loop {
-    has_more = state.change((state, tx) => {
+    dropped_at = state.change((state, tx) => {
       // This is how an operator frees a full disk.
       claim saved_state.Tx.allow_when_full called
 
@@ -72,13 +74,13 @@ fn shrink_to(capacity: Int) {
       state.shrink_toward(capacity)
     })
 
-    if not has_more { return }
+    too_small.note_drop(dropped_at else return, policy)
   }
 }
 
 fn run(options: Options, yard_key: keys.Key, collector_key: keys.Key) -> u8 {
   // What's stored has to be served even if nothing can be saved, as on a full disk.
-  shrink_to(options.capacity) catch e {
+  shrink_to(options.capacity, options.policy()) catch e {
     Log.line("any records over the capacity will stay until the next start: {e}")
   }
 
@@ -114,7 +116,8 @@ fn main() -> u8 {
   signing.check_keys_differ(yard_key, collector_key)
   data: Path = options.data?.path() else "data"
   with saved_state.Store = database.open_in(data, saved_state.Options {}),
-      Refused = refused.no_breaks() {
+      Refused = refused.no_breaks(),
+      Warnings = too_small.no_warnings() {
     database.upkeep().run(() => run(options, yard_key, collector_key))
   }
 }

@@ -685,21 +685,25 @@ test "dropping a record that's still needed logs a warning, once" {
 
 type Squeeze = at_capacity | short_memory | restart
 
+// The store takes no change that adds data in this shortage, so the pile has had a drop before it.
 test "whatever drops a record, there's a warning just when it's younger than the required time" {
   squeeze = each(Squeeze.all)
   age = each(3599, 3600)  // when it's dropped, a minute into the scene
-  with_hour_server(if squeeze is :at_capacity { "--capacity 3" } else { "" }, () => {
+  with_hour_server("--capacity 3", () => {
     since = checkpoint()
-    for record in [ago(9000, pile: 2), ago(age - 60), ago(10)] { acknowledge(forwarded(record)) }
-    wait(60s - Duration.from_ms(checkpoint().at))
-    if squeeze is :short_memory { runtime.simulate_memory_shortage(true) }
-    if squeeze is :restart {
-      start(hour_arguments("--capacity 1"))
-    } else {
-      report_all([ago(1), ago(0)])
+    for seconds in [9000, 8000, age - 60, 10] { acknowledge(forwarded(ago(seconds))) }
+    wait(Moment.from_seconds(midnight + 541 * 60) - Moment.from_ms(checkpoint().at))
+    match squeeze {
+      :at_capacity => report_all([ago(1), ago(0)])
+      :short_memory => {
+        start(hour_arguments(""))
+        runtime.simulate_memory_shortage(true)
+        report_all([ago(1), ago(0)])
+      }
+      :restart => start(hour_arguments("--capacity 1"))
     }
 
-    expect stored_rows("records").size == if squeeze is :restart { 1 } else { 3 }
+    expect ask().forgotten_through == midnight + 541 * 60 - age
     expect warnings(since) == if age < 3600 { 1 } else { 0 }
   })
 }

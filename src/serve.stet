@@ -11,7 +11,8 @@ import ./packets { Query }
 import ./record { Ack, Outcome, Record }
 import ./refused
 import ./signing
-import ./state { State, database }
+import ./state { Added, State, database }
+import ./too_small
 
 // Reports that are handled together share a sync. Further ones wait in the socket's buffer.
 const max_datagrams_at_once = 256
@@ -66,7 +67,7 @@ fn next_datagram(socket: net.Socket) -> tasks.Next<Datagram> {
 // Does what a report or an ack asks. A query is returned instead, to be answered in its turn.
 fn Server.handle(self, datagram: Datagram) -> Question? {
   // What's saved is just what this datagram says, and only if it's signed with the right key.
-  claim before save(record, _) { was_signed(datagram.bytes, @yard_key, :report(record)) }
+  claim before save(record, _, _) { was_signed(datagram.bytes, @yard_key, :report(record)) }
   claim before state.save_ack(ack) { was_signed(datagram.bytes, @collector_key, :ack(ack)) }
 
   // A query is passed on under the same condition.
@@ -76,7 +77,7 @@ fn Server.handle(self, datagram: Datagram) -> Question? {
 
   // A receipt says what became of its own record.
   claim before packets.receipt(record, outcome) {
-    any save(saved, _) returned was { saved == record and was == outcome }
+    any save(saved, _, _) returned was { saved == record and was == outcome }
   }
 
   // One that couldn't be stored has been noted by then.
@@ -88,7 +89,7 @@ fn Server.handle(self, datagram: Datagram) -> Question? {
   packet = try signing.verify(key, datagram.bytes)
   match try packets.parse(packet) {
     :report(record) => {
-      outcome = save(record, @capacity)
+      outcome = save(record, @capacity, @policy)
       if outcome is :full | :try_again { refused.note(record, @policy) }
       @reply(datagram.sender, packets.receipt(record, outcome))
     }
@@ -115,21 +116,24 @@ fn Server.reply(self, to: net.Peer, packet: [u8]) {
 }
 
 // Returns :stored only once the record is synced to disk.
-fn save(record: Record, capacity: Int) -> Outcome {
+fn save(record: Record, capacity: Int, policy: Policy) -> Outcome {
   claim if result is :stored {
     (any saved_state.Database<State>.state() returned synced { synced.has(record) })
-      or any state.change<Outcome>(_) returned outcome { outcome is :stored }
+      or any state.change<Added>(_) returned added { added.outcome is :stored }
   }
 
   if database.state().has(record) { return :stored }
   is_memory_short = is_short_of_memory()
-  state.change((state, tx) => {
-    claim if succeeds and result is :stored { state.has(record) }
+  added = state.change((state, tx) => {
+    claim if succeeds and result.outcome is :stored { state.has(record) }
 
     state.add(record, tx.now.seconds(), capacity, is_memory_short)
   }) catch e {
-    if e.status == 507 { :full } else { :try_again }
+    return if e.status == 507 { :full } else { :try_again }
   }
+
+  if added.dropped_at is some(at) { too_small.note_drop(at, policy) }
+  added.outcome
 }
 
 // The records may take only half of the memory limit. The store would let them take three quarters,

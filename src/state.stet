@@ -284,6 +284,13 @@ spec fn is_dropped(before: State, after: State, key: Key) -> Bool {
   before.records.row(key) is not none and after.records.row(key) is none
 }
 
+// This is the time of the latest record that was dropped, and none just if no record was.
+spec fn is_latest_drop(before: State, after: State, time: Time?) -> Bool {
+  (every key: Key {
+    if is_dropped(before, after, key) { time is some(at) and key.1 <= at }
+  }) and (time is none or any key: Key { is_dropped(before, after, key) and key.1 == time })
+}
+
 // Each pile's `forgotten_through` has moved up to its latest dropped record, and no further.
 spec fn forgets_exactly(before: State, after: State) -> Bool {
   (every key: Key {
@@ -319,6 +326,9 @@ fn State.holds_back(self, record: Record, capacity: Int) -> Bool {
     and @unacknowledged_count() >= capacity.ceil_div(100)
 }
 
+// `dropped_at` is the time of the record that made way for this one, if any did.
+pub data Added { outcome: Outcome, dropped_at: Time? = none }
+
 // Stores a record, unless it's a duplicate. If there are already `capacity` records, or memory is
 // short, it takes the place of the oldest delivered one.
 pub fn State.add(
@@ -327,7 +337,7 @@ pub fn State.add(
   now: Int,
   capacity: Int,
   is_memory_short: Bool = false,
-) -> Outcome {
+) -> Added {
   spec is_new = (old @records).row(record.key()) is none
   spec is_timely = record.at <= now + max_clock_lead
   spec has_room = (old @records).size() < capacity and not is_memory_short
@@ -335,16 +345,16 @@ pub fn State.add(
     and 100 * (old self).unacknowledged_count() >= capacity
 
   // A record is confirmed only if it's here, and a new one is then on its way to the collector.
-  claim (result is :stored) == (@records.row(record.key()) is not none)
-  claim if is_new and result is :stored { @records.row(record.key()) == :waiting }
-  claim if is_timely and has_room { result is :stored }
+  claim (result.outcome is :stored) == (@records.row(record.key()) is not none)
+  claim if is_new and result.outcome is :stored { @records.row(record.key()) == :waiting }
+  claim if is_timely and has_room { result.outcome is :stored }
 
   claim if (old self).is_valid() { @is_valid() }
 
   // It's refused only for the reason that's given, and a duplicate changes nothing.
-  claim (result is :future) == (is_new and not is_timely)
-  claim result is not :try_again
-  claim (result is :full)
+  claim (result.outcome is :future) == (is_new and not is_timely)
+  claim result.outcome is not :try_again
+  claim (result.outcome is :full)
     == (is_new
       and is_timely
       and not has_room
@@ -370,22 +380,27 @@ pub fn State.add(
   }
 
   claim @records.size()
-    == (old @records).size() + if is_new and result is :stored and has_room { 1 } else { 0 }
-  claim if result is not :stored or has_room {
+    == (old @records).size() + if is_new and result.outcome is :stored and has_room { 1 } else { 0 }
+  claim if result.outcome is not :stored or has_room {
     every key: Key { not is_dropped(old self, self, key) }
   }
 
-  if @has(record) { return :stored }
-  if is_too_far_ahead(record, now) { return :future }
+  claim is_latest_drop(old self, self, result.dropped_at)
+
+  if @has(record) { return Added { outcome: :stored } }
+  if is_too_far_ahead(record, now) { return Added { outcome: :future } }
 
   // The pile's old credit has to go even if there's no room for the report.
   if record.event is :turn { @note_turn(record.pile, record.at) }
+  var dropped_at: Time? = none
   if is_memory_short or @records.size() >= capacity {
-    if @holds_back(record, capacity) or @forget_delivered(1) == 0 { return :full }
+    if @holds_back(record, capacity) { return Added { outcome: :full } }
+    dropped_at = @forget_delivered(1)
+    if dropped_at is none { return Added { outcome: :full } }
   }
 
   @records.insert(record.key(), :waiting)
-  :stored
+  Added { outcome: :stored, dropped_at }
 }
 
 fn State.note_turn(edit self, pile: Pile, at: Time) {
@@ -395,16 +410,17 @@ fn State.note_turn(edit self, pile: Pile, at: Time) {
 
 // ## Making room
 
-// Drops up to `count` of the oldest delivered records, and returns how many it dropped.
-fn State.forget_delivered(edit self, count: Int) -> Size {
+// Drops up to `count` of the oldest delivered records, and returns the time of the latest.
+fn State.forget_delivered(edit self, count: Int) -> Time? {
   claim forgets_exactly(old self, self)
-  claim (old @records).size() - @records.size() <= result <= max(count, 0)
-  claim if result > 0 { @records.size() < (old @records).size() }
-  claim if count > 0 and result == 0 {
+  claim is_latest_drop(old self, self, result)
+  claim (old @records).size() - @records.size() <= max(count, 0)
+  claim if result is not none { @records.size() < (old @records).size() }
+  claim if count > 0 and result is none {
     every key: Key { (old @records).row(key) != :delivered }
   }
 
-  claim if result == 0 { identical(self, old self) }
+  claim if result is none { identical(self, old self) }
   claim every pile: Pile { @turned_at(pile) == (old self).turned_at(pile) }
   claim every key: Key {
     @records.row(key) == (old @records).row(key)
@@ -412,7 +428,10 @@ fn State.forget_delivered(edit self, count: Int) -> Size {
   }
 
   keys = @oldest(:delivered, count)
+  var latest: Time? = none
   for done, key in keys {
+    invariant is_latest_drop(old self, self, latest)
+    invariant (latest is none) == (done == 0)
     invariant if done == 0 { identical(self, old self) }
 
     invariant min(done, 1) <= (old @records).size() - @records.size() <= done
@@ -424,24 +443,28 @@ fn State.forget_delivered(edit self, count: Int) -> Size {
     }
 
     @records.remove(key)
+    latest = max(at, latest else 0)
   }
 
-  keys.size
+  latest
 }
 
-// Drops some of the delivered records that are over a capacity which has been lowered. Returns
-// whether there may be more to drop.
-pub fn State.shrink_toward(edit self, capacity: Int) -> Bool {
+// Drops some of the delivered records that are over a capacity which has been lowered. Returns the
+// time of the latest, or none if there are no more to drop.
+pub fn State.shrink_toward(edit self, capacity: Int) -> Time? {
+  claim is_latest_drop(old self, self, result)
   claim if (old self).is_valid() { @is_valid() }
 
   // It goes on until the capacity is met or nothing more can go, and no further.
   claim @records.size() >= min((old @records).size(), capacity)
-  claim if result { @records.size() < (old @records).size() }
-  claim result or @records.size() <= capacity or every key: Key { @records.row(key) != :delivered }
+  claim if result is not none { @records.size() < (old @records).size() }
+  claim result is not none
+    or @records.size() <= capacity
+    or every key: Key { @records.row(key) != :delivered }
   claim every pile: Pile { @turned_at(pile) == (old self).turned_at(pile) }
 
   excess = @records.size() - capacity
-  excess > 0 and @forget_delivered(min(excess, max_forgotten_at_once)) > 0
+  if excess > 0 { @forget_delivered(min(excess, max_forgotten_at_once)) } else { none }
 }
 
 // ## Batches

@@ -76,9 +76,9 @@ test "credit matches the model, whatever the order of the reports" (
 ) {
   records = reports.map(report => report.record(middle))
   var forward = State {}, backward_twice = State {}
-  for record in records { expect forward.add(record, now, roomy) == :stored }
+  for record in records { expect forward.add(record, now, roomy).outcome == :stored }
   for record in (records + records).reversed() {
-    expect backward_twice.add(record, now, roomy) == :stored
+    expect backward_twice.add(record, now, roomy).outcome == :stored
   }
 
   for pile in with_neighbors(middle) {
@@ -95,9 +95,9 @@ test "a record comes back from its key" (record: Record) {
 test "a record may be dated a minute ahead, and one that's stored is confirmed whatever the time" {
   var state = State {}
   record = Record { pile: 1, at: 1_000, event: :turn }
-  expect state.add(record, 939, roomy) == :future and state.cutoffs_of(1).turned_at == 0
-  expect state.add(record, 940, roomy) == :stored
-  expect state.add(record, 0, roomy) == :stored
+  expect state.add(record, 939, roomy).outcome == :future and state.cutoffs_of(1).turned_at == 0
+  expect state.add(record, 940, roomy).outcome == :stored
+  expect state.add(record, 0, roomy).outcome == :stored
 }
 
 // ## Batches
@@ -117,7 +117,7 @@ fn State.acknowledge(edit self, ack: Ack) {
 fn with_batches(count: Int) -> State {
   var state = State {}
   for at in 1..=count {
-    expect state.add(hot(at), at, roomy) == :stored
+    expect state.add(hot(at), at, roomy).outcome == :stored
     state.seal_batch(7)
   }
 
@@ -126,7 +126,7 @@ fn with_batches(count: Int) -> State {
 
 test "batches take the oldest records first, a hundred at a time" {
   var state = State {}
-  for at in reverse 0..150 { expect state.add(hot(at), 150, roomy) == :stored }
+  for at in reverse 0..150 { expect state.add(hot(at), 150, roomy).outcome == :stored }
   for _ in 0..3 { state.seal_batch(7) }
 
   expect state.batches.all().to_list() == [
@@ -139,13 +139,13 @@ test "records go out, and later make room, oldest first whatever their piles" {
   records =
     [(9, 1), (2, 2), (5, 3), (1, 4)].map(((pile, at)) => Record { ..hot(at), pile: u16(pile) })
   var state = State {}
-  for record in records.reversed() { expect state.add(record, 4, 4) == :stored }
+  for record in records.reversed() { expect state.add(record, 4, 4).outcome == :stored }
   state.seal_batch(7)
   expect state.batches.get(1)?.records == records
 
   state.acknowledge(ack(7, 1, 1))
   for dropped in 1..=4 {
-    expect state.add(hot(10 + dropped), 20, 4) == :stored
+    expect state.add(hot(10 + dropped), 20, 4).outcome == :stored
     expect records.filter(record => state.has(record)) == records[dropped..]
   }
 }
@@ -176,7 +176,7 @@ test "one lost batch doesn't hold up the window" {
 test "a duplicate of a delivered record isn't forwarded again" {
   var state = with_batches(1)
   state.acknowledge(ack(7, 1, 1))
-  expect state.add(hot(1), 1, roomy) == :stored and state.next_batch_size() == 0
+  expect state.add(hot(1), 1, roomy).outcome == :stored and state.next_batch_size() == 0
 }
 
 // Returns whether the rules allow this edit, when batch 1 was delivered and batch 2 wasn't.
@@ -221,29 +221,29 @@ test "the rules refuse to drop a record, or to store a turn, without moving the 
 
 test "when storage is full, the oldest delivered record goes, and never an undelivered one" {
   var state = with_batches(4)
-  expect state.add(hot(5), 5, 4) == :full
+  expect state.add(hot(5), 5, 4).outcome == :full
 
   state.acknowledge(ack(7, 2, 3))
-  expect state.add(hot(5), 5, 4) == :stored
+  expect state.add(hot(5), 5, 4).outcome == :stored
   expect state.records.all().keys() == [1, 3, 4, 5].map(at => hot(at).key())
   expect state.cutoffs_of(1).forgotten_through == 2
-  expect state.add(hot(6), 6, 4) == :stored
-  expect state.add(hot(7), 7, 4) == :full
+  expect state.add(hot(6), 6, 4).outcome == :stored
+  expect state.add(hot(7), 7, 4).outcome == :full
 }
 
 test "forgetting a cold reading doesn't join the stretches on either side of it" {
   var state = with_batches(1)
-  expect state.add(Record { pile: 1, at: 2, event: :reading(1, 0) }, 2, 2) == :stored
+  expect state.add(Record { pile: 1, at: 2, event: :reading(1, 0) }, 2, 2).outcome == :stored
   state.seal_batch(7)
   state.acknowledge(ack(7, 2, 2))
-  expect state.add(hot(3), 3, 2) == :stored
+  expect state.add(hot(3), 3, 2).outcome == :stored
   expect state.credit(1, policy, 3).longest == 0
 }
 
 test "a turn that there's no room for still restarts the credit" {
   var state = with_batches(4)
   expect state.credit(1, policy, 4).is_met
-  expect state.add(Record { pile: 1, at: 4, event: :turn }, 4, 4) == :full
+  expect state.add(Record { pile: 1, at: 4, event: :turn }, 4, 4).outcome == :full
   expect state.credit(1, policy, 4).longest == 0
 }
 
@@ -258,7 +258,7 @@ test "in a small store, no confirmed record is lost, and forgetting adds no cred
     match step {
       :report(report) => {
         record = report.record(middle)
-        if state.add(record, 12, capacity) == :stored { confirmed.push(record) }
+        if state.add(record, 12, capacity).outcome == :stored { confirmed.push(record) }
       }
       :seal => state.seal_batch(7)
       :arrive(pick) => {
@@ -270,7 +270,7 @@ test "in a small store, no confirmed record is lost, and forgetting adds no cred
       }
       :lower_capacity => {
         capacity = 3
-        while state.shrink_toward(capacity) {}
+        while state.shrink_toward(capacity) is not none {}
       }
     }
 
@@ -331,7 +331,7 @@ test "old reports never keep out more than a hundredth of the capacity, and all 
   var state = State {}, count = old_ones.size + room.capacity
   for at in 0..count {
     if at % room.capacity == 0 { _ = state.deliver_all() }
-    expect state.add(nth_record(at), now, room.capacity) == :stored
+    expect state.add(nth_record(at), now, room.capacity).outcome == :stored
   }
 
   _ = state.deliver_all()
@@ -343,7 +343,7 @@ test "old reports never keep out more than a hundredth of the capacity, and all 
       }
       :fresh(many) => {
         for _ in 0..many {
-          if state.add(nth_record(count), now, room.capacity) == :stored {
+          if state.add(nth_record(count), now, room.capacity).outcome == :stored {
             count += 1
             fresh_owed += 1
           } else {
@@ -364,7 +364,7 @@ test "old reports never keep out more than a hundredth of the capacity, and all 
   for record in old_ones {
     _ = state.deliver_all()
     is_duplicate = state.has(record)
-    expect state.add(record, now, room.capacity) == :stored
+    expect state.add(record, now, room.capacity).outcome == :stored
     expect is_duplicate or state.deliver_all() == [record]
   }
 }
@@ -388,7 +388,7 @@ test "a report is refused just when nothing can go, or it's old and enough are u
       :report(report) => {
         record = report.record(middle)
         expected = ledger.outcome(record, capacity)
-        expect state.add(record, 12, capacity) == expected
+        expect state.add(record, 12, capacity).outcome == expected
         if expected == :full {
           expect ledger.kept.all(kept => state.has(kept))
         } else if not ledger.kept.has(record) {
@@ -403,7 +403,7 @@ test "a report is refused just when nothing can go, or it's old and enough are u
       }
       :lower_capacity => {
         capacity = 2
-        while state.shrink_toward(capacity) {}
+        while state.shrink_toward(capacity) is not none {}
       }
     }
 
