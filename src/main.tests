@@ -624,6 +624,27 @@ test "when several cold readings are refused at once, the latest counts" {
   })
 }
 
+test "a refused cold reading counts even if it's only a second after the last" {
+  with_hour_server("--capacity 3", () => {
+    report_all([ago(3700), ago(1900), ago(100)])
+    nine = midnight + 540 * 60
+    expect report(ago(1901, tenths: 200, probe: 2)) == full
+    expect ask() == Answer { current: 30m, longest: 30m, forgotten_through: nine - 1901 }
+    expect report(ago(1900, tenths: 200, probe: 2)) == full
+    expect ask() == Answer { current: 0s, longest: 0s, forgotten_through: nine - 1900 }
+  })
+}
+
+test "a refused cold reading that's dated up to a minute ahead counts at once" {
+  lead = each(1, 30, 60)
+  with_hour_server("--capacity 3", () => {
+    report_all([ago(3700), ago(1900), ago(100)])
+    expect report(ago(-lead, tenths: 200, probe: 2)) == full
+    expect ask()
+      == Answer { current: 0s, longest: 0s, forgotten_through: midnight + 540 * 60 + lead }
+  })
+}
+
 test "when several probes want the last place, one gets it" {
   with_server("--capacity 1", () => {
     outcomes = simulate(only: [], () => tasks.map_index(3, i => report(reading(i), "probe-{i}")))

@@ -17,6 +17,30 @@ pub shared port Refused = Breaks { get, put }
 
 // Call this for a record that there was no room for, or whose save failed.
 pub fn note(record: Record, policy: Policy) {
+  spec is_break = match record.event {
+    :turn => true
+    :reading(_, temperature) => temperature < policy.threshold and temperature <= 1_000
+  }
+
+  // A turn or a cold reading is remembered, unless it's dated over a minute ahead or its pile has
+  // one that's at least as late.
+  claim if is_break {
+    Refused.put(record) called
+      or (any Clock.now() returned time { record.at > time.seconds() + 60 })
+      or any latest_break(_, pile) returned known {
+        pile == record.pile and (known?.at else -1) >= record.at
+      }
+  }
+
+  // Nothing else is, and it never takes the place of a later one.
+  claim before Refused.put(noted) {
+    noted == record
+      and is_break
+      and last latest_break(_, pile) returned known
+      and pile == record.pile
+      and (known?.at else -1) < record.at
+  }
+
   is_hot_or_faulty = record.event is :reading(_, temperature) and temperature >= policy.threshold
   if is_hot_or_faulty or state.is_too_far_ahead(record, Clock.now().seconds()) { return }
   if latest_break(database.state(), record.pile) is some(known) and known.at >= record.at { return }
