@@ -3,9 +3,6 @@
 ## Open questions
 - **Should old reports be held back below the capacity too?** The ticket says only at capacity, and that's what is done. So after `--capacity` is raised, replays can fill the new room, and then keep out more than rule 7 allows until they're acknowledged.
 - **Should the hundredth shrink when memory holds far fewer records than `--capacity`?** It doesn't, as the ticket says. If memory holds 100,000 and the capacity is a million, replays can take a tenth of the places.
-- **Does a pile that had its required time lose it by cooling?** The spec calls credit "unbroken time at heat", so a cold reading or a long silence takes it to zero. But the pathogens stay dead, so an answer also gives the longest stretch since the turn, and goes by that to say whether the requirement is met. A turn takes that away, and so does late news of a cold reading inside the stretch, or dropping its readings to make room.
-- **What if a pile has several probes?** Any probe's cold reading breaks the stretch, and any probe's hot reading fills a gap. The server has no list of probes, so it doesn't notice that one has died while another still reports.
-- **Should a refused cold reading hide the credit from before it?** It does, until it's stored, so a pile that had its time and has cooled shows as not met while storage is full. The alternative is to remember every refused reading, which needs the room that has run out.
 
 ## Rules that must always hold
 1. A reading or a turn that was confirmed is kept until the collector acknowledges it, even through a power cut or when storage is full.
@@ -18,8 +15,12 @@
 8. A real backlog, however old, all reaches the collector if the probe keeps sending and the collector keeps acknowledging.
 9. A reading above 100.0 degrees never adds credit.
 10. The server never runs with a yard's key that can acknowledge batches.
+11. No answer gives credit across a pile's latest refused turn or cold reading.
 
 ## Other rules
+- A pile that had its required time stays met when it cools or goes silent. A turn takes that away, and so does late news of a cold reading inside the stretch, or dropping its readings to make room.
+- A refused cold reading hides the credit before it until it's stored, even a stretch that was met. Remembering only each pile's latest, until a restart, is enough.
+- Any probe's cold reading breaks a stretch, and any probe's hot reading fills a gap. A dead probe isn't noticed.
 - A reading exactly at the threshold is hot, and a gap of exactly `--max-gap` is tolerated.
 - A reading in the same second as a turn doesn't count, since it may have been taken before the turn. Nor does a hot reading in the same second as a cold one, even from the same probe.
 - A hot reading that's dated a little ahead counts once its time has come. A cold reading or a turn takes effect at once.
