@@ -369,6 +369,33 @@ test "old reports never keep out more than a hundredth of the capacity, and all 
   }
 }
 
+// The stranger refills the 300 places for old reports after each batch.
+test "during a flood of old reports, a fresh one goes out within 32 batches, and old ones go too" {
+  (capacity, now) = (30_000, 1_000_000)
+  batches_before = each(0, 1, 30, 31)
+  fresh_per_batch = each(0, 2)
+  var state = with_batches(batches_before)
+  for at in 100_000..100_500 { expect state.add(hot(at), now, capacity).outcome == :stored }
+  _ = state.deliver_all()
+  expect state.shrink_toward(499) is not none
+
+  // With memory short, each takes a place.
+  var next_old = 1_000, sent = List<Record>()
+  for round in 0..32 {
+    while state.add(hot(next_old), now, capacity, true).outcome is :stored { next_old += 1 }
+    for i in 0..if round == 0 { 1 } else { fresh_per_batch } {
+      expect state.add(hot(200_000 + 2 * round + i), now, capacity, true).outcome == :stored
+    }
+
+    state.seal_batch(7)
+    for batch in state.batches.all().values() { sent.extend(batch.records) }
+    state.acknowledge(ack(7, 0, u64.max_value()))
+  }
+
+  expect sent.has(hot(200_000))
+  expect sent.has(hot(1_000)) and sent.count(record => record.at < 100_000) >= 31 * 100
+}
+
 // What has become of the reports, kept in plain lists.
 type Ledger { kept: List<Record> = [], owed: Int = 0, dropped: List<Record> = [] }
 
