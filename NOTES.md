@@ -11,7 +11,7 @@
 4. Duplicate readings, cold spells and long silences never add credit.
 5. A pile gets credit for all the unbroken time at heat that its readings show, since it was turned, had a record dropped to make room, or had a cold reading refused that isn't stored yet.
 6. A stranger can't make up a reading, a turn or an ack, or shut them out by repeating a query.
-7. Old reports sent again, however many, never keep out more than a hundredth of the capacity, rounded up, in records newer than they are. A flood of them doesn't shut out fresh ones.
+7. Old reports sent again, however many, never keep out more than a hundredth of the capacity, rounded up, in records newer than they are. A flood of them doesn't keep fresh ones from being confirmed or forwarded.
 8. A real backlog, however old, all reaches the collector if the probe keeps sending and the collector keeps acknowledging.
 9. A reading above 100.0 degrees never adds credit.
 10. The server never runs with a yard's key that can acknowledge batches.

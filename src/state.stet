@@ -490,7 +490,25 @@ pub fn State.next_batch_size(self) -> Size {
   if @batches.size() >= window { 0 } else { @oldest(:waiting, record.max_batch_size).size }
 }
 
-// Puts the oldest waiting records in a new batch, if there are any and the window has room.
+// Returns the records for the next batch, which are usually the oldest that are waiting. But a
+// flood of old reports could fill every batch, so once in each window they give way to the newest.
+fn State.next_batch_keys(self) -> List<Key> {
+  claim result.size <= record.max_batch_size
+  claim every key in result { @records.row(key) == :waiting }
+  claim every key: Key {
+    if @records.row(key) == :waiting { result.has(key) or result.size == record.max_batch_size }
+  }
+
+  oldest = @oldest(:waiting, record.max_batch_size)
+  gives_way = @last_batch_number % window == window - 1
+    and oldest.any(key => @cutoffs_of(key.0).has_forgotten_since(key.1))
+  if not gives_way { return oldest }
+
+  waiting = @records.all_by(it => it.by_stage).under(Stage.waiting.name)
+  waiting.reversed().limit(record.max_batch_size).keys().reversed()
+}
+
+// Puts waiting records in a new batch, if there are any and the window has room.
 pub fn State.seal_batch(edit self, epoch: u64) {
   spec number = old @last_batch_number + 1
   spec is_due = (old @batches).size() < window
@@ -531,7 +549,7 @@ pub fn State.seal_batch(edit self, epoch: u64) {
   }
 
   if @next_batch_size() == 0 { return }
-  keys = @oldest(:waiting, record.max_batch_size)
+  keys = @next_batch_keys()
   for done, key in keys {
     invariant every other: Key {
       @records.row(other)
