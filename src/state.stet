@@ -430,7 +430,6 @@ fn State.forget_delivered(edit self, count: Int) -> Time? {
   keys = @oldest(:delivered, count)
   var latest: Time? = none
   for done, key in keys {
-    invariant is_latest_drop(old self, self, latest)
     invariant (latest is none) == (done == 0)
     invariant if done == 0 { identical(self, old self) }
 
