@@ -26,6 +26,9 @@ claim never uses state.State.add except [serve.save]
 claim never uses serve.save except [serve.Server.handle]
 claim never uses state.save_ack except [serve.Server.handle]
 
+// A refused report is remembered in one place, whose claims say which.
+claim never uses Refused.put except [refused.note]
+
 // Each packet is made in one place, whose claims tie it to what's on disk.
 claim never uses packets.receipt except [serve.Server.handle]
 claim never uses packets.answer except [serve.Server.answer]
