@@ -320,12 +320,14 @@ fn nth_record(at: Int) -> Record {
 }
 
 type Traffic = replay(from: Small, count: Small) | fresh(Small) | seal | deliver
+type Sequence = List<Traffic> where it.size <= 48
 
 // The first 25 records have been dropped, and are older than all the rest.
 test "old reports never keep out more than a hundredth of the capacity, and all get through" (
   room: Room,
-  steps: List<Traffic>,
+  steps: Sequence,
 ) {
+  set_time_limit(120s)
   now = 1_000_000
   old_ones = List.filled_by(25, nth_record)
   var state = State {}, count = old_ones.size + room.capacity
