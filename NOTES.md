@@ -1,10 +1,7 @@
 # Notes
 
 ## Open questions
-- **Should old reports be held back below the capacity too?** The ticket says only at capacity, and that's what is done. So after `--capacity` is raised, replays can fill the new room, and then keep out more than rule 7 allows until they're acknowledged.
-- **Should the hundredth shrink when memory holds far fewer records than `--capacity`?** It doesn't, as the ticket says. If memory holds 100,000 and the capacity is a million, replays can take a tenth of the places.
-- **Should a backlog have places of its own?** It has none, since the ticket counts unacknowledged records of any kind. So rule 8 needs the count to dip below the hundredth now and then. A backlog waits while fresh readings keep it up, and competes with any replays, which look just the same.
-- **Should dropping a faulty reading leave the credit before it alone?** It doesn't. A fault breaks no stretch, but rule 5 has credit count from any record that was dropped to make room, and that was kept.
+- **Should a history remember more of what was refused?** It begins just where the ticket says, so it knows only of a pile's latest refused turn or cold reading, until a restart, and of a refused turn that's still the pile's `turned_at`. Any other is like a report that hasn't come yet, and a pile can pass across it until it's sent again. In the ticket's case 5, a restart just after the turn at 9000 is refused leaves the pile passed. So does storing the later of two refused reports. Rule 13 has that exception. Closing it would take saving every refusal, which a full disk doesn't allow.
 
 ## Rules that must always hold
 1. A reading or a turn that was confirmed is kept until the collector acknowledges it, even through a power cut or when storage is full.
@@ -18,6 +15,10 @@
 9. A reading above 100.0 degrees never adds credit.
 10. The server never runs with a yard's key that can acknowledge batches.
 11. No answer gives credit across a pile's latest refused turn or cold reading, unless that's dated over a minute ahead or the server has restarted since.
+12. A pile passes only if `--periods` periods in a row each had the required unbroken time at heat, whatever order the reports came in.
+13. Dropping or refusing a record never makes a pile pass. A refused report that's no longer remembered counts as one that hasn't come yet.
+14. With `since` 0, the last period's stretch and `met` agree with `longest` and `met` in an ordinary answer at the same moment.
+15. A flood of history queries doesn't keep reports from being confirmed or forwarded.
 
 ## Other rules
 - A pile that had its required time stays met when it cools or goes silent. A turn takes that away, and so does late news of a cold reading inside the stretch, or dropping its readings to make room.
@@ -31,4 +32,10 @@
 - A refused turn is forwarded only once it has been reported again and stored. If it was refused for the capacity, a restart doesn't undo what it did to the pile's credit.
 - A duplicate is confirmed and not forwarded again, unless the first copy has been dropped to make room. So the collector may get one record in two batches.
 - An old report that's held back is refused like any other, so an old turn still moves `turned_at`.
+- Old reports are held back below the capacity too, so raising `--capacity` gives replays only a hundredth of the new one.
+- The hundredth is always of `--capacity`, even when memory holds far fewer records.
+- A backlog has no places of its own. It waits while fresh readings keep the unacknowledged records at the hundredth, and competes with any replays. So rule 8 needs that count to dip now and then.
+- Dropping a faulty reading to make room cuts its pile's credit and history, as dropping any record does.
+- A stretch with a cold reading after it isn't going, even if that's dated ahead. If it's over `--max-gap` later, the stretch ended by silence.
+- A history's `periods`, `streak` and `passed` count from its own beginning, so the demo client gives the verdict of the first packet.
 - Starting with a lower `--capacity` drops acknowledged records down to it, and no others. If that can't be saved, the server starts anyway, and keeps them.
