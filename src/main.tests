@@ -809,6 +809,26 @@ test "old reports sent again erase no credit, and all get through while the coll
   })
 }
 
+test "old reports don't fill the room that a higher capacity makes" {
+  set_time_limit(120s)
+  with_hour_server("--capacity 200", () => {
+    old_ones = List.filled_by(400, i => ago(200_000 - i, pile: 9))
+    later_ones = List.filled_by(197, i => ago(100_000 - i, pile: 9))
+    for records in (old_ones + later_ones + [ago(3700), ago(1900), ago(100)]).chunks(100) {
+      report_all(records)
+      var office = Office {}
+      office.collect(2s)
+    }
+
+    send_sigterm()
+    start(hour_arguments("--capacity 600"))
+    expect old_ones.map(record => report(record) else panic("no receipt came"))
+      == List.filled(6, stored) + List.filled(394, full)
+    report_all(List.filled_by(400, i => ago(i, pile: 2)))
+    expect ask() == Answer { current: 1h, longest: 1h, is_met: true }
+  })
+}
+
 test "while memory is short, old reports still get a hundredth of the capacity, even after a restart" {
   with_server("--capacity 200", () => {
     acknowledge(forwarded(reading(100)))

@@ -329,8 +329,8 @@ fn State.holds_back(self, record: Record, capacity: Int) -> Bool {
 // `dropped_at` is the time of the record that made way for this one, if any did.
 pub data Added { outcome: Outcome, dropped_at: Time? = none }
 
-// Stores a record, unless it's a duplicate. If there are already `capacity` records, or memory is
-// short, it takes the place of the oldest delivered one.
+// Stores a record, unless it's a duplicate or is held back. If there are already `capacity`
+// records, or memory is short, it takes the place of the oldest delivered one.
 pub fn State.add(
   edit self,
   record: Record,
@@ -347,7 +347,7 @@ pub fn State.add(
   // A record is confirmed only if it's here, and a new one is then on its way to the collector.
   claim (result.outcome is :stored) == (@records.row(record.key()) is not none)
   claim if is_new and result.outcome is :stored { @records.row(record.key()) == :waiting }
-  claim if is_timely and has_room { result.outcome is :stored }
+  claim if is_timely and has_room and not has_to_wait { result.outcome is :stored }
 
   claim if (old self).is_valid() { @is_valid() }
 
@@ -357,8 +357,8 @@ pub fn State.add(
   claim (result.outcome is :full)
     == (is_new
       and is_timely
-      and not has_room
-      and (has_to_wait or every key: Key { (old @records).row(key) != :delivered }))
+      and (has_to_wait
+        or (not has_room and every key: Key { (old @records).row(key) != :delivered })))
 
   claim if not is_new or not is_timely { identical(self, old self) }
 
@@ -392,9 +392,10 @@ pub fn State.add(
 
   // The pile's old credit has to go even if there's no room for the report.
   if record.event is :turn { @note_turn(record.pile, record.at) }
+  if @holds_back(record, capacity) { return Added { outcome: :full } }
+
   var dropped_at: Time? = none
   if is_memory_short or @records.size() >= capacity {
-    if @holds_back(record, capacity) { return Added { outcome: :full } }
     dropped_at = @forget_delivered(1)
     if dropped_at is none { return Added { outcome: :full } }
   }

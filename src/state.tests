@@ -402,14 +402,16 @@ test "during a flood of old reports, a fresh one goes out within 32 batches, and
 type Ledger { kept: List<Record> = [], owed: Int = 0, dropped: List<Record> = [] }
 
 fn Ledger.outcome(self, record: Record, capacity: Int) -> Outcome {
-  if @kept.has(record) or @kept.size < capacity { return :stored }
+  if @kept.has(record) { return :stored }
+  has_place = @kept.size < capacity or @owed < @kept.size
   is_old = @dropped.any(gone => gone.pile == record.pile and record.at <= gone.at)
-  if @owed == @kept.size or (is_old and 100 * @owed >= capacity) { :full } else { :stored }
+  if not has_place or (is_old and 100 * @owed >= capacity) { :full } else { :stored }
 }
 
 test "a report is refused just when nothing can go, or it's old and enough are unacknowledged" (
   steps: List<Step>,
   middle: Pile,
+  is_raised_again: Bool,
 ) {
   var state = State {}, capacity = 3, ledger = Ledger {}
   for step in steps {
@@ -433,6 +435,7 @@ test "a report is refused just when nothing can go, or it's old and enough are u
       :lower_capacity => {
         capacity = 2
         while state.shrink_toward(capacity) is not none {}
+        if is_raised_again { capacity = 101 }
       }
     }
 
