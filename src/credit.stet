@@ -9,11 +9,14 @@ pub fn is_plausible(temperature: Temperature) -> Bool { temperature <= 1_000 }
 // No fault is below a threshold, so none is ever taken for a cold reading.
 pub type Threshold = Temperature where is_plausible(it)
 
+pub type PeriodCount = Int where 1 <= it <= 1_000
+
 // What the operator asks of a pile.
 pub data Policy {
   threshold: Threshold,  // A plausible reading at least this high is hot, and a lower one is cold.
   required: Seconds,
   max_gap: Seconds,
+  periods: PeriodCount = 1,  // how many periods in a row need the required time, for a pile to pass
 }
 
 // One plausible reading, from any of the pile's probes.

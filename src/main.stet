@@ -8,7 +8,7 @@ import settings
 import system
 import tasks
 import server/saved_state
-import ./credit { Policy }
+import ./credit { PeriodCount, Policy }
 import ./forward { Collector }
 import ./packets
 import ./record { Time }
@@ -51,6 +51,7 @@ data Options is cli.Cli {
   threshold: Celsius,  // the lowest temperature that counts as hot, up to 100 degrees Celsius
   duration: Span,  // how long a pile has to stay hot
   max_gap: Span,  // the longest time between readings that doesn't break a pile's credit
+  periods: PeriodCount = 1,  // how many periods in a row, between turns, a pile has to meet to pass
   capacity: Capacity = 1_000_000,  // the most records to keep
   data: cli.File?,  // the folder that holds the records (data by default)
 }
@@ -60,6 +61,7 @@ fn Options.policy(self) -> Policy {
     threshold: i16(@threshold.units),
     required: u32(@duration.seconds()),
     max_gap: u32(@max_gap.seconds()),
+    periods: @periods,
   }
 }
 

@@ -370,6 +370,14 @@ test "a policy that makes no sense is refused" {
   })
 }
 
+test "--periods is a whole number from 1 to 1000" {
+  bad = each("0", "1001", "-1", "1.5", "three")
+  scenarios.run(main, autostart: false, settings: both_keys, () => {
+    refusal = start_command("{flags} --periods {bad}")
+    expect refusal.wait_for_exit(5s) == 2 and refusal.stderr().contains("--periods")
+  })
+}
+
 test "a threshold may be 100 degrees, and no more" {
   scenarios.run(main, autostart: false, settings: both_keys, () => {
     start(arguments("").map(word => word.replace("55", "100")))
@@ -726,6 +734,34 @@ test "whatever drops a record, there's a warning just when it's younger than the
 
     expect ask().forgotten_through == midnight + 541 * 60 - age
     expect warnings(since) == if age < 3600 { 1 } else { 0 }
+  })
+}
+
+test "with several periods, a record is needed for that many times the required time" {
+  is_restart = each(true, false)
+  age = each(10_799, 10_800)  // when it's dropped, a minute into the scene
+  with_hour_server("--capacity 2 --periods 3", () => {
+    since = checkpoint()
+    for seconds in [age - 60, 10] { acknowledge(forwarded(ago(seconds))) }
+    wait(Moment.from_seconds(midnight + 541 * 60) - Moment.from_ms(checkpoint().at))
+    if is_restart {
+      start(hour_arguments("--capacity 1 --periods 3"))
+    } else {
+      report_all([ago(0)])
+    }
+
+    expect ask().forgotten_through == midnight + 541 * 60 - age
+    expect warnings(since) == if age < 10_800 { 1 } else { 0 }
+  })
+}
+
+test "a thousand periods of the longest duration need every record" {
+  scenarios.run(main, autostart: false, settings: both_keys, () => {
+    since = checkpoint()
+    start(arguments("--capacity 1 --periods 1000").map(word => word.replace("3h", "4294967295s")))
+    udp_listen_at("collector", 9000)
+    for record in [reading(0, second: -midnight), reading(0)] { acknowledge(forwarded(record)) }
+    expect warnings(since) == 1
   })
 }
 

@@ -1,4 +1,4 @@
-// Warns the operator when making room drops records that a pile may still need for its credit.
+// Warns the operator when making room drops records that a pile may still need in order to pass.
 import ./credit { Policy }
 import ./record { Time }
 
@@ -19,10 +19,10 @@ pub shared port Warnings = Pace { take_turn }
 
 // Call this once a change that dropped records is saved, with the time of the latest of them.
 pub fn note_drop(dropped_at: Time, policy: Policy) {
-  is_needed = Clock.now().seconds() - dropped_at < policy.required
+  is_needed = Clock.now().seconds() - dropped_at < policy.periods * policy.required
   if is_needed and Warnings.take_turn(Clock.monotonic()) {
     Log.line(
-      "warning: piles may never reach the required time, since records younger than that are being dropped to make room: raise --capacity, or the memory limit if memory is short"
+      "warning: piles may never reach the required time in enough periods, since records younger than --periods times --duration are being dropped to make room: raise --capacity, or the memory limit if memory is short"
     )
   }
 }
