@@ -29,9 +29,16 @@ pub data Credit {
 }
 
 // Unbroken time at heat, from one hot reading to another.
-data Stretch { first: Time, last: Time } where first <= last
+pub data Stretch { first: Time, last: Time } where first <= last
 
-fn Stretch.length(self) -> Seconds { @last - @first }
+pub fn Stretch.length(self) -> Seconds { @last - @first }
+
+pub fn length_of(stretch: Stretch?) -> Seconds { stretch?.length() else 0 }
+
+pub data Stretches {
+  current: Stretch?,  // the one that's still going
+  longest: Stretch?,  // the earliest, if several tie
+}
 
 // The pile was at heat from one reading to another: none in that time was cold, and each was
 // followed by a later one soon enough. Neither the order of the samples nor a repeat matters to it.
@@ -54,8 +61,24 @@ pub spec fn is_still_hot(samples: [Sample], policy: Policy, last: Int, now: Int)
   }
 }
 
-// A hot reading doesn't count if another probe was cold in the same second. Nor does it count
-// before its time has come, so that a fast clock can't give credit in advance.
+// This is the earliest of the longest stretches up to `now`, and none just if there's no stretch.
+pub spec fn is_longest(samples: [Sample], policy: Policy, now: Int, stretch: Stretch?) -> Bool {
+  (if stretch is some(best) {
+    best.last <= now and stayed_hot(samples, policy, best.first, best.last)
+  })
+    and every first: Int, last: Int {
+      if last <= now and stayed_hot(samples, policy, first, last) {
+        is_as_good(stretch, first, last)
+      }
+    }
+}
+
+// The stretch is longer than the one from `first` to `last`, or as long and no later.
+pub spec fn is_as_good(stretch: Stretch?, first: Int, last: Int) -> Bool {
+  stretch is some(best)
+    and (last - first < best.length() or (last - first == best.length() and best.last <= last))
+}
+
 pub fn assess(samples: [Sample], policy: Policy, now: Int) -> Credit {
   require every i in 1..samples.size { is_in_order(samples[i - 1], samples[i]) }
 
@@ -80,9 +103,33 @@ pub fn assess(samples: [Sample], policy: Policy, now: Int) -> Credit {
 
   claim result.is_met == (result.longest >= policy.required)
 
+  found = find_stretches(samples, policy, now)
+  longest = length_of(found.longest)
+  Credit { current: length_of(found.current), longest, is_met: longest >= policy.required }
+}
+
+// A hot reading doesn't count if another probe was cold in the same second. Nor does it count
+// before its time has come, so that a fast clock can't give credit in advance.
+pub fn find_stretches(samples: [Sample], policy: Policy, now: Int) -> Stretches {
+  require every i in 1..samples.size { is_in_order(samples[i - 1], samples[i]) }
+
+  claim is_longest(samples, policy, now, result.longest)
+  claim if result.current is some(run) {
+    run.last <= now
+      and stayed_hot(samples, policy, run.first, run.last)
+      and is_still_hot(samples, policy, run.last, now)
+  }
+
+  claim every first: Int, last: Int {
+    if last <= now
+        and stayed_hot(samples, policy, first, last)
+        and is_still_hot(samples, policy, last, now) {
+      result.current is some(run) and run.first <= first and last <= run.last
+    }
+  }
+
   proof order_is_transitive(samples)
-  spec var longest_ends = 0
-  var latest: Stretch? = none, cold_at: Time? = none, longest: Seconds = 0
+  var latest: Stretch? = none, cold_at: Time? = none, longest: Stretch? = none
   for done, sample in samples {
     invariant if cold_at is some(time) {
       any i in 0..done {
@@ -112,12 +159,16 @@ pub fn assess(samples: [Sample], policy: Policy, now: Int) -> Credit {
       }
     }
 
-    invariant longest == 0
-      or (longest_ends <= now and stayed_hot(samples, policy, longest_ends - longest, longest_ends))
+    invariant if longest is some(best) {
+      best.last <= now
+        and stayed_hot(samples, policy, best.first, best.last)
+        and any i in 0..done { samples[i].at == best.last }
+    }
+
     invariant every i in 0..done {
       every first: Int {
         if samples[i].at <= now and stayed_hot(samples, policy, first, samples[i].at) {
-          samples[i].at - first <= longest
+          is_as_good(longest, first, samples[i].at)
         }
       }
     }
@@ -130,14 +181,13 @@ pub fn assess(samples: [Sample], policy: Policy, now: Int) -> Credit {
       first = if latest is some(run) and at - run.last <= policy.max_gap { run.first } else { at }
       prove is_break(samples, policy, first)
       stretch = Stretch { first, last: at }
-      spec longest_ends = if stretch.length() > longest { Int(at) } else { longest_ends }
-      longest = max(longest, stretch.length())
+      if longest is none or stretch.length() > length_of(longest) { longest = stretch }
       latest = stretch
     }
   }
 
-  current = if latest is some(run) and now - run.last <= policy.max_gap { run.length() } else { 0 }
-  Credit { current, longest, is_met: longest >= policy.required }
+  is_going = latest is some(run) and now - run.last <= policy.max_gap
+  Stretches { current: if is_going { latest } else { none }, longest }
 }
 
 // No stretch at heat runs up to this time from an earlier one.

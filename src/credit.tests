@@ -40,6 +40,13 @@ test "the requirement is met by one stretch, and not by several together" {
   expect not assess([hot(0), hot(10), hot(20), cold(21), hot(22), hot(32)], policy, 32).is_met
 }
 
+test "the longest stretch is the earliest of those that tie, and may be one reading" {
+  expect find_stretches([cold(1), hot(1), hot(10)], policy, 9).longest is none
+  expect find_stretches([hot(1), hot(20)], policy, 20).longest == Stretch { first: 1, last: 1 }
+  expect find_stretches([hot(1), hot(3), cold(4), hot(5), hot(7)], policy, 7)
+    == Stretches { current: Stretch { first: 5, last: 7 }, longest: Stretch { first: 1, last: 3 } }
+}
+
 test "the ends of time don't overflow" {
   end = u32.max_value()
   lax = Policy { threshold: 550, required: end, max_gap: end }
