@@ -3,6 +3,7 @@ import server/rules
 import server/saved_state
 import server/store
 import ./credit { Credit, Policy, Sample }
+import ./history { History, Timeline }
 import ./record { Ack, Batch, Key, Outcome, Pile, Record, Time }
 
 // How far ahead of the server's clock a record may be dated, in seconds. Without a limit, one turn
@@ -703,7 +704,7 @@ pub fn State.credit(self, pile: Pile, policy: Policy, now: Int, after: Time = 0)
     length == 0 or length < now - @forgotten_through(pile)
   }
 
-  samples = @samples_of(pile, after)
+  samples = @timeline_of(pile, max(@cutoffs_of(pile).latest(), after)).samples
   prove every first: Int, last: Int {
     credit.stayed_hot(samples, policy, first, last)
       == (after < first and @shows_heat(pile, policy, first, last))
@@ -783,7 +784,7 @@ proof fn same_heat(
   first: Int,
   last: Int,
 ) {
-  require state.has_samples(pile, after, samples)
+  require state.has_samples(pile, max(state.cutoffs_of(pile).latest(), after), samples)
   claim if credit.stayed_hot(samples, policy, first, last) {
     after < first and state.shows_heat(pile, policy, first, last)
   }
@@ -793,28 +794,46 @@ proof fn same_heat(
   }
 }
 
-// The samples are all of the pile's readings that are past its cutoffs and `after`, and no others.
+// The samples are all of the pile's readings that are later than `after`, and no others.
 spec fn State.has_samples(self, pile: Pile, after: Time, samples: [Sample]) -> Bool {
   (every sample in samples {
-    after < sample.at and @is_past_cutoffs(pile, sample.at) and any key: Key {
+    after < sample.at and any key: Key {
       @has_reading(pile, key) and key.1 == sample.at and key.3 == sample.temperature
     }
   })
     and every key: Key {
-      if @has_reading(pile, key) and after < key.1 and @is_past_cutoffs(pile, key.1) {
+      if @has_reading(pile, key) and after < key.1 {
         samples.has(Sample { at: key.1, temperature: key.3 })
       }
     }
 }
 
+spec fn State.has_turn(self, pile: Pile, at: Int) -> Bool {
+  any key: Key {
+    @records.row(key) is not none and key.0 == pile and key.1 == at and key.2
+  }
+}
+
+// The timeline has all of the pile's turns and readings since its beginning, and no others.
+spec fn State.has_timeline(self, pile: Pile, timeline: Timeline) -> Bool {
+  timeline.is_in_order()
+    and @has_samples(pile, timeline.beginning, timeline.samples)
+    and every at: Time {
+      timeline.turns.has(at) == (timeline.beginning < at and @has_turn(pile, at))
+    }
+}
+
 // This walks back from the newest row, since a proof can't tell where `from` would start.
-fn State.samples_of(self, pile: Pile, after: Time) -> List<Sample> {
-  claim @has_samples(pile, after, result)
-  claim every i in 1..result.size { credit.is_in_order(result[i - 1], result[i]) }
+fn State.timeline_of(self, pile: Pile, cutoff: Time) -> Timeline {
+  claim result.beginning == cutoff and @has_samples(pile, cutoff, result.samples)
+  claim every i in 1..result.samples.size {
+    credit.is_in_order(result.samples[i - 1], result.samples[i])
+  }
+
+  claim if @has_only_records() { @has_timeline(pile, result) }
 
   spec var previous: Key = (pile, 0, false, 0, 0)  // the key of the last sample
-  var samples = List<Sample>()
-  cutoff = max(@cutoffs_of(pile).latest(), after)
+  var samples = List<Sample>(), turns = List<Time>()
   for row in @records.all().under(pile).reversed() {
     invariant every sample in samples {
       sample.at > cutoff and any key: Key {
@@ -842,6 +861,7 @@ fn State.samples_of(self, pile: Pile, after: Time) -> List<Sample> {
     prove key.0 == pile and @records.row(key) is not none
     Record { at, event, .. } = Record.from_key(key)
     if at <= cutoff { break }
+    if event is :turn { turns.push(at) }
     if event is :reading(_, temperature) and credit.is_plausible(temperature) {
       prove @has_reading(pile, key) and key.1 == at and key.3 == temperature
       spec previous = key
@@ -850,5 +870,26 @@ fn State.samples_of(self, pile: Pile, after: Time) -> List<Sample> {
   }
 
   samples.reverse()
-  samples
+  turns.reverse()
+  Timeline { beginning: cutoff, turns, samples }
+}
+
+// ## Histories
+
+// A history can't reach back across a record that's known to be missing. `turned_at` is such a
+// record's time if that turn was refused.
+fn State.beginning_of(self, pile: Pile, after: Time) -> Time {
+  spec known = max(after, @forgotten_through(pile))
+  claim if @has_only_records() {
+    result == if @has_turn(pile, @turned_at(pile)) { known } else { max(known, @turned_at(pile)) }
+  }
+
+  cutoffs = @cutoffs_of(pile)
+  is_turn_stored = @has(Record { pile, at: cutoffs.turned_at, event: :turn })
+  max(after, if is_turn_stored { cutoffs.forgotten_through } else { cutoffs.latest() })
+}
+
+// Like credit, a history is never stored, and counts only the records that are later than `after`.
+pub fn State.history(self, pile: Pile, policy: Policy, now: Int, after: Time = 0) -> History {
+  @timeline_of(pile, @beginning_of(pile, after)).history(policy, now)
 }

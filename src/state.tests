@@ -443,3 +443,148 @@ test "a report is refused just when nothing can go, or it's old and enough are u
     ledger.kept.retain(kept => state.has(kept))
   }
 }
+
+// ## Histories
+
+// So little is required that drawn piles often pass.
+const lenient = Policy { ..policy, required: 1, periods: 2 }
+
+// The ticket's words, tried on every pair of seconds. It shares no code with the server.
+fn model_period(records: [Record], start: Time, end: Time?, now: Int) -> history.Period {
+  inside = records.filter(record => start < record.at < (end else 99) and not is_faulty(record))
+  var longest: credit.Stretch? = none
+  for first in 1..=now {
+    for last in first..=now {
+      if longest is some(best) and last - first <= best.last - best.first { continue }
+      if stayed_hot(inside, first, last) {
+        longest = credit.Stretch { first: u32(first), last: u32(last) }
+      }
+    }
+  }
+
+  best = longest
+    else return history.Period { start, end, longest, is_met: false, ended_by: :no_stretch }
+  later_cold = inside.filter(record => record.at > best.last and is_cold(record))
+  ended_by: history.Ending = if later_cold.any(record => record.at - best.last <= 2) {
+    :cold
+  } else if end is some(turn) and turn - best.last <= 2 {
+    :turn
+  } else if end is none and now - best.last <= 2 and later_cold.is_empty() {
+    :going
+  } else {
+    :silence
+  }
+
+  history.Period { start, end, longest, is_met: best.last - best.first >= 1, ended_by }
+}
+
+fn model_history(records: [Record], pile: Pile, now: Int, beginning: Time) -> History {
+  mine = records.filter(record => record.pile == pile and record.at > beginning)
+  var periods = List<history.Period>(), start = beginning
+  for at in 1..=12 {
+    if mine.any(record => record.event is :turn and record.at == at) {
+      periods.push(model_period(mine, start, u32(at), now))
+      start = u32(at)
+    }
+  }
+
+  periods.push(model_period(mine, start, none, now))
+  var streak: Size = 0
+  for to in 0..=periods.size {
+    for from in 0..to {
+      if periods[from..to].all(period => period.is_met) {
+        streak = max(streak, periods[from..to].size)
+      }
+    }
+  }
+
+  History { count: periods.size, streak, has_passed: streak >= 2, listed: periods }
+}
+
+// What's reported for one second. Drawn reports alone are seldom hot for long enough to pass.
+type Second = silent | hot | hotter | turned
+
+fn windrow(seconds: [Second], pile: Pile) -> List<Record> {
+  var reports = List<Report>()
+  for at, second in seconds {
+    match second {
+      :silent => {}
+      :hot => reports.push(:reading(u8(at), :hot))
+      :hotter => reports.push(:reading(u8(at), :hotter))
+      :turned => reports.push(:turn(u8(at)))
+    }
+  }
+
+  reports.map(report => report.record(pile))
+}
+
+fn State.expect_agreement(self, pile: Pile, now: Int) {
+  answer = @credit(pile, lenient, now)
+  latest = @history(pile, lenient, now).listed.last() else panic("there's always a period")
+  expect credit.length_of(latest.longest) == answer.longest and latest.is_met == answer.is_met
+}
+
+test "a history matches the model and the credit, whatever the order of the reports" (
+  seconds: [Second; 13],
+  reports: List<Report>,
+  middle: Pile,
+  drawn_now: Small,
+  drawn_since: Small,
+) {
+  records = windrow(seconds, middle) + reports.map(report => report.record(middle))
+  var forward = State {}, backward_twice = State {}
+  for record in records { expect forward.add(record, 0, roomy).outcome == :stored }
+  for record in (records + records).reversed() {
+    expect backward_twice.add(record, 0, roomy).outcome == :stored
+  }
+
+  for (now, since) in [(12, u32(0)), (Int(drawn_now), u32(0)), (12, u32(drawn_since))] {
+    for pile in with_neighbors(middle) {
+      expected = model_history(records, pile, now, since)
+      expect forward.history(pile, lenient, now, since) == expected
+      expect backward_twice.history(pile, lenient, now, since) == expected
+      forward.expect_agreement(pile, now)
+    }
+  }
+}
+
+test "in a small store, a history begins after what's missing, and losing a record adds no streak" (
+  seconds: [Second; 13],
+  steps: List<Step>,
+) {
+  var state = State {}, confirmed = windrow(seconds, 1), capacity = max(confirmed.size, 1)
+  var turns = confirmed.filter(record => record.event is :turn), dropped_through: Time = 0
+  for record in confirmed { expect state.add(record, 12, capacity).outcome == :stored }
+  for step in steps {
+    before = state.history(1, lenient, 12)
+    var has_news = false
+    match step {
+      :report(report) => {
+        record = report.record(1)
+        has_news = state.add(record, 12, capacity).outcome == :stored and record.pile == 1
+        if has_news { confirmed.push(record) }
+        if report is :turn(_) { turns.push(record) }
+      }
+      :seal => state.seal_batch(7)
+      :arrive(_) => state.acknowledge(ack(7, 0, u64.max_value()))
+      :lower_capacity => {
+        capacity = max(capacity - 1, 1)
+        while state.shrink_toward(capacity) is not none {}
+      }
+    }
+
+    for record in confirmed {
+      if not state.has(record) { dropped_through = max(dropped_through, record.at) }
+    }
+
+    var beginning = dropped_through
+    if turns.max_by(turn => turn.at) is some(latest) and not state.has(latest) {
+      beginning = max(beginning, latest.at)
+    }
+
+    after = state.history(1, lenient, 12)
+    expect after == model_history(confirmed, 1, 12, beginning)
+    expect has_news or after.streak <= before.streak
+    state.expect_agreement(1, 12)
+  }
+}
