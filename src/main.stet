@@ -32,6 +32,7 @@ claim never uses Refused.put except [refused.note]
 // Each packet is made in one place, whose claims tie it to what's on disk.
 claim never uses packets.receipt except [serve.Server.handle]
 claim never uses packets.answer except [serve.Server.answer]
+claim never uses packets.history_answer except [serve.Server.answer_history]
 claim never uses packets.batch except [forward.send_batch]
 claim never uses Udp.send except [forward.send_batch]
 

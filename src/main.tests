@@ -5,7 +5,7 @@ import cursor
 import runtime
 import sha256
 import server/scenarios {
-  checkpoint, move_clock, power_loss, run_command, send_sigterm, set_disk_fault, start,
+  checkpoint, kill, move_clock, power_loss, run_command, send_sigterm, set_disk_fault, start,
   start_command, stored_rows, udp_connect_to, udp_listen_at, wait, write_bytes,
 }
 
@@ -888,6 +888,182 @@ test "when several old reports come at once, just a hundredth of the capacity ge
     expect outcomes.count(outcome => outcome == stored) == 1
     expect outcomes.count(outcome => outcome == full) == 2
     expect ask().longest == 2h
+  })
+}
+
+// ## Histories
+
+// Times here are in seconds before the scene began, so this is what a field of 0 reads as.
+const zero = midnight + 540 * 60
+
+type Ending = no_stretch | cold | turn | going | silence  // in the order of their codes
+
+// A period's start, end, first, last, met and ended_by.
+type Period = (Int, Int, Int, Int, Bool, Ending)
+
+data History { periods: Int, streak: Int, has_passed: Bool = false, listed: List<Period> }
+
+fn history_query(since: Int, pile: u16) -> List<u8> {
+  concat([[7, 9, 8, 7, 6], pile.be_bytes(), u32(zero - since).be_bytes()])
+}
+
+fn as_flag(byte: u8) -> Bool {
+  expect byte <= 1
+  byte == 1
+}
+
+fn ask_history(since: Int = 12_000, pile: u16 = 1, sender: Str = "operator") -> History {
+  query = history_query(since, pile)
+  datagram = exchange(sender, signed(yard_key, query))
+  packet = packet_in(yard_key, datagram) else panic("there was no history")
+  expect packet.starts_with(concat([[8], query[1..7]]))
+  var fields = cursor.new(packet[7..])
+  var history = History {
+    periods: fields.be32(),
+    streak: fields.be32(),
+    has_passed: as_flag(fields.u8()),
+    listed: [],
+  }
+
+  while not fields.is_at_end() {
+    history.listed.push(
+      (
+        zero - Int(fields.be32()),
+        zero - Int(fields.be32()),
+        zero - Int(fields.be32()),
+        zero - Int(fields.be32()),
+        as_flag(fields.u8()),
+        Ending.all[fields.u8()],
+      )
+    )
+  }
+
+  history
+}
+
+fn turn_ago(seconds: Int) -> List<u8> { turn(540, -seconds) }
+
+fn windrow() -> List<List<u8>> {
+  [12_000, 8000, 4000].map(turn_ago)
+    + [11_900, 10_100, 8300, 7900, 6100, 4300, 3700, 1900, 100].map(seconds => ago(seconds))
+}
+
+const first_period: Period = (12_000, 8000, 11_900, 8300, true, :turn)
+const second_period: Period = (8000, 4000, 7900, 4300, true, :turn)
+const third_period: Period = (4000, zero, 3700, 100, true, :going)
+
+const passed = History {
+  periods: 3,
+  streak: 3,
+  has_passed: true,
+  listed: [first_period, second_period, third_period],
+}
+
+fn not_passed(streak: Int, listed: [Period]) -> History {
+  History { periods: listed.size, streak, listed }
+}
+
+test "a windrow that's hot between three turns passes, in any order and after a restart" {
+  is_in_order = each(true, false)
+  with_hour_server("--periods 3", () => {
+    report_all(
+      if is_in_order {
+        windrow()
+      } else {
+        windrow().reversed().flat_map(record => [record, record])
+      }
+    )
+    expect ask_history() == passed
+    kill()
+    start([])
+    expect ask_history() == passed
+
+    before_it_was_built: Period = (zero, 12_000, zero, zero, false, :no_stretch)
+    expect ask_history(zero)
+      == History { ..passed, periods: 4, listed: [before_it_was_built] + passed.listed }
+
+    start(hour_arguments("--periods 4"))
+    expect ask_history() == History { ..passed, has_passed: false }
+  })
+}
+
+test "one period is enough by default, and the next turn doesn't take the pass away" {
+  with_hour_server(() => {
+    report_all([ago(3700), ago(1900), ago(100), turn_ago(-60)])
+    expect not ask().is_met
+    expect ask_history() == History {
+      periods: 2,
+      streak: 1,
+      has_passed: true,
+      listed: [(12_000, -60, 3700, 100, true, :turn), (-60, zero, zero, zero, false, :no_stretch)],
+    }
+  })
+}
+
+test "late news of a turn splits its period" {
+  with_hour_server("--periods 3", () => {
+    report_all(windrow() + [turn_ago(6100)])
+    expect ask_history() == not_passed(1, [
+      first_period,
+      (8000, 6100, 7900, 7900, false, :turn),
+      (6100, 4000, 4300, 4300, false, :turn),
+      third_period,
+    ])
+  })
+}
+
+test "a cold reading fails a period only from inside its stretch, and a faulty one never does" {
+  with_hour_server("--periods 3", () => {
+    report_all(windrow() + [ago(7000, tenths: 1001, probe: 2)])
+    expect ask_history() == passed
+    report_all([ago(4200, tenths: 200, probe: 2)])
+    expect ask_history() == History {
+      ..passed,
+      listed: [first_period, (8000, 4000, 7900, 4300, true, :cold), third_period],
+    }
+
+    report_all([ago(7000, tenths: 200, probe: 2)])
+    expect ask_history()
+      == not_passed(1, [first_period, (8000, 4000, 6100, 4300, false, :cold), third_period])
+  })
+}
+
+test "a pile that was never turned has one period, from `since` on" {
+  with_hour_server("--periods 3", () => {
+    report_all([9000, 8000, 6199, 5199].map(seconds => ago(seconds)))
+    expect ask_history(zero) == not_passed(0, [(zero, zero, 9000, 8000, false, :silence)])
+    expect ask_history(9000) == not_passed(0, [(9000, zero, 6199, 5199, false, :silence)])
+    expect ask_history(zero, 2) == not_passed(0, [(zero, zero, zero, zero, false, :no_stretch)])
+
+    end_of_time = zero - Int(u32.max_value())
+    expect ask_history(end_of_time)
+      == not_passed(0, [(end_of_time, zero, zero, zero, false, :no_stretch)])
+  })
+}
+
+test "a history lists the oldest 50 periods, and the last one's end leads to the rest" {
+  with_hour_server("--periods 3", () => {
+    turns = List.filled_by(60, i => 6000 - 100 * i)
+    report_all(turns.map(turn_ago))
+    bounds = [zero] + turns + [zero]
+    periods: List<Period> =
+      List.filled_by(61, i => (bounds[i], bounds[i + 1], zero, zero, false, Ending.no_stretch))
+    expect ask_history(zero) == History { periods: 61, streak: 0, listed: periods[..50] }
+    expect ask_history(1100) == History { periods: 11, streak: 0, listed: periods[50..] }
+  })
+}
+
+test "a history query of the wrong size, or without the yard's key, gets no reply" {
+  with_hour_server(() => {
+    query = history_query(zero, 1)
+    for datagram in [
+      signed(yard_key, concat([query, [0]])),
+      signed(yard_key, query[..10]),
+      signed(collector_key, query),
+      query,
+    ] {
+      expect exchange("stranger", datagram).is_empty()
+    }
   })
 }
 

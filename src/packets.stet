@@ -1,19 +1,22 @@
 // The packets, as README.md lays them out. Numbers are big-endian.
 import cursor
 import ./credit { Credit }
-import ./record { Ack, Batch, NumberRange, Outcome, Pile, Record }
+import ./history { History, Period }
+import ./record { Ack, Batch, NumberRange, Outcome, Pile, Record, Time }
 import ./state { Cutoffs }
 
 pub const max_datagram_size = 1_200  // This crosses nearly any network in one piece.
 
 // A packet's first byte.
-table Kind | code: u8 {
-  report   | 1
-  receipt  | 2
-  query    | 3
-  answer   | 4
-  batch    | 5
-  ack      | 6
+table Kind      | code: u8 {
+  report        | 1
+  receipt       | 2
+  query         | 3
+  answer        | 4
+  batch         | 5
+  ack           | 6
+  history_query | 7
+  history       | 8
 }
 
 const reading_code: u8 = 1
@@ -22,7 +25,9 @@ const turn_code: u8 = 2
 // The sender chooses the id, so that it can tell this query's answer from an earlier one's.
 pub data Query { id: u32, pile: Pile }
 
-pub type Request = report(Record) | query(Query) | ack(Ack)
+pub data HistoryQuery { id: u32, pile: Pile, since: Time }
+
+pub type Request = report(Record) | query(Query) | history_query(HistoryQuery) | ack(Ack)
 
 type Malformed {}
 
@@ -56,6 +61,11 @@ pub fn parse(packet: [u8]) -> Request? {
         and packet[0] == 3
         and packet.be32(1) == query.id
         and packet.be16(5) == query.pile
+      :history_query(query) => packet.size == 11
+        and packet[0] == 7
+        and packet.be32(1) == query.id
+        and packet.be16(5) == query.pile
+        and packet.be32(7) == query.since
       :ack(ack) => packet.be64(1) == ack.epoch and packet[0] == 6 and has_ranges(packet, ack.ranges)
     }
   }
@@ -70,8 +80,10 @@ fn read_request(edit input: cursor.Cursor) -> Request {
   match Kind.all.first_where(kind => kind.code == code) else fail Malformed {} {
     :report => :report(read_record(edit input))
     :query => :query(Query { id: input.be32(), pile: input.be16() })
+    :history_query =>
+      :history_query(HistoryQuery { id: input.be32(), pile: input.be16(), since: input.be32() })
     :ack => :ack(read_ack(edit input))
-    :receipt | :answer | :batch => fail Malformed {}
+    :receipt | :answer | :batch | :history => fail Malformed {}
   }
 }
 
@@ -141,6 +153,42 @@ pub fn answer(query: Query, credit: Credit, cutoffs: Cutoffs) -> List<u8> {
   packet.put_be32(cutoffs.turned_at)
   packet.put_be32(cutoffs.forgotten_through)
   packet
+}
+
+// Whether the period is at this place in the packet.
+spec fn has_period(packet: [u8], at: Int, period: Period) -> Bool {
+  packet.be32(at) == period.start
+    and packet.be32(at + 4) == (period.end else 0)
+    and packet.be32(at + 8) == (period.longest?.first else 0)
+    and packet.be32(at + 12) == (period.longest?.last else 0)
+    and packet.get(at + 16) == (if period.is_met { 1 } else { 0 })
+    and packet.get(at + 17) == period.ended_by.code
+}
+
+pub fn history_answer(query: HistoryQuery, contents: History) -> List<u8> {
+  claim result.size == 16 + 18 * contents.listed.size and result[0] == 8
+  claim result.be32(1) == query.id and result.be16(5) == query.pile
+  claim result.be32(7) == u32.of(contents.count) and result.be32(11) == u32.of(contents.streak)
+  claim result.get(15) == if contents.has_passed { 1 } else { 0 }
+  claim every i, period in contents.listed { has_period(result, 16 + 18 * i, period) }
+
+  var packet: List<u8> = [Kind.history.code]
+  packet.put_be32(query.id)
+  packet.put_be16(query.pile)
+  packet.put_be32(u32(contents.count))
+  packet.put_be32(u32(contents.streak))
+  packet.push(if contents.has_passed { 1 } else { 0 })
+  for period in contents.listed { put_period(edit packet, period) }
+  packet
+}
+
+fn put_period(edit packet: List<u8>, period: Period) {
+  packet.put_be32(period.start)
+  packet.put_be32(period.end else 0)
+  packet.put_be32(period.longest?.first else 0)
+  packet.put_be32(period.longest?.last else 0)
+  packet.push(if period.is_met { 1 } else { 0 })
+  packet.push(period.ended_by.code)
 }
 
 pub fn batch(number: u64, contents: Batch) -> List<u8> {

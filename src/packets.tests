@@ -49,6 +49,13 @@ test "every well-formed ack and query is read" (ack: Ack, query: Query) {
   expect parse(concat([[3], query.id.be_bytes(), query.pile.be_bytes()])) == :query(query)
 }
 
+test "a history query is read only at its exact size" (query: HistoryQuery) {
+  packet = concat([[7], query.id.be_bytes(), query.pile.be_bytes(), query.since.be_bytes()])
+  expect parse(packet) == :history_query(query) and not needs_collector_key(packet)
+  expect parse(concat([packet, [0]])) is none and parse(concat([[8], packet[1..]])) is none
+  for size in 0..packet.size { expect parse(packet[..size]) is none }
+}
+
 test "the largest batch fits in a datagram with its signature" {
   largest = Batch { epoch: 1, records: List.filled(record.max_batch_size, reading) }
   expect batch(1, largest).size + 32 <= max_datagram_size
@@ -64,7 +71,7 @@ test "no bytes make the parser panic, and a report has just one encoding" (
   kind: u8,
   rest: List<u8>,
 ) {
-  packet = concat([[kind % 7], rest])
+  packet = concat([[kind % 9], rest])
   expect parse(packet) is not some(:report(_)) or packet.size == 12
 
   if parse(concat([[1, kind % 3], rest.first_items(10)])) is some(:report(record)) {

@@ -7,7 +7,7 @@ import runtime
 import tasks
 import server/saved_state
 import ./credit { Policy }
-import ./packets { Query }
+import ./packets { HistoryQuery, Query }
 import ./record { Ack, Outcome, Record }
 import ./refused
 import ./signing
@@ -29,7 +29,9 @@ pub data Server {
 
 data Datagram { sender: net.Peer, bytes: List<u8> }
 
-data Question { sender: net.Peer, query: Query }
+type Asked = credit(Query) | history(HistoryQuery)
+
+data Question { sender: net.Peer, asked: Asked }
 
 // Returns when it's canceled, or when the socket fails. A query may have a million readings to go
 // through, so queries take turns in a line of their own, and can't crowd out reports and acks.
@@ -49,7 +51,7 @@ pub fn Server.run(self) {
         max_tasks: 1,
         limits: tasks.request_limits,
         () => queue.pop(questions),
-        question => @reply(question.sender, @answer(question.query) else return),
+        question => @respond(question),
       ),
     )
   )
@@ -72,7 +74,10 @@ fn Server.handle(self, datagram: Datagram) -> Question? {
 
   // A query is passed on under the same condition.
   claim if result is some(question) {
-    was_signed(datagram.bytes, @yard_key, :query(question.query))
+    match question.asked {
+      :credit(query) => was_signed(datagram.bytes, @yard_key, :query(query))
+      :history(query) => was_signed(datagram.bytes, @yard_key, :history_query(query))
+    }
   }
 
   // A receipt says what became of its own record.
@@ -93,7 +98,8 @@ fn Server.handle(self, datagram: Datagram) -> Question? {
       if outcome is :full | :try_again { refused.note(record, @policy) }
       @reply(datagram.sender, packets.receipt(record, outcome))
     }
-    :query(query) => return Question { sender: datagram.sender, query }
+    :query(query) => return Question { sender: datagram.sender, asked: :credit(query) }
+    :history_query(query) => return Question { sender: datagram.sender, asked: :history(query) }
     :ack(ack) => acknowledge(ack)
   }
 
@@ -148,6 +154,15 @@ fn acknowledge(ack: Ack) {
   state.save_ack(ack) catch e { Log.line("can't save an ack: {e}") }
 }
 
+fn Server.respond(self, question: Question) {
+  packet = match question.asked {
+    :credit(query) => @answer(query)
+    :history(query) => @answer_history(query)
+  }
+
+  @reply(question.sender, packet else return)
+}
+
 // A pile may have many readings, so other datagrams are handled while they're read. Returns none if
 // it's canceled.
 fn Server.answer(self, query: Query) -> List<u8>? {
@@ -172,4 +187,33 @@ fn Server.answer(self, query: Query) -> List<u8>? {
   cutoffs = state.cutoffs_of(query.pile).including(refused.latest_break(state, query.pile))
   credit = try cores.compute(() => state.credit(query.pile, policy, now, cutoffs.latest()))
   packets.answer(query, credit, cutoffs)
+}
+
+// This too lets other datagrams be handled meanwhile, and returns none if it's canceled.
+fn Server.answer_history(self, query: HistoryQuery) -> List<u8>? {
+  // The history is of the query's pile, by the operator's policy, from one state that's on disk. It
+  // has nothing from before `since`, or a refused turn or cold reading which that state lacks.
+  claim before packets.history_answer(asked, history) {
+    asked == query and any saved_state.Database<State>.state() returned synced {
+      any refused.latest_break(known, pile) returned missing {
+        identical(known, synced.value)
+          and pile == query.pile
+          and any Clock.now() returned time {
+            history == synced.history(
+              query.pile,
+              @policy,
+              time.seconds(),
+              max(query.since, missing?.at else 0),
+            )
+          }
+      }
+    }
+  }
+
+  state = database.state()
+  policy = @policy
+  now = Clock.now().seconds()
+  after = max(query.since, refused.latest_break(state, query.pile)?.at else 0)
+  history = try cores.compute(() => state.history(query.pile, policy, now, after))
+  packets.history_answer(query, history)
 }
