@@ -1067,6 +1067,88 @@ test "a history query of the wrong size, or without the yard's key, gets no repl
   })
 }
 
+test "a history begins at a refused turn" {
+  with_hour_server("--periods 3 --capacity 12", () => {
+    report_all(windrow())
+    expect report(turn_ago(9000)) == full
+    expect ask_history()
+      == not_passed(2, [(9000, 8000, 8300, 8300, false, :turn), second_period, third_period])
+
+    expect report(turn_ago(2000)) == full
+    expected = not_passed(0, [(2000, zero, 1900, 100, false, :going)])
+    expect ask_history() == expected
+    start([])
+    expect ask_history() == expected
+  })
+}
+
+test "a history begins at a refused cold reading until that's stored, or at `since` if it's later" {
+  with_hour_server("--periods 3", () => {
+    report_all(windrow())
+    cold = ago(4200, tenths: 200)
+    set_disk_fault(:full)
+    expect report(cold) == full
+    expect ask_history()
+      == not_passed(1, [(4200, 4000, zero, zero, false, :no_stretch), third_period])
+    expect ask_history(4000) == not_passed(1, [third_period])
+
+    set_disk_fault(:ok)
+    report_all([cold])
+    expect ask_history().has_passed
+  })
+}
+
+// This is the open question in NOTES.md.
+test "after a restart, a refused turn that isn't the latest counts only once it's sent again" {
+  with_hour_server("--periods 3 --capacity 12", () => {
+    report_all(windrow())
+    expect report(turn_ago(9000)) == full
+    start([])
+    expect ask_history() == passed
+    expect report(turn_ago(9000)) == full
+    expect not ask_history().has_passed
+  })
+}
+
+test "a history begins at its pile's latest dropped record" {
+  with_hour_server("--periods 3 --capacity 12", () => {
+    since = checkpoint()
+    report_all(windrow())
+    var office = Office {}
+    office.collect(2s)
+    report_all([ago(30, pile: 2)])
+    expect ask_history() == passed
+
+    report_all([ago(20, pile: 2)])
+    expect ask_history()
+      == not_passed(2, [(11_900, 8000, 10_100, 8300, false, :turn), second_period, third_period])
+    expect warnings(since) == 0
+    report_all([ago(10, pile: 2)])
+    expect warnings(since) == 1
+  })
+}
+
+test "histories that race with a turn have all of it or none" {
+  with_hour_server("--periods 3", () => {
+    report_all(windrow())
+    (outcome, histories) = simulate(only: [], () => {
+      tasks.all(
+        () => report(turn_ago(2000)),
+        () => tasks.map_index(3, i => ask_history(sender: "operator-{i}")),
+      )
+    })
+
+    after = not_passed(2, [
+      first_period,
+      second_period,
+      (4000, 2000, 3700, 3700, false, :turn),
+      (2000, zero, 1900, 100, false, :going),
+    ])
+    expect outcome == stored and histories.all(history => history == passed or history == after)
+    expect ask_history() == after
+  })
+}
+
 // ## Failures
 
 // What can keep the server from saving.
@@ -1221,6 +1303,8 @@ test "no credit runs across a refused turn or cold reading, whatever the cause a
       expect report(news.record()) == if trouble == :failing_disk { try_again } else { full }
       longest = min(longest, news.longest)
       expect ask().longest == longest
+      (_, _, first, last, is_met, _) = ask_history(zero).listed.last() else panic("no period")
+      expect first - last == longest.seconds() and is_met == (longest == 3h)
     }
 
     if trouble is some(cause) {
