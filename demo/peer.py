@@ -5,6 +5,7 @@ and COLLECTOR_KEY, and every port is on 127.0.0.1.
     peer.py PORT reading PILE PROBE CELSIUS MINUTES_AGO
     peer.py PORT turn PILE MINUTES_AGO
     peer.py PORT credit PILE
+    peer.py PORT history PILE [SINCE_MINUTES_AGO]
     peer.py PORT collect
 """
 import hmac
@@ -15,9 +16,12 @@ import sys
 import time
 
 RECORD = struct.Struct(">BHIHh")
+PERIOD = struct.Struct(">IIII?B")
 READING, TURN = 1, 2
 REPORT, RECEIPT, QUERY, ANSWER, BATCH, ACK = (bytes([code]) for code in range(1, 7))
+HISTORY_QUERY, HISTORY = b"\x07", b"\x08"
 OUTCOMES = ["stored", "full", "try again", "dated in the future"]
+ENDINGS = [None, "ended by cold", "ended by a turn", "still going", "ended by silence"]
 
 
 def sign(key_name, packet):
@@ -53,6 +57,31 @@ def credit(port, pile):
     """Returns the credit, longest, met, turned_at and forgotten_through."""
     query = os.urandom(4) + struct.pack(">H", pile)
     return struct.unpack(">II?II", exchange(port, QUERY + query, ANSWER + query))
+
+
+def history_page(port, pile, since):
+    """Returns the number of periods, the streak, passed, and the oldest 50 periods."""
+    query = os.urandom(4) + struct.pack(">H", pile)
+    reply = exchange(port, HISTORY_QUERY + query + struct.pack(">I", since), HISTORY + query)
+    return *struct.unpack(">II?", reply[:9]), list(PERIOD.iter_unpack(reply[9:]))
+
+
+def describe_period(start, end, first, last, is_met, ended_by):
+    span = f"{time.ctime(start) if start else 'the beginning'} to {time.ctime(end) if end else 'now'}"
+    stretch = "no stretch"
+    if ending := ENDINGS[ended_by]:
+        stretch = f"hot for {last - first}s, from {time.ctime(first)} to {time.ctime(last)}, {ending}"
+    return f"{span}: {stretch}, {'met' if is_met else 'not met'}"
+
+
+def print_history(port, pile, since):
+    """The verdict is the first page's, since a later one counts only from its own beginning."""
+    count, streak, has_passed, periods = history_page(port, pile, since)
+    while last_end := periods[-1][1]:
+        periods += history_page(port, pile, last_end)[3]
+    for period in periods:
+        print(describe_period(*period))
+    print(f"periods {count}, streak {streak}, {'passed' if has_passed else 'not passed'}")
 
 
 def receive_batch(link):
@@ -95,6 +124,10 @@ if __name__ == "__main__":
         case [port, "credit", pile]:
             current, longest, is_met, _, _ = credit(int(port), int(pile))
             print(f"credit {current}s, longest {longest}s, {'met' if is_met else 'not met'}")
+        case [port, "history", pile]:
+            print_history(int(port), int(pile), 0)
+        case [port, "history", pile, minutes]:
+            print_history(int(port), int(pile), ago(minutes))
         case [port, "collect"]:
             collect(int(port))
         case _:

@@ -1,0 +1,64 @@
+#!/usr/bin/env python3
+"""Runs the demo client's `history` against the built server, and then asks about a pile in which
+turns and readings alternate. The argument is the number of records in that pile.
+"""
+import subprocess
+import sys
+import time
+
+import backlog
+from backlog import COUNT, PORT, START, peer
+
+
+def turn(pile, at):
+    return (peer.TURN, pile, at, 0, 0)
+
+
+def reading(pile, at, tenths=600):
+    return (peer.READING, pile, at, 1, tenths)
+
+
+def run_client(*words):
+    command = [sys.executable, peer.__file__, str(PORT), "history", *words]
+    return subprocess.check_output(command, text=True).splitlines()
+
+
+def check_client():
+    now = int(time.time())
+    turns = [now - seconds for seconds in range(6000, 0, -100)]
+    backlog.report_all([turn(1, at) for at in turns])
+    bounds = ["the beginning", *map(time.ctime, turns), "now"]
+    lines = [f"{start} to {end}: no stretch, not met" for start, end in zip(bounds, bounds[1:])]
+    assert run_client("1") == [*lines, "periods 61, streak 0, not passed"]
+
+    # Only the first page knows of the period that's met.
+    hot = [reading(1, now - seconds) for seconds in [20_600, 20_000, 5950, 5850, 50]]
+    backlog.report_all([*hot, reading(1, now - 5940, 200)])
+    lines = run_client("1")
+    assert lines[0] == (
+        f"the beginning to {bounds[1]}: hot for 600s, "
+        f"from {time.ctime(now - 20_600)} to {time.ctime(now - 20_000)}, ended by silence, met"
+    )
+    assert lines[1].endswith("ended by cold, not met")
+    assert lines[2].endswith("ended by a turn, not met")
+    assert lines[60].endswith("still going, not met")
+    assert lines[61:] == ["periods 61, streak 1, passed"]
+    assert run_client("1", "200")[1:] == [*lines[1:61], "periods 61, streak 0, not passed"]
+
+
+def check_many_periods():
+    times = range(START, START + COUNT, 2)
+    backlog.report_all([record for at in times for record in [reading(2, at), turn(2, at + 1)]])
+    oldest = [(at - 1, at + 1, at, at, False, 2) for at in times[:50]]
+    page = backlog.timed("history", lambda: peer.history_page(PORT, 2, START - 1))
+    assert page == (len(times) + 1, 0, False, oldest)
+
+
+server = backlog.start_server(COUNT + 100)
+try:
+    check_client()
+    check_many_periods()
+    server.terminate()
+    assert server.wait(20) == 0
+finally:
+    server.kill()
