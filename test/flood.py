@@ -38,6 +38,7 @@ def main():
     next_year = backlog.reading(366 * 86_400)
     overheard = {
         "query": peer.sign("YARD_KEY", peer.QUERY + b"\0\0\0\0\0\1"),
+        "history query": peer.sign("YARD_KEY", peer.HISTORY_QUERY + b"\0\0\0\0\0\1" + bytes(4)),
         "report": peer.sign("YARD_KEY", peer.REPORT + peer.RECORD.pack(*readings[0])),
         "future report": peer.sign("YARD_KEY", peer.REPORT + peer.RECORD.pack(*next_year)),
         "ack": peer.sign("COLLECTOR_KEY", peer.ACK + bytes(8) + bytes(16) * 72),
