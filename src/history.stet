@@ -63,8 +63,10 @@ pub spec fn Timeline.has_heat(
 }
 
 pub spec fn Timeline.meets(self, number: Int, policy: Policy, now: Int) -> Bool {
-  policy.required == 0 or any first: Int, last: Int {
-    @has_heat(number, policy, now, first, last) and last - first >= policy.required
+  policy.required == 0 or any first in @samples {
+    any last in @samples {
+      @has_heat(number, policy, now, first.at, last.at) and last.at - first.at >= policy.required
+    }
   }
 }
 
@@ -128,11 +130,20 @@ pub fn Timeline.history(self, policy: Policy, now: Int) -> History {
 
   claim result.has_passed == (result.streak >= policy.periods)
 
+  spec var streak_ends = 0
   count = @turns.size + 1
   var listed = List<Period>(), in_a_row: Size = 0, streak: Size = 0
   for number in 0..count {
+    invariant @has_streak(policy, now, number - in_a_row, number)
+    invariant in_a_row == number or not @meets(number - in_a_row - 1, policy, now)
+    invariant @has_streak(policy, now, streak_ends - streak, streak_ends) and streak_ends <= number
+    invariant every from: Int, to: Int {
+      if to <= number and @has_streak(policy, now, from, to) { to - from <= streak }
+    }
+
     period = @period(number, policy, now)
     in_a_row = if period.is_met { in_a_row + 1 } else { 0 }
+    spec streak_ends = if in_a_row > streak { number + 1 } else { streak_ends }
     streak = max(streak, in_a_row)
     if number < max_listed { listed.push(period) }
   }

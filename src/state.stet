@@ -808,10 +808,10 @@ spec fn State.has_samples(self, pile: Pile, after: Time, samples: [Sample]) -> B
     }
 }
 
-spec fn State.has_turn(self, pile: Pile, at: Int) -> Bool {
-  any key: Key {
-    @records.row(key) is not none and key.0 == pile and key.1 == at and key.2
-  }
+fn turn_key(pile: Pile, at: Time) -> Key { Record { pile, at, event: :turn }.key() }
+
+spec fn State.has_turn(self, pile: Pile, at: Time) -> Bool {
+  @records.row((pile, at, true, 0, 0)) is not none
 }
 
 // The timeline has all of the pile's turns and readings since its beginning, and no others.
@@ -825,12 +825,7 @@ spec fn State.has_timeline(self, pile: Pile, timeline: Timeline) -> Bool {
 
 // This walks back from the newest row, since a proof can't tell where `from` would start.
 fn State.timeline_of(self, pile: Pile, cutoff: Time) -> Timeline {
-  claim result.beginning == cutoff and @has_samples(pile, cutoff, result.samples)
-  claim every i in 1..result.samples.size {
-    credit.is_in_order(result.samples[i - 1], result.samples[i])
-  }
-
-  claim if @has_only_records() { @has_timeline(pile, result) }
+  claim result.beginning == cutoff and @has_timeline(pile, result)
 
   spec var previous: Key = (pile, 0, false, 0, 0)  // the key of the last sample
   var samples = List<Sample>(), turns = List<Time>()
@@ -857,11 +852,28 @@ fn State.timeline_of(self, pile: Pile, cutoff: Time) -> Timeline {
       if samples.size > 0 and _rest.rows_left().get(key) is not none { key < previous }
     }
 
+    invariant every turn in turns { turn > cutoff and @has_turn(pile, turn) }
+    invariant every at: Time {
+      if @has_turn(pile, at) {
+        _rest.rows_left().get((pile, at, true, 0, 0)) is not none or turns.has(at)
+      }
+    }
+
+    invariant every j in 0..turns.size {
+      every i in 0..j { turns[i] > turns[j] }
+    }
+
+    invariant every turn in turns {
+      every key: Key {
+        if _rest.rows_left().get(key) is not none { key < turn_key(pile, turn) }
+      }
+    }
+
     key = row.key()
     prove key.0 == pile and @records.row(key) is not none
     Record { at, event, .. } = Record.from_key(key)
     if at <= cutoff { break }
-    if event is :turn { turns.push(at) }
+    if key == turn_key(pile, at) { turns.push(at) }
     if event is :reading(_, temperature) and credit.is_plausible(temperature) {
       prove @has_reading(pile, key) and key.1 == at and key.3 == temperature
       spec previous = key
@@ -880,12 +892,15 @@ fn State.timeline_of(self, pile: Pile, cutoff: Time) -> Timeline {
 // record's time if that turn was refused.
 fn State.beginning_of(self, pile: Pile, after: Time) -> Time {
   spec known = max(after, @forgotten_through(pile))
-  claim if @has_only_records() {
-    result == if @has_turn(pile, @turned_at(pile)) { known } else { max(known, @turned_at(pile)) }
-  }
+  claim result
+    == if @has_turn(pile, @cutoffs_of(pile).turned_at) {
+      known
+    } else {
+      max(known, @turned_at(pile))
+    }
 
   cutoffs = @cutoffs_of(pile)
-  is_turn_stored = @has(Record { pile, at: cutoffs.turned_at, event: :turn })
+  is_turn_stored = @records.has(turn_key(pile, cutoffs.turned_at))
   max(after, if is_turn_stored { cutoffs.forgotten_through } else { cutoffs.latest() })
 }
 
