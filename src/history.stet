@@ -191,3 +191,79 @@ fn ending(found: credit.Stretches, samples: [Sample], end: Time?, policy: Policy
     :silence
   }
 }
+
+// This is what's left of `whole` when its beginning is moved later.
+pub spec fn Timeline.is_tail_of(self, whole: Timeline) -> Bool {
+  @beginning >= whole.beginning
+    and (every at: Time { @turns.has(at) == (at > @beginning and whole.turns.has(at)) })
+    and (every sample in @samples { whole.samples.has(sample) })
+    and every sample in whole.samples {
+      if sample.at > @beginning { @samples.has(sample) }
+    }
+}
+
+pub proof fn a_later_beginning_adds_no_streak(
+  whole: Timeline,
+  tail: Timeline,
+  policy: Policy,
+  now: Int,
+) {
+  require whole.is_in_order(), tail.is_in_order(), tail.is_tail_of(whole)
+
+  spec skipped = whole.turns.size - tail.turns.size
+  claim every from: Int, to: Int {
+    if tail.has_streak(policy, now, from, to) {
+      whole.has_streak(policy, now, from + skipped, to + skipped)
+    }
+  }
+
+  same_last_turns(whole, tail, tail.turns.size)
+  prove every number in skipped..=whole.turns.size {
+    if tail.meets(number - skipped, policy, now) { whole.meets(number, policy, now) }
+  } by {
+    prove whole.turns.get(number) == tail.turns.get(number - skipped)
+    prove whole.start_of(number) <= tail.start_of(number - skipped)
+    a_wider_period_is_met(whole, tail, number, number - skipped, policy, now)
+  }
+}
+
+proof fn a_wider_period_is_met(
+  whole: Timeline,
+  tail: Timeline,
+  wide: Int,
+  narrow: Int,
+  policy: Policy,
+  now: Int,
+) {
+  require tail.is_tail_of(whole), tail.meets(narrow, policy, now)
+  require whole.turns.get(wide) == tail.turns.get(narrow)
+  require max(whole.start_of(wide), tail.beginning) <= tail.start_of(narrow)
+
+  claim whole.meets(wide, policy, now)
+
+  prove every first: Int, last: Int {
+    if tail.has_heat(narrow, policy, now, first, last) {
+      whole.has_heat(wide, policy, now, first, last)
+    }
+  }
+}
+
+proof fn same_last_turns(whole: Timeline, tail: Timeline, count: Int) {
+  require whole.is_in_order(), tail.is_in_order(), tail.is_tail_of(whole)
+  require 0 <= count <= tail.turns.size
+
+  spec skipped = whole.turns.size - tail.turns.size
+  claim count <= whole.turns.size
+  claim every i in tail.turns.size - count..tail.turns.size {
+    whole.turns.get(i + skipped) == tail.turns[i]
+  }
+
+  if count > 0 {
+    same_last_turns(whole, tail, count - 1)
+    next = tail.turns.size - count
+    prove whole.turns.has(tail.turns[next])
+    prove next + skipped >= 0 and whole.turns[next + skipped] >= tail.turns[next]
+    prove tail.turns.has(whole.turns[next + skipped])
+    prove whole.turns[next + skipped] == tail.turns[next]
+  }
+}

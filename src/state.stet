@@ -906,5 +906,90 @@ fn State.beginning_of(self, pile: Pile, after: Time) -> Time {
 
 // Like credit, a history is never stored, and counts only the records that are later than `after`.
 pub fn State.history(self, pile: Pile, policy: Policy, now: Int, after: Time = 0) -> History {
+  // No stretch runs across a turn, whether it's stored or not, or across a cold reading. Nor does
+  // it reach back to a dropped record, which may have been either.
+  claim every period in result.listed {
+    if period.longest is some(run) {
+      run.first > max(after, @forgotten_through(pile))
+        and not (run.first <= @turned_at(pile) <= run.last)
+        and (every at: Time {
+          if run.first <= at <= run.last { not @has_turn(pile, at) }
+        })
+        and every key: Key {
+          if @has_reading(pile, key) and run.first <= key.1 <= run.last {
+            key.3 >= policy.threshold
+          }
+        }
+    }
+  }
+
   @timeline_of(pile, @beginning_of(pile, after)).history(policy, now)
+}
+
+// The last period says what an ordinary answer does.
+pub proof fn a_history_agrees_with_credit(
+  state: State,
+  pile: Pile,
+  policy: Policy,
+  now: Int,
+  after: Time,
+) {
+  require state.knows_its_turns()
+
+  spec answer = state.credit(pile, policy, now, max(state.cutoffs_of(pile).latest(), after))
+  claim every period in state.history(pile, policy, now, after).listed {
+    if period.end is none {
+      credit.length_of(period.longest) == answer.longest and period.is_met == answer.is_met
+    }
+  }
+
+  cutoff = max(state.cutoffs_of(pile).latest(), after)
+  timeline = state.timeline_of(pile, state.beginning_of(pile, after))
+  prove every turn in timeline.turns { turn <= state.turned_at(pile) }
+  prove timeline.start_of(timeline.turns.size) == cutoff
+  prove every first: Int, last: Int {
+    if cutoff < first {
+      credit.stayed_hot(timeline.samples, policy, first, last)
+        == state.shows_heat(pile, policy, first, last)
+    }
+  }
+
+  prove every first: Int, last: Int {
+    timeline.has_heat(timeline.turns.size, policy, now, first, last)
+      == (cutoff < first and last <= now and state.shows_heat(pile, policy, first, last))
+  }
+}
+
+// A change that stores no new record of a pile never makes it pass, whatever it drops or refuses.
+// Nor does remembering a refused report, which moves `since` to `later`.
+pub proof fn losing_records_passes_no_pile(
+  before: State,
+  after: State,
+  pile: Pile,
+  policy: Policy,
+  now: Int,
+  since: Time,
+  later: Time,
+) {
+  // `State.rules` proves these three of every change.
+  require before.knows_its_turns()
+  require forgets_exactly(before, after), after.turned_at(pile) >= before.turned_at(pile)
+  require since <= later
+  require every key: Key {
+    if key.0 == pile and after.records.row(key) is not none { before.records.row(key) is not none }
+  }
+
+  spec was = before.history(pile, policy, now, since)
+  spec left = after.history(pile, policy, now, later)
+  claim left.streak <= was.streak and (was.has_passed or not left.has_passed)
+
+  whole = before.timeline_of(pile, before.beginning_of(pile, since))
+  tail = after.timeline_of(pile, after.beginning_of(pile, later))
+  prove tail.beginning >= whole.beginning
+  prove every at: Time {
+    if at > tail.beginning { after.has_turn(pile, at) == before.has_turn(pile, at) }
+  }
+
+  prove tail.is_tail_of(whole)
+  history.a_later_beginning_adds_no_streak(whole, tail, policy, now)
 }
