@@ -137,12 +137,6 @@ pub fn find_stretches(samples: [Sample], policy: Policy, now: Int) -> Stretches 
       }
     }
 
-    invariant every i in 0..done {
-      if samples[i].temperature < policy.threshold {
-        cold_at is some(time) and samples[i].at <= time
-      }
-    }
-
     invariant if latest is some(run) {
       run.last <= now
         and stayed_hot(samples, policy, run.first, run.last)

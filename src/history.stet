@@ -136,6 +136,8 @@ pub fn Timeline.history(self, policy: Policy, now: Int) -> History {
   for number in 0..count {
     invariant @has_streak(policy, now, number - in_a_row, number)
     invariant in_a_row == number or not @meets(number - in_a_row - 1, policy, now)
+
+    // The best streak so far ends at `streak_ends`.
     invariant @has_streak(policy, now, streak_ends - streak, streak_ends) and streak_ends <= number
     invariant every from: Int, to: Int {
       if to <= number and @has_streak(policy, now, from, to) { to - from <= streak }
@@ -221,8 +223,6 @@ pub proof fn a_later_beginning_adds_no_streak(
   prove every number in skipped..=whole.turns.size {
     if tail.meets(number - skipped, policy, now) { whole.meets(number, policy, now) }
   } by {
-    prove whole.turns.get(number) == tail.turns.get(number - skipped)
-    prove whole.start_of(number) <= tail.start_of(number - skipped)
     a_wider_period_is_met(whole, tail, number, number - skipped, policy, now)
   }
 }
@@ -258,12 +258,5 @@ proof fn same_last_turns(whole: Timeline, tail: Timeline, count: Int) {
     whole.turns.get(i + skipped) == tail.turns[i]
   }
 
-  if count > 0 {
-    same_last_turns(whole, tail, count - 1)
-    next = tail.turns.size - count
-    prove whole.turns.has(tail.turns[next])
-    prove next + skipped >= 0 and whole.turns[next + skipped] >= tail.turns[next]
-    prove tail.turns.has(whole.turns[next + skipped])
-    prove whole.turns[next + skipped] == tail.turns[next]
-  }
+  if count > 0 { same_last_turns(whole, tail, count - 1) }
 }

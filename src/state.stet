@@ -945,7 +945,6 @@ pub proof fn a_history_agrees_with_credit(
 
   cutoff = max(state.cutoffs_of(pile).latest(), after)
   timeline = state.timeline_of(pile, state.beginning_of(pile, after))
-  prove every turn in timeline.turns { turn <= state.turned_at(pile) }
   prove timeline.start_of(timeline.turns.size) == cutoff
   prove every first: Int, last: Int {
     if cutoff < first {
@@ -985,11 +984,8 @@ pub proof fn losing_records_passes_no_pile(
 
   whole = before.timeline_of(pile, before.beginning_of(pile, since))
   tail = after.timeline_of(pile, after.beginning_of(pile, later))
-  prove tail.beginning >= whole.beginning
-  prove every at: Time {
-    if at > tail.beginning { after.has_turn(pile, at) == before.has_turn(pile, at) }
-  }
 
+  // Whatever was lost is no later than the new beginning.
   prove tail.is_tail_of(whole)
   history.a_later_beginning_adds_no_streak(whole, tail, policy, now)
 }
