@@ -1,16 +1,19 @@
 #!/usr/bin/env python3
-"""Fills the built server's memory long before its capacity, and then drains it, which takes over a
-minute. Usage: PROGRAM=/path/to/windrow PORT=7100 slow/memory.py
+"""Fills the built server's memory long before its capacity, and then drains it during a flood of
+history queries, which takes over a minute.
+Usage: PROGRAM=/path/to/windrow PORT=7100 slow/memory.py
 """
 import os
 import socket
 import sys
 import tempfile
+import threading
 from pathlib import Path
 
 sys.path.insert(0, str(Path(__file__).resolve().parent.parent / "test"))
 import backlog
 from backlog import PORT, peer
+from flood import flood
 
 CAPACITY = 1_000_000
 
@@ -44,6 +47,8 @@ with tempfile.TemporaryDirectory() as folder:
     try:
         confirmed = backlog.timed("fill", fill)
         assert 50_000 < len(confirmed) < CAPACITY / 2, len(confirmed)
+        query = peer.sign("YARD_KEY", peer.HISTORY_QUERY + b"\0\0\0\0\0\1" + bytes(4))
+        threading.Thread(target=flood, args=(query, threading.Event()), daemon=True).start()
         collected = backlog.timed("drain", lambda: backlog.collect_all(len(confirmed)))
         assert sorted(collected) == sorted(confirmed)
         assert peer.report(PORT, peer.RECORD.pack(*reading(CAPACITY))) == "stored"
