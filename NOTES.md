@@ -27,7 +27,7 @@
 - A reading exactly at the threshold is hot, and a gap of exactly `--max-gap` is tolerated.
 - A reading in the same second as a turn doesn't count, since it may have been taken before the turn. Nor does a hot reading in the same second as a cold one, even from the same probe.
 - A hot reading that's dated a little ahead counts once its time has come. A cold reading or a turn takes effect at once.
-- A pile that was never turned counts from its first reading that's dated after second 0, and one that was never heard of has no credit. To use a pile's number again, report a turn.
+- A pile that was never turned counts from its first reading that's dated after second 0, and one that was never heard of has no credit. To use a pile's number again, report a turn, and ask for its history since then.
 - Restarting with another threshold, duration or gap applies it to the stored readings too.
 - A refused turn is forwarded only once it has been reported again and stored. If it was refused for the capacity, a restart doesn't undo what it did to the pile's credit.
 - A duplicate is confirmed and not forwarded again, unless the first copy has been dropped to make room. So the collector may get one record in two batches.
