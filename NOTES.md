@@ -1,7 +1,7 @@
 # Notes
 
 ## Open questions
-- **Should a history remember more of what was refused?** It begins just where the ticket says, so it knows only of a pile's latest refused turn or cold reading, until a restart, and of a refused turn that's still the pile's `turned_at`. Any other is like a report that hasn't come yet, and a pile can pass across it until it's sent again. In the ticket's case 5, a restart just after the turn at 9000 is refused leaves the pile passed. So does storing the later of two refused reports. Rule 13 has that exception. Closing it would take saving every refusal, which a full disk doesn't allow.
+- **Should the readings between a turn and its last repeat count in a history?** The ticket doesn't say. They count in neither period, so a period's time at heat starts after the last repeat, though its `start` is the first turn's time. Counting them would give heat across a turn, and more than an ordinary answer does, against rules 3, 12 and 14. So a repeat can still fail a period that had no time to spare.
 
 ## Rules that must always hold
 1. A reading or a turn that was confirmed is kept until the collector acknowledges it, even through a power cut or when storage is full.
@@ -19,10 +19,12 @@
 13. Dropping or refusing a record never makes a pile pass. A refused report that's no longer remembered counts as one that hasn't come yet.
 14. With `since` 0, the last period's stretch and `met` agree with `longest` and `met` in an ordinary answer at the same moment.
 15. A flood of history queries doesn't keep reports from being confirmed or forwarded.
+16. No period ends at a repeat, whatever order the reports came in. A repeat is a stored turn whose pile has an earlier stored turn at most `--turn-window` before it.
+17. Without `--turn-window`, no turn is a repeat, so each stored turn after a history's beginning ends a period.
 
 ## Other rules
 - A pile that had its required time stays met when it cools or goes silent. A turn takes that away, and so does late news of a cold reading inside the stretch, or dropping its readings to make room.
-- A refused cold reading hides the credit before it until it's stored, even a stretch that was met. Remembering only each pile's latest, until a restart, is enough.
+- A refused cold reading hides the credit before it until it's stored, even a stretch that was met. Remembering only each pile's latest, until a restart, is enough, for a history too.
 - Any probe's cold reading breaks a stretch, and any probe's hot reading fills a gap. A dead probe isn't noticed.
 - A reading exactly at the threshold is hot, and a gap of exactly `--max-gap` is tolerated.
 - A reading in the same second as a turn doesn't count, since it may have been taken before the turn. Nor does a hot reading in the same second as a cold one, even from the same probe.
@@ -38,4 +40,5 @@
 - Dropping a faulty reading to make room cuts its pile's credit and history, as dropping any record does.
 - A stretch with a cold reading after it isn't going, even if that's dated ahead. If it's over `--max-gap` later, the stretch ended by silence.
 - A history's `periods`, `streak` and `passed` count from its own beginning, so the demo client gives the verdict of the first packet.
+- Repeats may follow one another for any length of time, so a pile that's really turned at least once in every `--turn-window` has one long turning.
 - Starting with a lower `--capacity` drops acknowledged records down to it, and no others. If that can't be saved, the server starts anyway, and keeps them.

@@ -1098,7 +1098,7 @@ test "a history begins at a refused cold reading until that's stored, or at `sin
   })
 }
 
-// This is the open question in NOTES.md.
+// This is the exception in rule 13 of NOTES.md.
 test "after a restart, a refused turn that isn't the latest counts only once it's sent again" {
   with_hour_server("--periods 3 --capacity 12", () => {
     report_all(windrow())
