@@ -17,7 +17,8 @@ pub data Policy {
   required: Seconds,
   max_gap: Seconds,
   periods: PeriodCount = 1,  // how many periods in a row need the required time, for a pile to pass
-}
+  turn_window: Seconds = 0,  // A turn at most this long after another is a repeat of it.
+} where turn_window <= required  // So the time between a turn and its repeat is never enough.
 
 // One plausible reading, from any of the pile's probes.
 pub data Sample { at: Time, temperature: Temperature }

@@ -1,11 +1,18 @@
 // Splits a pile's readings into periods at its turns, and says whether enough in a row were met.
-import ./credit { Policy, Sample, Stretch }
+//
+// The turns cut a timeline into spans. A span that ends at a repeat is part of a turning, so its
+// readings count for nothing. Each other span holds the readings of one period.
+import ./credit { Policy, Sample, Seconds, Stretch }
 import ./record { Time }
 
 pub const max_listed = 50
 
 // What's stored of a pile since its history's beginning.
-pub data Timeline { beginning: Time, turns: List<Time>, samples: List<Sample> }
+pub data Timeline {
+  beginning: Time,
+  turns: List<Time>,  // including the repeats
+  samples: List<Sample>,
+}
 
 // Why a period's longest stretch ended, and its code in a packet. The first that applies counts.
 pub table Ending | code: u8 {
@@ -16,6 +23,7 @@ pub table Ending | code: u8 {
   silence        | 4
 }
 
+// It starts and ends at the first turn of a turning, or else starts at the history's beginning.
 pub data Period {
   start: Time,
   end: Time?,  // The last period has none.
@@ -39,15 +47,26 @@ pub spec fn Timeline.is_in_order(self) -> Bool {
     and every i in 1..@samples.size { credit.is_in_order(@samples[i - 1], @samples[i]) }
 }
 
-// Periods are numbered from 0, and each turn ends the one that has its number.
+// Spans are numbered from 0, and each turn ends the one that has its number.
 pub spec fn Timeline.start_of(self, number: Int) -> Int { @turns.get(number - 1) else @beginning }
 
-// The second of a turn is in neither of its periods.
+pub spec fn Timeline.ends_at_repeat(self, number: Int, window: Int) -> Bool {
+  @turns.get(number) is some(end) and @turns.get(number - 1) is some(turn) and end <= turn + window
+}
+
+// How many periods end before this span.
+pub spec fn Timeline.periods_before(self, number: Int, policy: Policy) -> Int {
+  if number <= 0 { return 0 }
+  @periods_before(number - 1, policy)
+    + if @ends_at_repeat(number - 1, policy.turn_window) { 0 } else { 1 }
+}
+
+// The second of a turn is in neither of its spans.
 pub spec fn Timeline.is_inside(self, number: Int, at: Int) -> Bool {
   @start_of(number) < at and if @turns.get(number) is some(end) { at < end }
 }
 
-// The pile stayed hot from one reading in this period to another.
+// The pile stayed hot from one reading in this span to another.
 pub spec fn Timeline.has_heat(
   self,
   number: Int,
@@ -70,12 +89,24 @@ pub spec fn Timeline.meets(self, number: Int, policy: Policy, now: Int) -> Bool 
   }
 }
 
-// The periods from `from` up to `to`, which is left out, each had the required time at heat.
-pub spec fn Timeline.has_streak(self, policy: Policy, now: Int, from: Int, to: Int) -> Bool {
-  0 <= from <= to <= @turns.size + 1 and every number in from..to { @meets(number, policy, now) }
+// The spans from `from` up to `to`, which is left out, hold this many periods, and each of those
+// had the required time at heat.
+pub spec fn Timeline.has_streak(
+  self,
+  policy: Policy,
+  now: Int,
+  from: Int,
+  to: Int,
+  length: Int,
+) -> Bool {
+  0 <= from <= to <= @turns.size + 1
+    and length == @periods_before(to, policy) - @periods_before(from, policy)
+    and every number in from..to {
+      @ends_at_repeat(number, policy.turn_window) or @meets(number, policy, now)
+    }
 }
 
-// Why a stretch of this period goes no further than `last`.
+// Why a stretch of this span goes no further than `last`.
 spec fn Timeline.ending_at(self, number: Int, policy: Policy, now: Int, last: Int) -> Ending {
   if any sample in @samples {
     @is_inside(number, sample.at)
@@ -92,7 +123,7 @@ spec fn Timeline.ending_at(self, number: Int, policy: Policy, now: Int, last: In
   }
 }
 
-// Every field is right for the period with this number.
+// Every field but `start` is right for the period whose readings this span holds.
 pub spec fn Timeline.has_period(
   self,
   number: Int,
@@ -100,8 +131,7 @@ pub spec fn Timeline.has_period(
   now: Int,
   period: Period,
 ) -> Bool {
-  period.start == @start_of(number)
-    and period.end == @turns.get(number)
+  period.end == @turns.get(number)
     and period.is_met == (credit.length_of(period.longest) >= policy.required)
     and (every first: Int, last: Int {
       if @has_heat(number, policy, now, first, last) {
@@ -119,49 +149,57 @@ pub spec fn Timeline.has_period(
 pub fn Timeline.history(self, policy: Policy, now: Int) -> History {
   proved require @is_in_order()
 
-  claim result.count == @turns.size + 1 and result.listed.size == min(result.count, 50)
-  claim every number, period in result.listed { @has_period(number, policy, now, period) }
+  claim result.count == @periods_before(@turns.size + 1, policy)
+  claim 1 <= result.listed.size == min(result.count, 50)
+  claim every index, period in result.listed {
+    any number in 0..=@turns.size {
+      not @ends_at_repeat(number, policy.turn_window)
+        and @periods_before(number, policy) == index
+        and @has_period(number, policy, now, period)
+    }
+  }
+
+  // Each period starts where the one before it ended.
+  claim result.listed[0].start == @beginning
+  claim every i in 1..result.listed.size { result.listed[i - 1].end == result.listed[i].start }
 
   // That many periods in a row had the required time, and no more did.
-  claim any to: Int { @has_streak(policy, now, to - result.streak, to) }
-  claim every from: Int, to: Int {
-    if @has_streak(policy, now, from, to) { to - from <= result.streak }
+  claim any from: Int, to: Int { @has_streak(policy, now, from, to, result.streak) }
+  claim every from: Int, to: Int, length: Int {
+    if @has_streak(policy, now, from, to, length) { length <= result.streak }
   }
 
   claim result.has_passed == (result.streak >= policy.periods)
 
-  spec var streak_ends = 0
-  count = @turns.size + 1
-  var listed = List<Period>(), in_a_row: Size = 0, streak: Size = 0
-  for number in 0..count {
-    invariant @has_streak(policy, now, number - in_a_row, number)
-    invariant in_a_row == number or not @meets(number - in_a_row - 1, policy, now)
-
-    // The best streak so far ends at `streak_ends`.
-    invariant @has_streak(policy, now, streak_ends - streak, streak_ends) and streak_ends <= number
-    invariant every from: Int, to: Int {
-      if to <= number and @has_streak(policy, now, from, to) { to - from <= streak }
-    }
-
-    period = @period(number, policy, now)
+  var listed = List<Period>(), start = @beginning
+  var count: Size = 0, in_a_row: Size = 0, streak: Size = 0
+  for number in 0..@turns.size + 1 {
+    if @is_repeat(number, policy.turn_window) { continue }
+    period = @period(number, start, policy, now)
+    if period.end is some(end) { start = end }
     in_a_row = if period.is_met { in_a_row + 1 } else { 0 }
-    spec streak_ends = if in_a_row > streak { number + 1 } else { streak_ends }
     streak = max(streak, in_a_row)
-    if number < max_listed { listed.push(period) }
+    if count < max_listed { listed.push(period) }
+    count += 1
   }
 
   History { count, streak, has_passed: streak >= policy.periods, listed }
 }
 
-fn Timeline.period(self, number: Size, policy: Policy, now: Int) -> Period {
+fn Timeline.is_repeat(self, number: Size, window: Seconds) -> Bool {
+  turn = @turns.get(number) else return false
+  number > 0 and turn - @turns[number - 1] <= window
+}
+
+fn Timeline.period(self, number: Size, start: Time, policy: Policy, now: Int) -> Period {
   proved require @is_in_order() and number <= @turns.size
 
-  claim @has_period(number, policy, now, result)
+  claim result.start == start and @has_period(number, policy, now, result)
   claim result.is_met == @meets(number, policy, now)
 
-  start = if number == 0 { @beginning } else { @turns[number - 1] }
+  counts_after = if number == 0 { @beginning } else { @turns[number - 1] }
   end = @turns.get(number)
-  samples = between(@samples, start, end)
+  samples = between(@samples, counts_after, end)
   found = credit.find_stretches(samples, policy, now)
   Period {
     start,
@@ -213,9 +251,9 @@ pub proof fn a_later_beginning_adds_no_streak(
   require whole.is_in_order(), tail.is_in_order(), tail.is_tail_of(whole)
 
   spec skipped = whole.turns.size - tail.turns.size
-  claim every from: Int, to: Int {
-    if tail.has_streak(policy, now, from, to) {
-      whole.has_streak(policy, now, from + skipped, to + skipped)
+  claim every from: Int, to: Int, length: Int {
+    if tail.has_streak(policy, now, from, to, length) {
+      whole.has_streak(policy, now, from + skipped, to + skipped, length)
     }
   }
 
