@@ -12,6 +12,9 @@ pub data Timeline {
   beginning: Time,
   turns: List<Time>,  // including the repeats
   samples: List<Sample>,
+
+  // The latest turn at or before the beginning, if the first of `turns` is a repeat of it.
+  earlier_turn: Time? = none,
 }
 
 // Why a period's longest stretch ended, and its code in a packet. The first that applies counts.
@@ -40,7 +43,8 @@ pub data History {
 }
 
 pub spec fn Timeline.is_in_order(self) -> Bool {
-  (every turn in @turns { @beginning < turn })
+  (if @earlier_turn is some(turn) { turn <= @beginning })
+    and (every turn in @turns { @beginning < turn })
     and (every j in 0..@turns.size {
       every i in 0..j { @turns[i] < @turns[j] }
     })
@@ -51,7 +55,9 @@ pub spec fn Timeline.is_in_order(self) -> Bool {
 pub spec fn Timeline.start_of(self, number: Int) -> Int { @turns.get(number - 1) else @beginning }
 
 pub spec fn Timeline.ends_at_repeat(self, number: Int, window: Int) -> Bool {
-  @turns.get(number) is some(end) and @turns.get(number - 1) is some(turn) and end <= turn + window
+  @turns.get(number) is some(end)
+    and (@turns.get(number - 1) else @earlier_turn) is some(turn)
+    and end <= turn + window
 }
 
 // How many periods end before this span.
@@ -188,7 +194,8 @@ pub fn Timeline.history(self, policy: Policy, now: Int) -> History {
 
 fn Timeline.is_repeat(self, number: Size, window: Seconds) -> Bool {
   turn = @turns.get(number) else return false
-  number > 0 and turn - @turns[number - 1] <= window
+  previous = if number == 0 { @earlier_turn else return false } else { @turns[number - 1] }
+  turn - previous <= window
 }
 
 fn Timeline.period(self, number: Size, start: Time, policy: Policy, now: Int) -> Period {

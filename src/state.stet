@@ -2,7 +2,7 @@
 import server/rules
 import server/saved_state
 import server/store
-import ./credit { Credit, Policy, Sample }
+import ./credit { Credit, Policy, Sample, Seconds }
 import ./history { History, Timeline }
 import ./record { Ack, Batch, Key, Outcome, Pile, Record, Time }
 
@@ -823,12 +823,23 @@ spec fn State.has_timeline(self, pile: Pile, timeline: Timeline) -> Bool {
     }
 }
 
-// This walks back from the newest row, since a proof can't tell where `from` would start.
-fn State.timeline_of(self, pile: Pile, cutoff: Time) -> Timeline {
+// A turn at this time has an earlier stored turn of its pile at most `turn_window` before it.
+spec fn State.is_repeat(self, pile: Pile, at: Time, turn_window: Int) -> Bool {
+  any earlier: Time {
+    @has_turn(pile, earlier) and earlier < at <= earlier + turn_window
+  }
+}
+
+// This walks back from the newest row, since a proof can't tell where `from` would start. It goes
+// past the cutoff only far enough to tell whether the first turn is a repeat.
+fn State.timeline_of(self, pile: Pile, cutoff: Time, turn_window: Seconds = 0) -> Timeline {
   claim result.beginning == cutoff and @has_timeline(pile, result)
+  claim every number, turn in result.turns {
+    result.ends_at_repeat(number, turn_window) == @is_repeat(pile, turn, turn_window)
+  }
 
   spec var previous: Key = (pile, 0, false, 0, 0)  // the key of the last sample
-  var samples = List<Sample>(), turns = List<Time>()
+  var samples = List<Sample>(), turns = List<Time>(), earlier_turn: Time? = none
   for row in @records.all().under(pile).reversed() {
     invariant every sample in samples {
       sample.at > cutoff and any key: Key {
@@ -837,7 +848,7 @@ fn State.timeline_of(self, pile: Pile, cutoff: Time) -> Timeline {
     }
 
     invariant every key: Key {
-      if @has_reading(pile, key) {
+      if @has_reading(pile, key) and key.1 > cutoff {
         _rest.rows_left().get(key) is not none
           or samples.has(Sample { at: key.1, temperature: key.3 })
       }
@@ -854,7 +865,7 @@ fn State.timeline_of(self, pile: Pile, cutoff: Time) -> Timeline {
 
     invariant every turn in turns { turn > cutoff and @has_turn(pile, turn) }
     invariant every at: Time {
-      if @has_turn(pile, at) {
+      if @has_turn(pile, at) and at > cutoff {
         _rest.rows_left().get((pile, at, true, 0, 0)) is not none or turns.has(at)
       }
     }
@@ -872,9 +883,17 @@ fn State.timeline_of(self, pile: Pile, cutoff: Time) -> Timeline {
     key = row.key()
     prove key.0 == pile and @records.row(key) is not none
     Record { at, event, .. } = Record.from_key(key)
-    if at <= cutoff { break }
-    if key == turn_key(pile, at) { turns.push(at) }
-    if event is :reading(_, temperature) and credit.is_plausible(temperature) {
+    is_turn = key == turn_key(pile, at)
+    if at <= cutoff {
+      first_turn = turns.last() else break
+      if first_turn - at > turn_window { break }
+      if is_turn {
+        earlier_turn = at
+        break
+      }
+    } else if is_turn {
+      turns.push(at)
+    } else if event is :reading(_, temperature) and credit.is_plausible(temperature) {
       prove @has_reading(pile, key) and key.1 == at and key.3 == temperature
       spec previous = key
       samples.push(Sample { at, temperature })
@@ -883,7 +902,7 @@ fn State.timeline_of(self, pile: Pile, cutoff: Time) -> Timeline {
 
   samples.reverse()
   turns.reverse()
-  Timeline { beginning: cutoff, turns, samples }
+  Timeline { beginning: cutoff, turns, samples, earlier_turn }
 }
 
 // ## Histories
@@ -923,7 +942,19 @@ pub fn State.history(self, pile: Pile, policy: Policy, now: Int, after: Time = 0
     }
   }
 
-  @timeline_of(pile, @beginning_of(pile, after)).history(policy, now)
+  // A period ends only at a stored turn that isn't a repeat, and runs across none.
+  claim every period in result.listed {
+    (if period.end is some(end) {
+      @has_turn(pile, end) and not @is_repeat(pile, end, policy.turn_window)
+    })
+      and every at: Time {
+        if @has_turn(pile, at) and period.start < at and (if period.end is some(end) { at < end }) {
+          @is_repeat(pile, at, policy.turn_window)
+        }
+      }
+  }
+
+  @timeline_of(pile, @beginning_of(pile, after), policy.turn_window).history(policy, now)
 }
 
 // The last period says what an ordinary answer does.
@@ -944,7 +975,7 @@ pub proof fn a_history_agrees_with_credit(
   }
 
   cutoff = max(state.cutoffs_of(pile).latest(), after)
-  timeline = state.timeline_of(pile, state.beginning_of(pile, after))
+  timeline = state.timeline_of(pile, state.beginning_of(pile, after), policy.turn_window)
   prove timeline.start_of(timeline.turns.size) == cutoff
   prove every first: Int, last: Int {
     if cutoff < first {
@@ -982,8 +1013,8 @@ pub proof fn losing_records_passes_no_pile(
   spec left = after.history(pile, policy, now, later)
   claim left.streak <= was.streak and (was.has_passed or not left.has_passed)
 
-  whole = before.timeline_of(pile, before.beginning_of(pile, since))
-  tail = after.timeline_of(pile, after.beginning_of(pile, later))
+  whole = before.timeline_of(pile, before.beginning_of(pile, since), policy.turn_window)
+  tail = after.timeline_of(pile, after.beginning_of(pile, later), policy.turn_window)
 
   // Whatever was lost is no later than the new beginning.
   prove tail.is_tail_of(whole)

@@ -447,11 +447,23 @@ test "a report is refused just when nothing can go, or it's old and enough are u
 // ## Histories
 
 // So little is required that drawn piles often pass.
-const lenient = Policy { ..policy, required: 1, periods: 2 }
+fn lenient(turn_window: u32) -> Policy {
+  Policy { ..policy, required: turn_window + 1, periods: 2, turn_window }
+}
+
+const turn_windows: List<u32> = [0, 1, 3]
 
 // The ticket's words, tried on every pair of seconds. It shares no code with the server.
-fn model_period(records: [Record], start: Time, end: Time?, now: Int) -> history.Period {
-  inside = records.filter(record => start < record.at < (end else 99) and not is_faulty(record))
+fn model_period(
+  records: [Record],
+  start: Time,
+  end: Time?,
+  now: Int,
+  required: Int,
+) -> history.Period {
+  repeats = records.filter(record => record.event is :turn and start < record.at < (end else 99))
+  turned_at = repeats.map(record => record.at).max() else start
+  inside = records.filter(record => turned_at < record.at < (end else 99) and not is_faulty(record))
   var longest: credit.Stretch? = none
   for first in 1..=now {
     for last in first..=now {
@@ -475,20 +487,29 @@ fn model_period(records: [Record], start: Time, end: Time?, now: Int) -> history
     :silence
   }
 
-  history.Period { start, end, longest, is_met: best.last - best.first >= 1, ended_by }
+  history.Period { start, end, longest, is_met: best.last - best.first >= required, ended_by }
 }
 
-fn model_history(records: [Record], pile: Pile, now: Int, beginning: Time) -> History {
+// The records are those that are stored, including any from before the beginning.
+fn model_history(
+  records: [Record],
+  pile: Pile,
+  asked: Policy,
+  now: Int,
+  beginning: Time,
+) -> History {
+  turns = records.filter(record => record.pile == pile and record.event is :turn)
   mine = records.filter(record => record.pile == pile and record.at > beginning)
   var periods = List<history.Period>(), start = beginning
   for at in 1..=12 {
-    if mine.any(record => record.event is :turn and record.at == at) {
-      periods.push(model_period(mine, start, u32(at), now))
+    is_repeat = turns.any(turn => 0 < at - turn.at <= asked.turn_window)
+    if mine.any(record => record.event is :turn and record.at == at) and not is_repeat {
+      periods.push(model_period(mine, start, u32(at), now, asked.required))
       start = u32(at)
     }
   }
 
-  periods.push(model_period(mine, start, none, now))
+  periods.push(model_period(mine, start, none, now, asked.required))
   var streak: Size = 0
   for to in 0..=periods.size {
     for from in 0..to {
@@ -518,9 +539,9 @@ fn windrow(seconds: [Second], pile: Pile) -> List<Record> {
   reports.map(report => report.record(pile))
 }
 
-fn State.expect_agreement(self, pile: Pile, now: Int) {
-  answer = @credit(pile, lenient, now)
-  latest = @history(pile, lenient, now).listed.last() else panic("there's always a period")
+fn State.expect_agreement(self, pile: Pile, asked: Policy, now: Int) {
+  answer = @credit(pile, asked, now)
+  latest = @history(pile, asked, now).listed.last() else panic("there's always a period")
   expect credit.length_of(latest.longest) == answer.longest and latest.is_met == answer.is_met
 }
 
@@ -540,10 +561,12 @@ test "a history matches the model and the credit, whatever the order of the repo
 
   for (now, since) in [(12, u32(0)), (Int(drawn_now), u32(0)), (12, u32(drawn_since))] {
     for pile in with_neighbors(middle) {
-      expected = model_history(records, pile, now, since)
-      expect forward.history(pile, lenient, now, since) == expected
-      expect backward_twice.history(pile, lenient, now, since) == expected
-      forward.expect_agreement(pile, now)
+      for asked in turn_windows.map(lenient) {
+        expected = model_history(records, pile, asked, now, since)
+        expect forward.history(pile, asked, now, since) == expected
+        expect backward_twice.history(pile, asked, now, since) == expected
+        forward.expect_agreement(pile, asked, now)
+      }
     }
   }
 }
@@ -555,8 +578,9 @@ test "in a small store, a history begins after what's missing, and losing a reco
   var state = State {}, confirmed = windrow(seconds, 1), capacity = max(confirmed.size, 1)
   var turns = confirmed.filter(record => record.event is :turn), dropped_through: Time = 0
   for record in confirmed { expect state.add(record, 12, capacity).outcome == :stored }
+  policies = turn_windows.map(lenient)
   for step in steps {
-    before = state.history(1, lenient, 12)
+    before = policies.map(asked => state.history(1, asked, 12))
     var has_news = false
     match step {
       :report(report) => {
@@ -582,9 +606,23 @@ test "in a small store, a history begins after what's missing, and losing a reco
       beginning = max(beginning, latest.at)
     }
 
-    after = state.history(1, lenient, 12)
-    expect after == model_history(confirmed, 1, 12, beginning)
-    expect has_news or after.streak <= before.streak
-    state.expect_agreement(1, 12)
+    stored = confirmed.filter(record => state.has(record))
+    for i, asked in policies {
+      after = state.history(1, asked, 12)
+      expect after == model_history(stored, 1, asked, 12, beginning)
+      expect has_news or after.streak <= before[i].streak
+      state.expect_agreement(1, asked, 12)
+    }
   }
+}
+
+test "a turn at or before the beginning makes a repeat, behind readings or at second 0" {
+  var state = State {}
+  for record in windrow([:turned, :hot, :hot, :turned], 1) {
+    expect state.add(record, 12, roomy).outcome == :stored
+  }
+
+  since = u32(each(0..3))
+  expect state.history(1, lenient(3), 12, since).count == 1
+  expect state.history(1, lenient(2), 12, since).count == 2
 }
