@@ -44,6 +44,10 @@ type Span = Duration
   where 1 <= it.seconds() <= u32.max_value() and it == Duration.from_seconds(it.seconds()),
     "must be a whole number of seconds, from 1s to 136 years"
 
+type Window = Duration
+  where it.seconds() >= 0 and it == Duration.from_seconds(it.seconds()),
+    "must be a whole number of seconds, from 0s"
+
 type Capacity = Int where it >= 1
 
 data Options is cli.Cli {
@@ -53,9 +57,10 @@ data Options is cli.Cli {
   duration: Span,  // how long a pile has to stay hot
   max_gap: Span,  // the longest time between readings that doesn't break a pile's credit
   periods: PeriodCount = 1,  // how many periods in a row, between turns, a pile has to meet to pass
+  turn_window: Window = 0s,  // how soon after a turn another is a repeat, which ends no period
   capacity: Capacity = 1_000_000,  // the most records to keep
   data: cli.File?,  // the folder that holds the records (data by default)
-}
+} where turn_window < duration, "--turn-window must be less than --duration"
 
 fn Options.policy(self) -> Policy {
   Policy {
@@ -63,6 +68,7 @@ fn Options.policy(self) -> Policy {
     required: u32(@duration.seconds()),
     max_gap: u32(@max_gap.seconds()),
     periods: @periods,
+    turn_window: u32(@turn_window.seconds()),
   }
 }
 

@@ -1149,6 +1149,161 @@ test "histories that race with a turn have all of it or none" {
   })
 }
 
+// ## Repeated turns
+
+const window_flags = "--periods 3 --turn-window 2m"
+
+fn windrow_with_repeats() -> List<List<u8>> { windrow() + [7950, 3880].map(turn_ago) }
+
+fn empty_period(start: Int, end: Int) -> Period { (start, end, zero, zero, false, :no_stretch) }
+
+test "a repeat ends no period, in any order and after a restart, but is otherwise a turn" {
+  records = windrow_with_repeats()
+  is_in_order = each(true, false)
+  with_hour_server(window_flags, () => {
+    report_all(if is_in_order { records } else { records.reversed() })
+    expect ask_history() == passed
+    kill()
+    start([])
+    expect ask_history() == passed
+    expect ask().turned_at == zero - 3880
+    var office = Office {}
+    office.collect(3s)
+    expect office.records() == records.sorted()
+
+    send_sigterm()
+    start(hour_arguments("--periods 3"))
+    expect ask_history() == not_passed(1, [
+      first_period,
+      empty_period(8000, 7950),
+      (7950, 4000, 7900, 4300, true, :turn),
+      empty_period(4000, 3880),
+      (3880, zero, 3700, 100, true, :going),
+    ])
+  })
+}
+
+test "a turn a second past the window becomes a repeat when one between is reported late" {
+  with_hour_server(window_flags, () => {
+    report_all(windrow() + [turn_ago(3879)])
+    expect ask_history() == not_passed(2, [
+      first_period,
+      second_period,
+      empty_period(4000, 3879),
+      (3879, zero, 3700, 100, true, :going),
+    ])
+
+    report_all([turn_ago(3940)])
+    expect ask_history() == passed
+  })
+}
+
+test "a turn is a repeat even if the one before it is no later than `since`" {
+  with_hour_server(window_flags, () => {
+    report_all(windrow_with_repeats())
+    expect ask_history(8000) == not_passed(2, [second_period, third_period])
+    expect ask_history(7970) == not_passed(2, [(7970, 4000, 7900, 4300, true, :turn), third_period])
+  })
+}
+
+test "a turn is no repeat of another pile's" {
+  with_hour_server(window_flags, () => {
+    report_all(windrow() + [turn(540, -3950, pile: 2)])
+    expect ask_history(pile: 2)
+      == not_passed(0, [empty_period(12_000, 3950), empty_period(3950, zero)])
+  })
+}
+
+test "a history begins at a refused repeat" {
+  with_hour_server("{window_flags} --capacity 12", () => {
+    report_all(windrow())
+    expect report(turn_ago(7950)) == full
+    expect ask_history() == not_passed(2, [(7950, 4000, 7900, 4300, true, :turn), third_period])
+  })
+}
+
+test "a refused turn makes no repeat of another" {
+  with_hour_server("{window_flags} --capacity 12", () => {
+    report_all(windrow())
+    expect report(turn_ago(8050)) == full
+    expect ask_history() == not_passed(2, [empty_period(8050, 8000), second_period, third_period])
+  })
+}
+
+test "a dropped turn makes no repeat of another" {
+  with_hour_server("{window_flags} --capacity 13", () => {
+    report_all(windrow() + [turn_ago(11_950)])
+    var office = Office {}
+    office.collect(2s)
+    expect ask_history() == passed
+
+    report_all([ago(30, pile: 2)])
+    expect ask_history() == History {
+      ..passed,
+      periods: 4,
+      listed: [
+        empty_period(12_000, 11_950),
+        (11_950, 8000, 11_900, 8300, true, :turn),
+        second_period,
+        third_period,
+      ],
+    }
+  })
+}
+
+test "the next 50 periods may begin at a turn that was repeated" {
+  with_hour_server(window_flags, () => {
+    turns = List.filled_by(60, i => 18_000 - 300 * i)
+    report_all(turns.map(turn_ago) + turns.map(seconds => turn_ago(seconds - 60)))
+    bounds = [zero] + turns + [zero]
+    periods = List.filled_by(61, i => empty_period(bounds[i], bounds[i + 1]))
+    expect ask_history(zero) == History { periods: 61, streak: 0, listed: periods[..50] }
+    expect ask_history(3300) == History { periods: 11, streak: 0, listed: periods[50..] }
+  })
+}
+
+test "a repeat restarts the time at heat in a history, as it does in an ordinary answer" {
+  with_hour_server(window_flags, () => {
+    report_all([turn_ago(4000)] + [3950, 3700, 1900, 350].map(seconds => ago(seconds)))
+    expect ask_history(4000) == not_passed(1, [(4000, zero, 3950, 350, true, :going)])
+
+    report_all([turn_ago(3900)])
+    expect ask() == Answer { current: 3350s, longest: 3350s, turned_at: zero - 3900 }
+    expect ask_history(4000) == not_passed(0, [(4000, zero, 3700, 350, false, :going)])
+
+    report_all([turn_ago(10)])
+    expect ask_history(4000)
+      == not_passed(0, [(4000, 10, 3700, 350, false, :turn), empty_period(10, zero)])
+  })
+}
+
+test "when several report one turning at once, it ends one period" {
+  with_hour_server(window_flags, () => {
+    outcomes = simulate(only: [], () => {
+      tasks.map([3800, 4000, 3900], seconds => report(turn_ago(seconds), "driver-{seconds}"))
+    })
+
+    expect outcomes.all(outcome => outcome == stored)
+    expect ask_history() == not_passed(0, [empty_period(12_000, 4000), empty_period(4000, zero)])
+  })
+}
+
+test "--turn-window may be from 0s to a second less than --duration" {
+  (window, periods) = each(("0s", 4), ("3598s", 3), ("3599s", 2))
+  with_hour_server("--turn-window {window}", () => {
+    report_all([4000, 3999, 400].map(turn_ago))
+    expect ask_history().periods == periods
+  })
+}
+
+test "any other --turn-window is refused" {
+  bad = each("1h", "3601s", "1500ms", "500ms", "-1s", "4294967296s", "soon")
+  scenarios.run(main, autostart: false, settings: both_keys, () => {
+    refusal = start_command("{hour_arguments("").join(" ")} --turn-window {bad}")
+    expect refusal.wait_for_exit(5s) == 2 and refusal.stderr().contains("--turn-window")
+  })
+}
+
 // ## Failures
 
 // What can keep the server from saving.
