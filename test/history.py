@@ -1,6 +1,7 @@
 #!/usr/bin/env python3
 """Runs the demo client's `history` against the built server, and then asks about a pile in which
-turns and readings alternate. The argument is the number of records in that pile.
+turns and readings alternate. It does both again with a turn window. The argument is the number of
+records in that pile.
 """
 import subprocess
 import sys
@@ -23,12 +24,16 @@ def run_client(*words):
     return subprocess.check_output(command, text=True).splitlines()
 
 
+def empty_periods(bounds):
+    return [f"{start} to {end}: no stretch, not met" for start, end in zip(bounds, bounds[1:])]
+
+
 def check_client():
     now = int(time.time())
     turns = [now - seconds for seconds in range(6000, 0, -100)]
     backlog.report_all([turn(1, at) for at in turns])
     bounds = ["the beginning", *map(time.ctime, turns), "now"]
-    lines = [f"{start} to {end}: no stretch, not met" for start, end in zip(bounds, bounds[1:])]
+    lines = empty_periods(bounds)
     assert run_client("1") == [*lines, "periods 61, streak 0, not passed"]
 
     # Only the first page knows of the period that's met.
@@ -54,10 +59,30 @@ def check_many_periods():
     assert page == (len(times) + 1, 0, False, oldest)
 
 
-server = backlog.start_server(COUNT + 100)
+def check_client_with_repeats():
+    now = int(time.time())
+    turns = [now - seconds for seconds in range(18_000, 0, -300)]
+    backlog.report_all([turn(3, at + delay) for delay in [0, 60] for at in turns])
+    bounds = ["the beginning", *map(time.ctime, turns), "now"]
+    assert run_client("3") == [*empty_periods(bounds), "periods 61, streak 0, not passed"]
+
+
+def check_many_repeats():
+    page = backlog.timed("history of one turning", lambda: peer.history_page(PORT, 2, START - 1))
+    periods = [(START - 1, START + 1, START, START, False, 2), (START + 1, 0, 0, 0, False, 0)]
+    assert page == (2, 0, False, periods)
+
+
+server = backlog.start_server(COUNT + 200)
 try:
     check_client()
     check_many_periods()
+    server.terminate()
+    assert server.wait(20) == 0
+
+    server = backlog.start_server(COUNT + 200, "--turn-window 2m")
+    check_client_with_repeats()
+    check_many_repeats()
     server.terminate()
     assert server.wait(20) == 0
 finally:
