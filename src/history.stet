@@ -151,6 +151,15 @@ pub spec fn Timeline.has_period(
     }
 }
 
+// Each turn between the period's start and its end is a repeat.
+pub spec fn Timeline.has_only_repeats(self, period: Period, window: Int) -> Bool {
+  every number, turn in @turns {
+    if period.start < turn and (if period.end is some(end) { turn < end }) {
+      @ends_at_repeat(number, window)
+    }
+  }
+}
+
 // A pile may have a million periods, so only those that are listed are kept.
 pub fn Timeline.history(self, policy: Policy, now: Int) -> History {
   proved require @is_in_order()
@@ -169,6 +178,10 @@ pub fn Timeline.history(self, policy: Policy, now: Int) -> History {
   claim result.listed[0].start == @beginning
   claim every i in 1..result.listed.size { result.listed[i - 1].end == result.listed[i].start }
 
+  // Only a repeat is passed over, and without a window there are none.
+  claim every period in result.listed { @has_only_repeats(period, policy.turn_window) }
+  claim if policy.turn_window == 0 { result.count == @turns.size + 1 }
+
   // That many periods in a row had the required time, and no more did.
   claim any from: Int, to: Int { @has_streak(policy, now, from, to, result.streak) }
   claim every from: Int, to: Int, length: Int {
@@ -177,13 +190,57 @@ pub fn Timeline.history(self, policy: Policy, now: Int) -> History {
 
   claim result.has_passed == (result.streak >= policy.periods)
 
+  // These are spans' numbers. The latest streak starts at `run_from`.
+  spec var run_from = 0
+  spec var best_from = 0
+  spec var best_to = 0
   var listed = List<Period>(), start = @beginning
   var count: Size = 0, in_a_row: Size = 0, streak: Size = 0
   for number in 0..@turns.size + 1 {
+    invariant count == @periods_before(number, policy) and listed.size == min(count, 50)
+    invariant number <= @turns.size or count > 0
+    invariant every index, period in listed {
+      any span in 0..number {
+        not @ends_at_repeat(span, policy.turn_window)
+          and @periods_before(span, policy) == index
+          and @has_period(span, policy, now, period)
+      }
+    }
+
+    invariant (listed.first()?.start else start) == @beginning
+    invariant every i in 1..listed.size { listed[i - 1].end == listed[i].start }
+    invariant if 0 < count <= 50 and number <= @turns.size { listed[count - 1].end == start }
+
+    invariant if policy.turn_window == 0 { count == number }
+    invariant every period in listed { @has_only_repeats(period, policy.turn_window) }
+    invariant every i, turn in @turns {
+      if i < number and start < turn { @ends_at_repeat(i, policy.turn_window) }
+    }
+
+    invariant @has_streak(policy, now, run_from, number, in_a_row)
+    invariant every from: Int, length: Int {
+      if @has_streak(policy, now, from, number, length) { length <= in_a_row }
+    }
+
+    invariant @has_streak(policy, now, best_from, best_to, streak)
+    invariant in_a_row <= streak
+    invariant every from: Int, to: Int, length: Int {
+      if to <= number and @has_streak(policy, now, from, to, length) { length <= streak }
+    }
+
+    prove every from: Int, length: Int {
+      if from <= number and @has_streak(policy, now, from, number + 1, length) {
+        @has_streak(policy, now, from, number, count - @periods_before(from, policy))
+      }
+    }
+
     if @is_repeat(number, policy.turn_window) { continue }
     period = @period(number, start, policy, now)
     if period.end is some(end) { start = end }
     in_a_row = if period.is_met { in_a_row + 1 } else { 0 }
+    spec run_from = if period.is_met { run_from } else { number + 1 }
+    spec best_from = if in_a_row > streak { run_from } else { best_from }
+    spec best_to = if in_a_row > streak { number + 1 } else { best_to }
     streak = max(streak, in_a_row)
     if count < max_listed { listed.push(period) }
     count += 1
@@ -192,7 +249,12 @@ pub fn Timeline.history(self, policy: Policy, now: Int) -> History {
   History { count, streak, has_passed: streak >= policy.periods, listed }
 }
 
+// Whether there's a turn with this number, and it's a repeat.
 fn Timeline.is_repeat(self, number: Size, window: Seconds) -> Bool {
+  proved require @is_in_order()
+
+  claim result == @ends_at_repeat(number, window)
+
   turn = @turns.get(number) else return false
   previous = if number == 0 { @earlier_turn else return false } else { @turns[number - 1] }
   turn - previous <= window
@@ -257,6 +319,13 @@ pub proof fn a_later_beginning_adds_no_streak(
 ) {
   require whole.is_in_order(), tail.is_in_order(), tail.is_tail_of(whole)
 
+  // A turn may have stopped being a repeat, but none has become one.
+  require every number, turn in whole.turns {
+    if tail.turns.get(0) == turn and tail.ends_at_repeat(0, policy.turn_window) {
+      whole.ends_at_repeat(number, policy.turn_window)
+    }
+  }
+
   spec skipped = whole.turns.size - tail.turns.size
   claim every from: Int, to: Int, length: Int {
     if tail.has_streak(policy, now, from, to, length) {
@@ -269,6 +338,45 @@ pub proof fn a_later_beginning_adds_no_streak(
     if tail.meets(number - skipped, policy, now) { whole.meets(number, policy, now) }
   } by {
     a_wider_period_is_met(whole, tail, number, number - skipped, policy, now)
+  }
+
+  // If the tail's first turn has stopped being a repeat, the period that it now ends is too short.
+  prove if whole.ends_at_repeat(skipped, policy.turn_window) { not tail.meets(0, policy, now) }
+  prove every number in 0..=tail.turns.size {
+    if tail.ends_at_repeat(number, policy.turn_window) or tail.meets(number, policy, now) {
+      tail.ends_at_repeat(number, policy.turn_window)
+        == whole.ends_at_repeat(number + skipped, policy.turn_window)
+    }
+  }
+
+  prove every from: Int, to: Int, length: Int {
+    if tail.has_streak(policy, now, from, to, length) {
+      whole.has_streak(policy, now, from + skipped, to + skipped, length)
+    }
+  } by {
+    same_period_count(whole, tail, policy, skipped, from, to)
+  }
+}
+
+proof fn same_period_count(
+  whole: Timeline,
+  tail: Timeline,
+  policy: Policy,
+  skipped: Int,
+  from: Int,
+  to: Int,
+) {
+  require 0 <= skipped, 0 <= from <= to
+  require every number in from..to {
+    tail.ends_at_repeat(number, policy.turn_window)
+      == whole.ends_at_repeat(number + skipped, policy.turn_window)
+  }
+
+  claim tail.periods_before(to, policy) - tail.periods_before(from, policy)
+    == whole.periods_before(to + skipped, policy) - whole.periods_before(from + skipped, policy)
+
+  if from < to {
+    same_period_count(whole, tail, policy, skipped, from, to - 1)
   }
 }
 

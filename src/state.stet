@@ -865,11 +865,12 @@ fn State.timeline_of(self, pile: Pile, cutoff: Time, turn_window: Seconds = 0) -
 
     invariant every turn in turns { turn > cutoff and @has_turn(pile, turn) }
     invariant every at: Time {
-      if @has_turn(pile, at) and at > cutoff {
+      if @has_turn(pile, at) {
         _rest.rows_left().get((pile, at, true, 0, 0)) is not none or turns.has(at)
       }
     }
 
+    invariant earlier_turn is none
     invariant every j in 0..turns.size {
       every i in 0..j { turns[i] > turns[j] }
     }
