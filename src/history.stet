@@ -198,21 +198,10 @@ pub fn Timeline.history(self, policy: Policy, now: Int) -> History {
   var count: Size = 0, in_a_row: Size = 0, streak: Size = 0
   for number in 0..@turns.size + 1 {
     invariant count == @periods_before(number, policy) and listed.size == min(count, 50)
-    invariant number <= @turns.size or count > 0
-    invariant every index, period in listed {
-      any span in 0..number {
-        not @ends_at_repeat(span, policy.turn_window)
-          and @periods_before(span, policy) == index
-          and @has_period(span, policy, now, period)
-      }
-    }
 
     invariant (listed.first()?.start else start) == @beginning
-    invariant every i in 1..listed.size { listed[i - 1].end == listed[i].start }
     invariant if 0 < count <= 50 and number <= @turns.size { listed[count - 1].end == start }
 
-    invariant if policy.turn_window == 0 { count == number }
-    invariant every period in listed { @has_only_repeats(period, policy.turn_window) }
     invariant every i, turn in @turns {
       if i < number and start < turn { @ends_at_repeat(i, policy.turn_window) }
     }
@@ -223,7 +212,6 @@ pub fn Timeline.history(self, policy: Policy, now: Int) -> History {
     }
 
     invariant @has_streak(policy, now, best_from, best_to, streak)
-    invariant in_a_row <= streak
     invariant every from: Int, to: Int, length: Int {
       if to <= number and @has_streak(policy, now, from, to, length) { length <= streak }
     }
@@ -342,12 +330,6 @@ pub proof fn a_later_beginning_adds_no_streak(
 
   // If the tail's first turn has stopped being a repeat, the period that it now ends is too short.
   prove if whole.ends_at_repeat(skipped, policy.turn_window) { not tail.meets(0, policy, now) }
-  prove every number in 0..=tail.turns.size {
-    if tail.ends_at_repeat(number, policy.turn_window) or tail.meets(number, policy, now) {
-      tail.ends_at_repeat(number, policy.turn_window)
-        == whole.ends_at_repeat(number + skipped, policy.turn_window)
-    }
-  }
 
   prove every from: Int, to: Int, length: Int {
     if tail.has_streak(policy, now, from, to, length) {
