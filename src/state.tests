@@ -398,6 +398,63 @@ test "during a flood of old reports, a fresh one goes out within 32 batches, and
   expect sent.has(hot(1_000)) and sent.count(record => record.at < 100_000) >= 31 * 100
 }
 
+const today = 1_000_000
+
+// A hot reading from this many seconds before `today`.
+fn ago(seconds: Int, pile: Pile = 1) -> Record { Record { ..hot(today - seconds), pile } }
+
+fn State.fill_window(edit self) {
+  while @next_batch_size() > 0 { @seal_batch(7) }
+}
+
+// The replay is at the front of the line for the first batch after the outage. If that's a 32nd
+// batch, it takes the newest records.
+test "a replay during an outage takes no pass away, wherever the batch numbers stand" {
+  set_time_limit(120s)
+  has_replay = each(true, false)
+  last_batch = each(101, 126, 127, 128)
+  capacity = 10_000
+  hour = Policy { threshold: 550, required: 3600, max_gap: 1800 }
+  var state = State {}, at_office = List<Record>()
+  for i in 0..capacity + last_batch - 100 {
+    expect state.add(ago(200_000 - i, 9), today, capacity).outcome == :stored
+    if i >= capacity - 1 { _ = state.deliver_all() }
+  }
+
+  expect state.last_batch_number == u64(last_batch)
+  for seconds in reverse 10_002..=20_000 {
+    if has_replay and seconds == 20_000 - 32 {
+      expect state.add(ago(200_000, 9), today, capacity).outcome == :stored
+    }
+
+    expect state.add(ago(seconds), today, capacity).outcome == :stored
+    state.seal_batch(7)
+  }
+
+  expect state.credit(1, hour, today).longest == 9998 and state.history(1, hour, today).has_passed
+  for _ in 0..2 {
+    for batch in state.batches.all().values() { at_office.extend(batch.records) }
+    state.acknowledge(ack(7, 0, u64.max_value()))
+    state.fill_window()
+  }
+
+  var refused = List<Record>()
+  for seconds in reverse 6802..10_002 {
+    if state.add(ago(seconds), today, capacity).outcome == :full { refused.push(ago(seconds)) }
+  }
+
+  expect has_replay or refused.is_empty()
+  at_office.extend(state.deliver_all())
+  for record in refused { expect state.add(record, today, capacity).outcome == :stored }
+  at_office.extend(state.deliver_all())
+
+  expect state.credit(1, hour, today) == Credit { current: 0, longest: 9999, is_met: true }
+  expect state.cutoffs_of(1).forgotten_through == today - 16_802
+  expect state.history(1, hour, today).has_passed
+  expect at_office.filter(record => record.pile == 1).sorted_by(record => record.at)
+    == List.filled_by(13_199, i => ago(20_000 - i))
+}
+
 // What has become of the reports, kept in plain lists.
 type Ledger { kept: List<Record> = [], owed: Int = 0, dropped: List<Record> = [] }
 

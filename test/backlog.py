@@ -19,10 +19,10 @@ START = int(time.time()) - COUNT - 1
 os.environ.update(YARD_KEY=os.urandom(16).hex(), COLLECTOR_KEY=os.urandom(16).hex())
 
 
-def start_server(capacity=COUNT, more_flags=""):
+def start_server(capacity=COUNT, more_flags="", policy="--duration 10m --max-gap 2h"):
     flags = (
         f"--listen 127.0.0.1:{PORT} --collector 127.0.0.1:{PORT + 1} --capacity {capacity} "
-        f"--threshold 55 --duration 10m --max-gap 2h {more_flags}"
+        f"--threshold 55 {policy} {more_flags}"
     )
     server = subprocess.Popen([os.environ["PROGRAM"], *flags.split()], stdout=subprocess.PIPE)
     assert server.stdout.readline().startswith(b"listening")
