@@ -891,6 +891,32 @@ test "when several old reports come at once, just a hundredth of the capacity ge
   })
 }
 
+// The pile's newest reading gets to the collector first, and its earlier ones come in the outage.
+test "whatever needs room after a replay, it waits for the collector and takes no pass away" {
+  squeeze = each(Squeeze.all)
+  with_hour_server("--capacity 5", () => {
+    for i in 0..5 { acknowledge(forwarded(ago(200_000 - i, pile: 9))) }
+    acknowledge(forwarded(ago(100)))
+    report_all([ago(200_000, pile: 9), ago(5500), ago(3700), ago(1900)])
+    power_loss()
+    start(hour_arguments(match squeeze {
+      :at_capacity => "--capacity 5"
+      :short_memory => "--capacity 100"
+      :restart => "--capacity 4"
+    }))
+
+    runtime.simulate_memory_shortage(squeeze is :short_memory)
+    expect report(ago(0, pile: 2)) == full
+    expect ask() == Answer { current: 90m, longest: 90m, is_met: true }
+
+    runtime.simulate_memory_shortage(false)
+    var office = Office {}
+    office.collect(5s)
+    report_all([ago(0, pile: 2)])
+    expect ask().longest == 90m and ask_history().has_passed
+  })
+}
+
 // ## Histories
 
 // Times here are in seconds before the scene began, so this is what a field of 0 reads as.

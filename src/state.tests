@@ -455,6 +455,91 @@ test "a replay during an outage takes no pass away, wherever the batch numbers s
     == List.filled_by(13_199, i => ago(20_000 - i))
 }
 
+type Happening =
+  | replay(from: Small, count: Small)
+  | fresh(twelfths_of_capacity: Small)
+  | late(Small)
+  | seal
+  | arrive(Small)
+  | lower_capacity
+
+type Outage = List<Happening> where it.size <= 24
+
+// The yard's own reports, oldest first. The first 25 have been dropped.
+type Yard { state: State = State {}, capacity: Int, confirmed: List<Record> = [] }
+
+fn Yard.report(edit self, record: Record) {
+  if @state.add(record, today, @capacity).outcome == :stored and not @confirmed.has(record) {
+    @confirmed.insert(@confirmed.partition_point(other => other.at < record.at), record)
+  }
+}
+
+// Even seconds leave a place for a late report between any two.
+fn Yard.report_next(edit self) { @report(nth_record(Int(@confirmed.last()?.at else 0) + 2)) }
+
+fn Yard.replay(edit self, from: Int, count: Int) {
+  for record in @confirmed[from..from + count] { _ = @state.add(record, today, @capacity) }
+}
+
+// Late reports and lost batches can cost records by themselves. So a run either has none, or has a
+// stranger who sends old reports whenever the collector has caught up.
+test "whenever old reports come, all but a hundredth of the capacity count for the newest records" (
+  room: Room,
+  is_orderly: Bool,
+  batches_before: Small,
+  steps: Outage,
+) {
+  set_time_limit(120s)
+  var yard = Yard { capacity: room.capacity }
+  for i in 0..25 + room.capacity {
+    if i % room.capacity == 0 { _ = yard.state.deliver_all() }
+    yard.report_next()
+  }
+
+  _ = yard.state.deliver_all()
+  yard.state.last_batch_number = 63 - u64(batches_before % 3)
+  for step in steps {
+    if not is_orderly and yard.state.unacknowledged_count() == 0 { yard.replay(0, 2) }
+    match step {
+      :replay(from, count) => yard.replay(from, count)
+      :fresh(twelfths) => {
+        for _ in 0..(yard.capacity * twelfths).ceil_div(12) { yard.report_next() }
+      }
+      :late(age) => {
+        newest = yard.confirmed.last_items(1 + yard.capacity * age / 24)
+        if not is_orderly { yard.report(nth_record(Int(newest[0].at) / 2 * 2 - 1)) }
+      }
+      :seal => yard.state.seal_batch(7)
+      :arrive(pick) => {
+        numbers = yard.state.batches.all().keys()
+        if numbers.is_empty() { continue }
+        number = numbers[if is_orderly { 0 } else { pick % numbers.size }]
+        yard.state.acknowledge(ack(7, number, number))
+      }
+      :lower_capacity => {
+        yard.capacity = max(yard.capacity * 2 / 3, 3)
+        while yard.state.shrink_toward(yard.capacity) is not none {}
+      }
+    }
+
+    for record in yard.confirmed.last_items(yard.capacity - room.hundredth) {
+      expect yard.state.has(record)
+        and record.at > yard.state.cutoffs_of(record.pile).forgotten_through
+    }
+  }
+}
+
+// The first pile's reading is late, and dropping its next one makes it look like an old report.
+test "with no old report, the newest records never go out ahead of the rest" {
+  var state = State {}
+  expect state.add(ago(900, 9), today, 200).outcome == :stored
+  _ = state.deliver_all()
+  state.last_batch_number = 31
+  records = [ago(901, 9)] + List.filled_by(199, i => ago(200 - i))
+  for record in records { expect state.add(record, today, 200).outcome == :stored }
+  expect state.deliver_all() == records
+}
+
 // What has become of the reports, kept in plain lists.
 type Ledger { kept: List<Record> = [], owed: Int = 0, dropped: List<Record> = [] }
 
