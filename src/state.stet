@@ -59,6 +59,10 @@ pub type State {
   cutoffs: store.Table<Pile, Cutoffs> = store.Table(),
   pub readonly batches: store.Table<u64, Batch> = store.Table(),  // the unacknowledged ones
   last_batch_number: u64 = 0,
+
+  // Whether an old report has been stored since the last time that a record was stored with nothing
+  // unacknowledged. It starts as true, since data from a version without it may have one in line.
+  has_had_old_report: Bool = true,
 }
 
 pub State is store.Tables
@@ -319,19 +323,20 @@ fn State.unacknowledged_count(self) -> Int {
   @records.size() - @records.all_by(it => it.by_stage).under(Stage.delivered.name).count()
 }
 
+// How many newer records old reports may cost.
+fn hundredth_of(capacity: Int) -> Int { capacity.ceil_div(100) }
+
 // A report is old if it's no later than a dropped record of its pile. It may be a probe's backlog,
 // or a stranger's replay, and nothing tells them apart. So old ones get in a few at a time, and as
 // they're acknowledged they become the oldest delivered records, whose places the next ones take.
-fn State.holds_back(self, record: Record, capacity: Int) -> Bool {
-  @cutoffs_of(record.pile).has_forgotten_since(record.at)
-    and @unacknowledged_count() >= capacity.ceil_div(100)
-}
+fn State.is_old(self, key: Key) -> Bool { @cutoffs_of(key.0).has_forgotten_since(key.1) }
 
 // `dropped_at` is the time of the record that made way for this one, if any did.
 pub data Added { outcome: Outcome, dropped_at: Time? = none }
 
 // Stores a record, unless it's a duplicate or is held back. If there are already `capacity`
-// records, or memory is short, it takes the place of the oldest delivered one.
+// records, or memory is short, it takes the place of the oldest delivered one, unless that's
+// spared.
 pub fn State.add(
   edit self,
   record: Record,
@@ -342,8 +347,9 @@ pub fn State.add(
   spec is_new = (old @records).row(record.key()) is none
   spec is_timely = record.at <= now + max_clock_lead
   spec has_room = (old @records).size() < capacity and not is_memory_short
-  spec has_to_wait = record.at <= (old self).dropped_through(record.pile)
-    and 100 * (old self).unacknowledged_count() >= capacity
+  spec was_old = record.at <= (old self).dropped_through(record.pile)
+  spec has_to_wait = was_old and 100 * (old self).unacknowledged_count() >= capacity
+  spec newest = min((old @records).size(), capacity) - capacity.ceil_div(100) - 1
 
   // A record is confirmed only if it's here, and a new one is then on its way to the collector.
   claim (result.outcome is :stored) == (@records.row(record.key()) is not none)
@@ -358,10 +364,19 @@ pub fn State.add(
   claim (result.outcome is :full)
     == (is_new
       and is_timely
-      and (has_to_wait
-        or (not has_room and every key: Key { (old @records).row(key) != :delivered })))
+      and (has_to_wait or (not has_room and (old self).can_drop_nothing(newest))))
 
   claim if not is_new or not is_timely { identical(self, old self) }
+
+  // Records are spared from when an old report is stored until the collector has caught up.
+  claim @has_had_old_report
+    == if is_new and result.outcome is :stored {
+      was_old or (old @has_had_old_report and (old self).unacknowledged_count() > 0)
+    } else {
+      old @has_had_old_report
+    }
+
+  claim if result.dropped_at is some(at) { not (old self).spares(at, newest) }
 
   // A turn moves its own pile's `turned_at` up to its own time, and nothing else moves that.
   claim every pile: Pile {
@@ -393,14 +408,20 @@ pub fn State.add(
 
   // The pile's old credit has to go even if there's no room for the report.
   if record.event is :turn { @note_turn(record.pile, record.at) }
-  if @holds_back(record, capacity) { return Added { outcome: :full } }
+  is_old = @is_old(record.key())
+  if is_old and @unacknowledged_count() >= hundredth_of(capacity) {
+    return Added { outcome: :full }
+  }
 
+  has_had_old_report = is_old or (@has_had_old_report and @unacknowledged_count() > 0)
   var dropped_at: Time? = none
   if is_memory_short or @records.size() >= capacity {
-    dropped_at = @forget_delivered(1)
+    // With this record, the newest that stay will have all but a hundredth of the capacity.
+    dropped_at = @forget_delivered(1, min(@records.size(), capacity) - hundredth_of(capacity) - 1)
     if dropped_at is none { return Added { outcome: :full } }
   }
 
+  @has_had_old_report = has_had_old_report
   @records.insert(record.key(), :waiting)
   Added { outcome: :stored, dropped_at }
 }
@@ -412,14 +433,38 @@ fn State.note_turn(edit self, pile: Pile, at: Time) {
 
 // ## Making room
 
-// Drops up to `count` of the oldest delivered records, and returns the time of the latest.
-fn State.forget_delivered(edit self, count: Int) -> Time? {
+// How many records at a stage are dated before this time. The index counts them without a visit.
+fn State.count_before(self, stage: Stage, at: Time) -> Int {
+  tested claim result == @records.all().to_list().count(((key, its)) => its == stage and key.1 < at)
+
+  @records.all_by(it => it.by_stage).under(stage.name).before((stage.name, at)).count()
+}
+
+// Whether the oldest delivered record, which has this time, has to stay for now. Old reports change
+// the order in which records are delivered, so it may be one of the newest of all, and dropping it
+// would cut off every earlier record of its pile. So after one, the `newest` records are spared.
+fn State.spares(self, at: Time, newest: Int) -> Bool {
+  @has_had_old_report
+    and @records.size() - @count_before(:waiting, at) - @count_before(:batched, at) <= newest
+}
+
+// No record is delivered, or the oldest that is has to stay.
+spec fn State.can_drop_nothing(self, newest: Int) -> Bool {
+  (every key: Key { @records.row(key) != :delivered })
+    or any key in @oldest(:delivered, 1) { @spares(key.1, newest) }
+}
+
+// Drops up to `count` of the oldest delivered records, and returns the time of the latest. It stops
+// at one that's spared.
+fn State.forget_delivered(edit self, count: Int, newest: Int) -> Time? {
   claim forgets_exactly(old self, self)
   claim is_latest_drop(old self, self, result)
   claim (old @records).size() - @records.size() <= max(count, 0)
   claim if result is not none { @records.size() < (old @records).size() }
   claim if count > 0 and result is none {
-    every key: Key { (old @records).row(key) != :delivered }
+    every key in (old self).oldest(:delivered, count).first_items(1) {
+      (old self).spares(key.1, newest)
+    }
   }
 
   claim if result is none { identical(self, old self) }
@@ -438,6 +483,7 @@ fn State.forget_delivered(edit self, count: Int) -> Time? {
     invariant min(done, 1) <= (old @records).size() - @records.size() <= done
 
     Record { pile, at, .. } = Record.from_key(key)
+    if @spares(at, newest) { break }
     cutoffs = @cutoffs_of(pile)
     if not cutoffs.has_forgotten_since(at) {
       @cutoffs.put(pile, Cutoffs { ..cutoffs, forgotten_through: at, forgot_second_0: at == 0 })
@@ -461,11 +507,16 @@ pub fn State.shrink_toward(edit self, capacity: Int) -> Time? {
   claim if result is not none { @records.size() < (old @records).size() }
   claim result is not none
     or @records.size() <= capacity
-    or every key: Key { @records.row(key) != :delivered }
+    or (every key: Key { @records.row(key) != :delivered })
+    or any key: Key {
+      @records.row(key) == :delivered and @spares(key.1, capacity - capacity.ceil_div(100))
+    }
+
   claim every pile: Pile { @turned_at(pile) == (old self).turned_at(pile) }
 
   excess = @records.size() - capacity
-  if excess > 0 { @forget_delivered(min(excess, max_forgotten_at_once)) } else { none }
+  if excess <= 0 { return none }
+  @forget_delivered(min(excess, max_forgotten_at_once), capacity - hundredth_of(capacity))
 }
 
 // ## Batches
@@ -493,6 +544,7 @@ pub fn State.next_batch_size(self) -> Size {
 
 // Returns the records for the next batch, which are usually the oldest that are waiting. But a
 // flood of old reports could fill every batch, so once in each window they give way to the newest.
+// That's done only while `spares` keeps the newest from being dropped first.
 fn State.next_batch_keys(self) -> List<Key> {
   claim result.size <= record.max_batch_size
   claim every key in result { @records.row(key) == :waiting }
@@ -501,8 +553,9 @@ fn State.next_batch_keys(self) -> List<Key> {
   }
 
   oldest = @oldest(:waiting, record.max_batch_size)
-  gives_way = @last_batch_number % window == window - 1
-    and oldest.any(key => @cutoffs_of(key.0).has_forgotten_since(key.1))
+  gives_way = @has_had_old_report
+    and @last_batch_number % window == window - 1
+    and oldest.any(key => @is_old(key))
   if not gives_way { return oldest }
 
   waiting = @records.all_by(it => it.by_stage).under(Stage.waiting.name)

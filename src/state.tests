@@ -522,7 +522,7 @@ test "whenever old reports come, all but a hundredth of the capacity count for t
       }
     }
 
-    for record in yard.confirmed.last_items(yard.capacity - room.hundredth) {
+    for record in yard.confirmed.last_items(yard.capacity - yard.capacity.ceil_div(100)) {
       expect yard.state.has(record)
         and record.at > yard.state.cutoffs_of(record.pile).forgotten_through
     }
@@ -540,14 +540,61 @@ test "with no old report, the newest records never go out ahead of the rest" {
   expect state.deliver_all() == records
 }
 
+// Pile 9's first reading has been dropped, and its next 999 are delivered. Ten replays are in line.
+fn with_replays() -> State {
+  var state = State {}
+  for i in 0..1000 {
+    expect state.add(ago(5000 - i, 9), today, 1000).outcome == :stored
+  }
+
+  _ = state.deliver_all()
+  expect state.shrink_toward(999) is not none
+  for i in 0..10 {
+    expect state.add(ago(5000 + i, 9), today, 1000).outcome == :stored
+  }
+
+  state
+}
+
+test "old reports in line don't keep a lower capacity from dropping the oldest of the rest" {
+  var state = with_replays()
+  while state.shrink_toward(500) is not none {}
+  expect state.records.size() == 505
+  expect state.cutoffs_of(9).forgotten_through == today - 4496
+}
+
+test "a record is spared after an old report only until the collector has caught up" {
+  has_caught_up = each(true, false)
+  var state = with_replays()
+  if has_caught_up { _ = state.deliver_all() }
+
+  // These are earlier than any delivered record, but aren't old, since their pile has lost none.
+  outcomes = List.filled_by(20, i => state.add(ago(9000 - i), today, 1000).outcome)
+  expect outcomes.count(outcome => outcome == :stored) == if has_caught_up { 20 } else { 1 }
+}
+
 // What has become of the reports, kept in plain lists.
-type Ledger { kept: List<Record> = [], owed: Int = 0, dropped: List<Record> = [] }
+type Ledger {
+  kept: List<Record> = [],
+  owed: List<Record> = [],
+  dropped: List<Record> = [],
+  has_had_old: Bool = false,  // since the collector last had everything
+}
+
+fn Ledger.is_old(self, record: Record) -> Bool {
+  @dropped.any(gone => gone.pile == record.pile and record.at <= gone.at)
+}
+
+// After an old report, a record can go only if all but a hundredth of the capacity are as new.
+fn Ledger.can_drop(self, record: Record, capacity: Int) -> Bool {
+  as_new = @kept.count(other => other.at >= record.at)
+  not @owed.has(record) and (not @has_had_old or as_new >= capacity - capacity.ceil_div(100))
+}
 
 fn Ledger.outcome(self, record: Record, capacity: Int) -> Outcome {
   if @kept.has(record) { return :stored }
-  has_place = @kept.size < capacity or @owed < @kept.size
-  is_old = @dropped.any(gone => gone.pile == record.pile and record.at <= gone.at)
-  if not has_place or (is_old and 100 * @owed >= capacity) { :full } else { :stored }
+  has_place = @kept.size < capacity or @kept.any(kept => @can_drop(kept, capacity))
+  if not has_place or (@is_old(record) and 100 * @owed.size >= capacity) { :full } else { :stored }
 }
 
 test "a report is refused just when nothing can go, or it's old and enough are unacknowledged" (
@@ -566,13 +613,15 @@ test "a report is refused just when nothing can go, or it's old and enough are u
           expect ledger.kept.all(kept => state.has(kept))
         } else if not ledger.kept.has(record) {
           ledger.kept.push(record)
-          ledger.owed += 1
+          ledger.owed.push(record)
+          if ledger.is_old(record) { ledger.has_had_old = true }
         }
       }
       :seal => state.seal_batch(7)
       :arrive(_) => {
         _ = state.deliver_all()
-        ledger.owed = 0
+        ledger.owed.clear()
+        ledger.has_had_old = false
       }
       :lower_capacity => {
         capacity = 2
