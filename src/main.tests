@@ -1497,3 +1497,61 @@ test "no credit runs across a refused turn or cold reading, whatever the cause a
     }
   })
 }
+
+// ## A refused turn beside a refused cold reading
+
+fn cold_ago(seconds: Int) -> List<u8> { ago(seconds, tenths: 200) }
+
+// Stores an hour at heat, and has a full disk refuse these. There's then room again.
+fn refuse_after_an_hour(records: [List<u8>]) {
+  report_all([ago(3700), ago(1900), ago(100)])
+  set_disk_fault(:full)
+  for record in records { expect report(record) == full }
+  set_disk_fault(:ok)
+}
+
+fn no_credit(turned: Int, forgotten: Int) -> Answer {
+  Answer { current: 0s, longest: 0s, turned_at: zero - turned, forgotten_through: zero - forgotten }
+}
+
+test "a turn and a cold reading that are refused in the same second are both remembered" {
+  records = each([cold_ago(50), turn_ago(50)], [turn_ago(50), cold_ago(50)])
+  with_hour_server(() => {
+    refuse_after_an_hour(records)
+    expect ask() == no_credit(50, 50)
+
+    report_all([cold_ago(50)])
+    expect ask() == no_credit(50, zero)
+    expect ask_history(zero) == not_passed(0, [empty_period(50, zero)])
+
+    report_all([turn_ago(50)])
+    expect ask_history(zero) == History {
+      periods: 2,
+      streak: 1,
+      has_passed: true,
+      listed: [(zero, 50, 3700, 100, true, :turn), empty_period(50, zero)],
+    }
+  })
+}
+
+test "a refused turn is still remembered once a later cold reading is stored" {
+  with_hour_server(() => {
+    refuse_after_an_hour([turn_ago(50), cold_ago(20)])
+    expect ask() == no_credit(50, 20)
+    expect ask_history(zero) == not_passed(0, [empty_period(20, zero)])
+
+    report_all([cold_ago(20)])
+    expect ask() == no_credit(50, zero)
+    expect ask_history(zero) == not_passed(0, [empty_period(50, zero)])
+  })
+}
+
+test "a refused cold reading is still remembered once a later turn is stored" {
+  with_hour_server(() => {
+    refuse_after_an_hour([cold_ago(1000), turn_ago(50)])
+    report_all([turn_ago(50)])
+    expect ask() == no_credit(50, 1000)
+    expect ask_history(zero)
+      == not_passed(0, [(1000, 50, 100, 100, false, :turn), empty_period(50, zero)])
+  })
+}
