@@ -1555,3 +1555,45 @@ test "a refused cold reading is still remembered once a later turn is stored" {
       == not_passed(0, [(1000, 50, 100, 100, false, :turn), empty_period(50, zero)])
   })
 }
+
+// One of a few turns and cold readings, which often tie. It's reported with or without room.
+data Attempt { is_turn: Bool, when: When, has_room: Bool }
+
+table When | seconds_ago: Int {
+  early    | 1000
+  middle   | 50
+  late     | 20
+}
+
+type Attempts = List<Attempt> where it.size <= 8
+
+// What the server should know of one kind of report, in seconds before the scene began.
+type Known { stored: List<Int> = [], refused: Int = zero }
+
+test "a pile's latest refused turn and cold reading each count until that one is stored" (
+  attempts: Attempts,
+) {
+  with_hour_server(() => {
+    report_all([ago(3700), ago(1900), ago(100)])
+    var turns = Known {}, colds = Known {}
+    for attempt in attempts {
+      seconds = attempt.when.seconds_ago
+      edit known = if attempt.is_turn { turns } else { colds }
+      set_disk_fault(if attempt.has_room { :ok } else { :full }, optional: true)
+      outcome = report(if attempt.is_turn { turn_ago(seconds) } else { cold_ago(seconds) })
+      if attempt.has_room or known.stored.has(seconds) {
+        expect outcome == stored
+        known.stored.push(seconds)
+        if known.refused == seconds { known.refused = zero }
+      } else {
+        expect outcome == full
+        known.refused = min(known.refused, seconds)
+      }
+
+      answer = ask()
+      expect zero - answer.turned_at == min(turns.refused, turns.stored.min() else zero)
+      expect zero - answer.forgotten_through == colds.refused
+      expect ask_history(zero).listed[0].0 == min(turns.refused, colds.refused)
+    }
+  })
+}
