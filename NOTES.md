@@ -15,7 +15,7 @@
 8. A real backlog, however old, all reaches the collector if the probe keeps sending and the collector keeps acknowledging.
 9. A reading above 100.0 degrees never adds credit.
 10. The server never runs with a yard's key that can acknowledge batches.
-11. No answer gives credit across a pile's latest refused turn or cold reading, unless that's dated over a minute ahead or the server has restarted since.
+11. No answer gives credit across a pile's latest refused turn or its latest refused cold reading, unless that's dated over a minute ahead or the server has restarted since. A cold reading never makes the server forget a refused turn, nor a turn a refused cold reading.
 12. A pile passes only if `--periods` periods in a row each had the required unbroken time at heat, whatever order the reports came in.
 13. Dropping or refusing a record never makes a pile pass. A refused report that's no longer remembered counts as one that hasn't come yet.
 14. With `since` 0, the last period's stretch and `met` agree with `longest` and `met` in an ordinary answer at the same moment.
@@ -25,7 +25,7 @@
 
 ## Other rules
 - A pile that had its required time stays met when it cools or goes silent. A turn takes that away, and so does late news of a cold reading inside the stretch, or dropping its readings to make room.
-- A refused cold reading hides the credit before it until it's stored, even a stretch that was met. Remembering only each pile's latest, until a restart, is enough, for a history too.
+- A refused cold reading hides the credit before it until it's stored, even a stretch that was met. Remembering only each pile's latest of each kind, until a restart, is enough, for a history too.
 - Any probe's cold reading breaks a stretch, and any probe's hot reading fills a gap. A dead probe isn't noticed.
 - A reading exactly at the threshold is hot, and a gap of exactly `--max-gap` is tolerated.
 - A reading in the same second as a turn doesn't count, since it may have been taken before the turn. Nor does a hot reading in the same second as a cold one, even from the same probe.

@@ -3,13 +3,33 @@
 // them every few seconds.
 import ./credit { Policy }
 import ./record { Pile, Record }
-import ./state { State, database }
+import ./state { Cutoffs, State, database }
 
-// Each pile needs only its latest, since credit then counts just what came after that.
-pub type Breaks { latest: Map<Pile, Record> = Map() }
+type Kind = turn | cold_reading
 
-fn Breaks.get(self, pile: Pile) -> Record? { @latest.get(pile) }
-fn Breaks.put(edit self, record: Record) { @latest[record.pile] = record }
+fn kind_of(record: Record) -> Kind {
+  if record.event is :turn { :turn } else { :cold_reading }
+}
+
+// Each pile needs only its latest of each kind, since credit then counts just what came after that.
+// Neither kind can stand in for the other, since it may be stored first.
+pub type Breaks { latest: Map<(Pile, Kind), Record> = Map() }
+
+fn Breaks.get(self, pile: Pile, kind: Kind) -> Record? { @latest.get((pile, kind)) }
+
+fn Breaks.put(edit self, record: Record) {
+  // A turn never takes a cold reading's place, nor a cold reading a turn's.
+  claim every pile: Pile, kind: Kind {
+    @get(pile, kind)
+      == if pile == record.pile and (kind is :turn) == (record.event is :turn) {
+        some(record)
+      } else {
+        (old self).get(pile, kind)
+      }
+  }
+
+  @latest[(record.pile, kind_of(record))] = record
+}
 
 pub fn no_breaks() -> Breaks { Breaks {} }
 
@@ -23,12 +43,12 @@ pub fn note(record: Record, policy: Policy) {
   }
 
   // A turn or a cold reading is remembered, unless it's dated over a minute ahead or its pile has
-  // one that's at least as late.
+  // one of the same kind that's at least as late.
   claim if is_break {
     Refused.put(record) called
       or (any Clock.now() returned time { record.at > time.seconds() + 60 })
-      or any latest_break(_, pile) returned known {
-        pile == record.pile and (known?.at else -1) >= record.at
+      or any latest_break(_, pile, kind) returned known {
+        pile == record.pile and kind == kind_of(record) and (known?.at else -1) >= record.at
       }
   }
 
@@ -36,19 +56,30 @@ pub fn note(record: Record, policy: Policy) {
   claim before Refused.put(noted) {
     noted == record
       and is_break
-      and last latest_break(_, pile) returned known
+      and last latest_break(_, pile, kind) returned known
       and pile == record.pile
+      and kind == kind_of(record)
       and (known?.at else -1) < record.at
   }
 
   is_hot_or_faulty = record.event is :reading(_, temperature) and temperature >= policy.threshold
   if is_hot_or_faulty or state.is_too_far_ahead(record, Clock.now().seconds()) { return }
-  if latest_break(database.state(), record.pile) is some(known) and known.at >= record.at { return }
+  latest = latest_break(database.state(), record.pile, kind_of(record))
+  if latest is some(known) and known.at >= record.at { return }
   Refused.put(record)
 }
 
-// Returns the pile's latest refused turn or cold reading, unless that has been stored since.
-pub fn latest_break(state: State, pile: Pile) -> Record? {
-  record = try Refused.get(pile)
+// Returns the pile's latest refused report of this kind, unless that has been stored since.
+fn latest_break(state: State, pile: Pile, kind: Kind) -> Record? {
+  record = try Refused.get(pile, kind)
   if state.has(record) { none } else { record }
+}
+
+// Returns the cutoffs that the pile's refused reports make. A cold reading is treated as one that
+// was dropped.
+pub fn cutoffs_of(state: State, pile: Pile) -> Cutoffs {
+  Cutoffs {
+    turned_at: latest_break(state, pile, :turn)?.at else 0,
+    forgotten_through: latest_break(state, pile, :cold_reading)?.at else 0,
+  }
 }

@@ -170,7 +170,7 @@ fn Server.answer(self, query: Query) -> List<u8>? {
   // It counts nothing from before a refused turn or cold reading which that state lacks.
   claim before packets.answer(asked, credit, cutoffs) {
     asked == query and any saved_state.Database<State>.state() returned synced {
-      any refused.latest_break(known, pile) returned missing {
+      any refused.cutoffs_of(known, pile) returned missing {
         identical(known, synced.value)
           and pile == query.pile
           and cutoffs == synced.cutoffs_of(query.pile).including(missing)
@@ -184,7 +184,7 @@ fn Server.answer(self, query: Query) -> List<u8>? {
   state = database.state()
   policy = @policy
   now = Clock.now().seconds()
-  cutoffs = state.cutoffs_of(query.pile).including(refused.latest_break(state, query.pile))
+  cutoffs = state.cutoffs_of(query.pile).including(refused.cutoffs_of(state, query.pile))
   credit = try cores.compute(() => state.credit(query.pile, policy, now, cutoffs.latest()))
   packets.answer(query, credit, cutoffs)
 }
@@ -195,7 +195,7 @@ fn Server.answer_history(self, query: HistoryQuery) -> List<u8>? {
   // has nothing from before `since`, or a refused turn or cold reading which that state lacks.
   claim before packets.history_answer(asked, history) {
     asked == query and any saved_state.Database<State>.state() returned synced {
-      any refused.latest_break(known, pile) returned missing {
+      any refused.cutoffs_of(known, pile) returned missing {
         identical(known, synced.value)
           and pile == query.pile
           and any Clock.now() returned time {
@@ -203,7 +203,7 @@ fn Server.answer_history(self, query: HistoryQuery) -> List<u8>? {
               query.pile,
               @policy,
               time.seconds(),
-              max(query.since, missing?.at else 0),
+              max(query.since, missing.latest()),
             )
           }
       }
@@ -213,7 +213,7 @@ fn Server.answer_history(self, query: HistoryQuery) -> List<u8>? {
   state = database.state()
   policy = @policy
   now = Clock.now().seconds()
-  after = max(query.since, refused.latest_break(state, query.pile)?.at else 0)
+  after = max(query.since, refused.cutoffs_of(state, query.pile).latest())
   history = try cores.compute(() => state.history(query.pile, policy, now, after))
   packets.history_answer(query, history)
 }

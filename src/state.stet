@@ -43,14 +43,14 @@ fn Cutoffs.has_forgotten_since(self, at: Time) -> Bool {
   at <= @forgotten_through and (@forgotten_through > 0 or @forgot_second_0)
 }
 
-// Moves them up to a record that was refused. A reading is then treated as one that was dropped.
-pub fn Cutoffs.including(self, refused: Record?) -> Cutoffs {
-  claim result.latest() == max(@latest(), refused?.at else 0)
+// Moves each up to the one that refused reports make.
+pub fn Cutoffs.including(self, refused: Cutoffs) -> Cutoffs {
+  claim result.latest() == max(@latest(), refused.latest())
 
-  Record { at, event, .. } = refused else return self
-  match event {
-    :turn => Cutoffs { ..self, turned_at: max(@turned_at, at) }
-    :reading(_, _) => Cutoffs { ..self, forgotten_through: max(@forgotten_through, at) }
+  Cutoffs {
+    ..self,
+    turned_at: max(@turned_at, refused.turned_at),
+    forgotten_through: max(@forgotten_through, refused.forgotten_through),
   }
 }
 
