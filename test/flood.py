@@ -1,6 +1,7 @@
 #!/usr/bin/env python3
 """Repeats each kind of overheard datagram at the built server, as anyone on its network can, and
-checks that readings are still confirmed, forwarded and acknowledged meanwhile.
+checks that readings are still confirmed, forwarded and acknowledged meanwhile, and that a repeated
+query keeps no other from being answered.
 """
 import socket
 import threading
@@ -8,6 +9,7 @@ import time
 
 import backlog
 from backlog import PORT, peer
+from queries import ask_once
 
 COUNT = 200_000  # in one pile, so that its query is costly
 
@@ -31,6 +33,13 @@ def check_service(collector, records):
         sender, epoch, number, _ = peer.receive_batch(collector)
         numbers.add(number)
         peer.acknowledge(collector, sender, epoch, number)
+
+
+def check_queries():
+    """These differ from an overheard query in their ids, or else in their piles."""
+    for query_id, pile in [(1, 1), (0, 2)]:
+        for kind in [peer.QUERY, peer.HISTORY_QUERY]:
+            ask_once(kind, query_id, pile)
 
 
 def main():
@@ -57,6 +66,8 @@ def main():
             time.sleep(1)
             records = [(peer.READING, 2, backlog.START + at, probe, 600) for at in range(20)]
             backlog.timed(name, lambda: check_service(collector, records))
+            if name.endswith("query"):
+                backlog.timed("other queries", check_queries)
             is_over.set()
 
         server.terminate()
