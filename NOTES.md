@@ -22,8 +22,10 @@
 15. A flood of history queries doesn't keep reports from being confirmed or forwarded.
 16. No period ends at a repeat, whatever order the reports came in. A repeat is a stored turn whose pile has an earlier stored turn at most `--turn-window` before it.
 17. Without `--turn-window`, no turn is a repeat, so each stored turn after a history's beginning ends a period.
+18. Repeating one query doesn't keep a different one from being answered.
 
 ## Other rules
+- A query is a copy of another if its kind, id, pile and any `since` are the same, whoever sends it. Only the sender of the one that's waiting gets the reply.
 - A pile that had its required time stays met when it cools or goes silent. A turn takes that away, and so does late news of a cold reading inside the stretch, or dropping its readings to make room.
 - A refused cold reading hides the credit before it until it's stored, even a stretch that was met. Remembering only each pile's latest of each kind, until a restart, is enough, for a history too.
 - Any probe's cold reading breaks a stretch, and any probe's hot reading fills a gap. A dead probe isn't noticed.

@@ -929,8 +929,8 @@ type Period = (Int, Int, Int, Int, Bool, Ending)
 
 data History { periods: Int, streak: Int, has_passed: Bool = false, listed: List<Period> }
 
-fn history_query(since: Int, pile: u16) -> List<u8> {
-  concat([[7, 9, 8, 7, 6], pile.be_bytes(), u32(zero - since).be_bytes()])
+fn history_query(since: Int, pile: u16, id: u32 = 0x09080706) -> List<u8> {
+  concat([[7], id.be_bytes(), pile.be_bytes(), u32(zero - since).be_bytes()])
 }
 
 fn as_flag(byte: u8) -> Bool {
@@ -938,8 +938,13 @@ fn as_flag(byte: u8) -> Bool {
   byte == 1
 }
 
-fn ask_history(since: Int = 12_000, pile: u16 = 1, sender: Str = "operator") -> History {
-  query = history_query(since, pile)
+fn ask_history(
+  since: Int = 12_000,
+  pile: u16 = 1,
+  sender: Str = "operator",
+  id: u32 = 0x09080706,
+) -> History {
+  query = history_query(since, pile, id)
   datagram = exchange(sender, signed(yard_key, query))
   packet = packet_in(yard_key, datagram) else panic("there was no history")
   expect packet.starts_with(concat([[8], query[1..7]]))
@@ -1160,7 +1165,7 @@ test "histories that race with a turn have all of it or none" {
     (outcome, histories) = simulate(only: [], () => {
       tasks.all(
         () => report(turn_ago(2000)),
-        () => tasks.map_index(3, i => ask_history(sender: "operator-{i}")),
+        () => tasks.map_index(3, i => ask_history(sender: "operator-{i}", id: u32(i))),
       )
     })
 
@@ -1172,6 +1177,25 @@ test "histories that race with a turn have all of it or none" {
     ])
     expect outcome == stored and histories.all(history => history == passed or history == after)
     expect ask_history() == after
+  })
+}
+
+test "queries that differ in any one field are all answered, amid copies that come at once" {
+  with_hour_server(() => {
+    overheard = history_query(zero, 1)
+    others = [
+      history_query(zero, 1, id: 1),
+      history_query(zero, 2),
+      history_query(zero - 1, 1),
+      concat([[3], overheard[1..7]]),
+    ]
+
+    queries = List.filled(50, overheard) + others
+    replies =
+      tasks.map_index(queries.size, i => exchange("sender-{i}", signed(yard_key, queries[i])))
+    expect replies[..50].any(reply => not reply.is_empty())
+    expect replies[50..].all(reply => not reply.is_empty())
+    expect ask_history(zero).periods == 1
   })
 }
 

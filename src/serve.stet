@@ -2,11 +2,11 @@
 import cores
 import keys
 import net
-import queue
 import runtime
 import tasks
 import server/saved_state
 import ./credit { Policy }
+import ./line { Line, Question }
 import ./packets { HistoryQuery, Query }
 import ./record { Ack, Outcome, Record }
 import ./refused
@@ -16,8 +16,6 @@ import ./too_small
 
 // Reports that are handled together share a sync. Further ones wait in the socket's buffer.
 const max_datagrams_at_once = 256
-
-const max_waiting_queries = 1_024  // Any more are dropped, and their senders ask again.
 
 pub data Server {
   socket: net.Socket,
@@ -29,32 +27,28 @@ pub data Server {
 
 data Datagram { sender: net.Peer, bytes: List<u8> }
 
-type Asked = credit(Query) | history(HistoryQuery)
-
-data Question { sender: net.Peer, asked: Asked }
-
 // Returns when it's canceled, or when the socket fails. A query may have a million readings to go
 // through, so queries take turns in a line of their own, and can't crowd out reports and acks.
 pub fn Server.run(self) {
-  queue.Queue<Question>.new(max_waiting_queries).with_handle(
-    questions => tasks.cancel_when(
+  with Line = line.empty() {
+    tasks.cancel_when(
       () => tasks.workers<Datagram>(
         max_tasks: max_datagrams_at_once,
         limits: tasks.request_limits,
         () => next_datagram(@socket),
         datagram => {
           question = tasks.uncanceled(state.save_timeout, () => @handle(datagram)) else return
-          _ = queue.try_put(questions, question)
+          Line.join(question)
         },
       ),
       () => tasks.workers<Question>(
         max_tasks: 1,
         limits: tasks.request_limits,
-        () => queue.pop(questions),
+        () => line.next(),
         question => @respond(question),
       ),
     )
-  )
+  }
 }
 
 fn next_datagram(socket: net.Socket) -> tasks.Next<Datagram> {
