@@ -810,6 +810,35 @@ test "reports that drop records at once share a warning, and one that isn't save
   })
 }
 
+// ## Fast clocks
+
+fn clock_warnings(since: scenarios.Checkpoint) -> List<Text> {
+  since.log_lines().filter(line => line.contains("warning") and line.contains("check the clocks"))
+}
+
+// A record's time, in the form that `ago` takes, if it's this far ahead of the scene's clock.
+fn ahead(seconds: Int) -> Int { zero - checkpoint().at / 1000 - seconds }
+
+test "a report from a fast clock logs a warning, once for each pile in a run" {
+  with_hour_server(() => {
+    since = checkpoint()
+    report_all([ago(3700), ago(1900), ago(100), ago(-60, pile: 3)])
+    expect clock_warnings(since).is_empty()
+
+    fast_turn = turn_ago(ahead(3600))
+    for _ in 0..11 { expect report(fast_turn) == future }
+    expect ask().is_met
+    expect report(ago(ahead(600), pile: 2, probe: 7)) == future
+    [first, second] = clock_warnings(since) else panic("there should be two warnings")
+    expect first.contains("a turn of pile 1 is dated 3600 seconds ahead")
+    expect second.contains("a reading of pile 2 from probe 7 is dated 600 seconds ahead")
+
+    start([])
+    expect report(fast_turn) == future
+    expect clock_warnings(since).size == 3
+  })
+}
+
 // ## Old reports
 
 test "old reports sent again erase no credit, and all get through while the collector keeps up" {
