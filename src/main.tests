@@ -839,6 +839,64 @@ test "a report from a fast clock logs a warning, once for each pile in a run" {
   })
 }
 
+table Lead | seconds: Int {
+  allowed  | 60
+  too_far  | 61
+  years    | 2_000_000_000
+}
+
+table Pause | length: Duration {
+  brief     | 1s
+  half_hour | 30m
+  nearly    | 59m + 50s
+  hour      | 1h
+}
+
+data Dated { pause: Pause, is_last_pile: Bool, probe: u16?, lead: Lead }
+type DatedReports = List<Dated> where it.size <= 6
+
+test "each outcome 3 logs a warning, unless its pile has had one within the hour" (
+  reports: DatedReports,
+) {
+  with_hour_server(() => {
+    var warned_at = Map<u16, Int>()
+    for dated in reports {
+      // Waiting for the start of a second keeps the lead exact.
+      wait(dated.pause.length + Duration.from_ms(1000 - checkpoint().at % 1000))
+      since = checkpoint()
+      pile: u16 = if dated.is_last_pile { 65_535 } else { 0 }
+      seconds = ahead(dated.lead.seconds)
+      (record, name) = match dated.probe {
+        some(probe) => (ago(seconds, 600, pile, probe), "pile {pile} from probe {probe}")
+        none => (turn(540, -seconds, pile), "turn of pile {pile}")
+      }
+
+      expect report(record) == if dated.lead is :allowed { stored } else { future }
+      is_quiet = warned_at.get(pile) is some(at) and since.at - at < 3_600_000
+      if dated.lead is :allowed or is_quiet {
+        expect clock_warnings(since).is_empty()
+      } else {
+        [line] = clock_warnings(since) else panic("there should be one warning")
+        expect line.contains("{name} is dated {dated.lead.seconds} seconds ahead")
+        warned_at[pile] = since.at
+      }
+    }
+  })
+}
+
+test "fast reports that come at once share a warning, and it doesn't stand in for the capacity's" {
+  with_server("--capacity 1", () => {
+    since = checkpoint()
+    outcomes = simulate(only: [], () => {
+      tasks.map_index(3, i => report(reading(600 + i), "probe-{i}"))
+    })
+
+    expect outcomes.all(outcome => outcome == future) and clock_warnings(since).size == 1
+    for minute in [530, 531] { acknowledge(forwarded(reading(minute))) }
+    expect warnings(since) == 1
+  })
+}
+
 // ## Old reports
 
 test "old reports sent again erase no credit, and all get through while the collector keeps up" {
