@@ -16,7 +16,7 @@ import ./refused { Refused }
 import ./serve { Server }
 import ./signing
 import ./state { database }
-import ./too_small { Warnings }
+import ./warn { Warnings }
 
 // Every change goes through one of these two, so none but an ack can drop a batch.
 claim never uses saved_state.Database.change except [state.change, state.save_ack]
@@ -86,7 +86,7 @@ fn shrink_to(capacity: Int, policy: Policy) {
       state.shrink_toward(capacity)
     })
 
-    too_small.note_drop(dropped_at else return, policy)
+    warn.of_drop(dropped_at else return, policy)
   }
 }
 
@@ -129,7 +129,7 @@ fn main() -> u8 {
   data: Path = options.data?.path() else "data"
   with saved_state.Store = database.open_in(data, saved_state.Options {}),
       Refused = refused.no_breaks(),
-      Warnings = too_small.no_warnings() {
+      Warnings = warn.no_warnings() {
     database.upkeep().run(() => run(options, yard_key, collector_key))
   }
 }

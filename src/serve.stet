@@ -12,7 +12,7 @@ import ./record { Ack, Outcome, Record }
 import ./refused
 import ./signing
 import ./state { Added, State, database }
-import ./too_small
+import ./warn
 
 // Reports that are handled together share a sync. Further ones wait in the socket's buffer.
 const max_datagrams_at_once = 256
@@ -90,6 +90,7 @@ fn Server.handle(self, datagram: Datagram) -> Question? {
     :report(record) => {
       outcome = save(record, @capacity, @policy)
       if outcome is :full | :try_again { refused.note(record, @policy) }
+      if outcome is :future { warn.of_fast_clock(record) }
       @reply(datagram.sender, packets.receipt(record, outcome))
     }
     :query(query) => return Question { sender: datagram.sender, asked: :credit(query) }
@@ -132,7 +133,7 @@ fn save(record: Record, capacity: Int, policy: Policy) -> Outcome {
     return if e.status == 507 { :full } else { :try_again }
   }
 
-  if added.dropped_at is some(at) { too_small.note_drop(at, policy) }
+  if added.dropped_at is some(at) { warn.of_drop(at, policy) }
   added.outcome
 }
 
