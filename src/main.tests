@@ -254,6 +254,19 @@ test "however the keys are written, the server starts just when they differ" {
   })
 }
 
+fn flags_with(listen: Str, collector: Str) -> Text {
+  flags.replace("127.0.0.1:8090", "{listen}:8090").replace("127.0.0.1:9000", "{collector}:9000")
+}
+
+test "the server won't start if it listens on IPv4 and the collector is on IPv6, or the reverse" {
+  (listen, collector) = each(("127.0.0.1", "[::1]"), ("[::1]", "127.0.0.1"))
+  scenarios.run(main, autostart: false, settings: both_keys, () => {
+    server = start_command(flags_with(listen, collector))
+    expect server.wait_for_exit(5s) == 2 and server.stdout() == ""
+    expect server.stderr().contains("--listen") and server.stderr().contains("--collector")
+  })
+}
+
 test "a shutdown waits for a record that's being saved" {
   with_server(() => {
     since = checkpoint()
