@@ -267,6 +267,18 @@ test "the server won't start if it listens on IPv4 and the collector is on IPv6,
   })
 }
 
+// test/addresses.py tries the loopback addresses on the built server.
+test "listening on every address reaches an IPv4 collector, and an IPv6 one only from [::]" {
+  listen = each("", "0.0.0.0", "[::ffff:0.0.0.0]", "[::]", "[0:0::0]")
+  collector = each("192.0.2.1", "[::ffff:192.0.2.1]", "[2001:db8::1]", "office.example")
+  is_refused = collector == "[2001:db8::1]" and listen != "[::]" and listen != "[0:0::0]"
+  scenarios.run(main, autostart: false, settings: both_keys, () => {
+    server = start_command(flags_with(listen, collector))
+    expect server.wait_for_exit(5s) == if is_refused { some(2) } else { none }
+    expect server.stdout().contains("listening") != is_refused
+  })
+}
+
 test "a shutdown waits for a record that's being saved" {
   with_server(() => {
     since = checkpoint()
