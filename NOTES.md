@@ -46,3 +46,4 @@
 - A history's `periods`, `streak` and `passed` count from its own beginning, so the demo client gives the verdict of the first packet.
 - Repeats may follow one another for any length of time, so a pile that's really turned at least once in every `--turn-window` has one long turning.
 - Starting with a lower `--capacity` drops acknowledged records down to it, and no others. If that can't be saved, or some are spared after an old report, the server starts anyway, and keeps them.
+- An IPv4-mapped address, such as `[::ffff:127.0.0.1]`, counts as IPv4 in `--listen` and `--collector`, and so does a `--listen` with no host.

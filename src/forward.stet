@@ -1,4 +1,5 @@
 // Sends the batches to the collector until they're acknowledged. The acks arrive in serve.stet.
+import addr
 import backoff
 import keys
 import net
@@ -19,6 +20,15 @@ pub data Collector { address: settings.Peer, key: keys.Key }
 
 // This isn't saved, so a restart sends every unacknowledged batch at once.
 data Retry { attempts: Int, due: MonotonicTime }
+
+// Batches leave from the socket that listens, which sends only by its own IP version, unless it's
+// on
+// [::]. An empty host there means every IPv4 address. A host name isn't checked.
+pub fn may_reach(listen_host: Str, collector_host: Str) -> Bool {
+  source = addr.parse(if listen_host.is_empty() { "0.0.0.0" } else { listen_host }) else return true
+  target = addr.parse(collector_host) else return true
+  source is :v6(0, 0) or (source.unmapped() is :v4(_)) == (target.unmapped() is :v4(_))
+}
 
 // Returns when it's canceled.
 pub fn run(socket: net.Socket, collector: Collector) {

@@ -60,7 +60,10 @@ data Options is cli.Cli {
   turn_window: Window = 0s,  // how soon after a turn another is a repeat, which ends no period
   capacity: Capacity = 1_000_000,  // the most records to keep
   data: cli.File?,  // the folder that holds the records (data by default)
-} where turn_window < duration, "--turn-window must be less than --duration"
+}
+  where turn_window < duration, "--turn-window must be less than --duration",
+    forward.may_reach(listen.host, collector.host),
+    "--listen and --collector must both be IPv4 or both IPv6, unless --listen is on [::]"
 
 fn Options.policy(self) -> Policy {
   Policy {
