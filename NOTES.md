@@ -1,7 +1,6 @@
 # Notes
 
 ## Open questions
-- **Should the readings between a turn and its last repeat count in a history?** The ticket doesn't say. They count in neither period, so a period's time at heat starts after the last repeat, though its `start` is the first turn's time. Counting them would give heat across a turn, and more than an ordinary answer does, against rules 3, 12 and 14. So a repeat can still fail a period that had no time to spare.
 - **Should a pile's records of one second count as one toward the hundredth in rule 7?** They do. Dropping one cuts off the rest of that second, which may be cold, so the last place that an old report takes can cost a reading from each of the pile's probes. The next fresh report would have done the same. Refusing the old report instead would strand a backlog in a quiet yard, against rule 8.
 
 ## Rules that must always hold
@@ -12,7 +11,7 @@
 5. A pile gets credit for all the unbroken time at heat that its readings show, since it was turned, had a record dropped to make room, or had a cold reading refused that isn't stored yet.
 6. A stranger can't make up a reading, a turn or an ack, or shut them out by repeating a query.
 7. Old reports sent again never cost the piles' credit and histories more than a hundredth of the capacity, rounded up, in newer records, even through a collector's outage. While the collector keeps up, a flood of them doesn't keep fresh ones from being confirmed or forwarded.
-8. A real backlog, however old, all reaches the collector if the probe keeps sending and the collector keeps acknowledging.
+8. A real backlog, however old, all reaches the collector if the probe keeps sending and the collector keeps acknowledging. But it may wait for as long as fresh readings keep a hundredth of the capacity unacknowledged.
 9. A reading above 100.0 degrees never adds credit.
 10. The server never runs with a yard's key that can acknowledge batches.
 11. No answer gives credit across a pile's latest refused turn or its latest refused cold reading, unless that's dated over a minute ahead or the server has restarted since. A cold reading never makes the server forget a refused turn, nor a turn a refused cold reading.
@@ -40,10 +39,11 @@
 - Old reports are held back below the capacity too, so raising `--capacity` gives replays only a hundredth of the new one.
 - The collector has caught up when no record is unacknowledged. Data from a version that didn't track old reports is treated as having one until then.
 - The hundredth is always of `--capacity`, even when memory holds far fewer records.
-- A backlog has no places of its own. It waits while fresh readings keep the unacknowledged records at the hundredth, and competes with any replays. So rule 8 needs that count to dip now and then.
+- A backlog has no places of its own, so it competes with any replays.
 - Dropping a faulty reading to make room cuts its pile's credit and history, as dropping any record does.
 - A stretch with a cold reading after it isn't going, even if that's dated ahead. If it's over `--max-gap` later, the stretch ended by silence.
 - A history's `periods`, `streak` and `passed` count from its own beginning, so the demo client gives the verdict of the first packet.
-- Repeats may follow one another for any length of time, so a pile that's really turned at least once in every `--turn-window` has one long turning.
+- A repeat can fail a period that had no time to spare, since the readings between a turn and its last repeat count in neither period.
+- A turning's length has no limit, so a pile that's really turned at least once in every `--turn-window` has one long turning.
 - Starting with a lower `--capacity` drops acknowledged records down to it, and no others. If that can't be saved, or some are spared after an old report, the server starts anyway, and keeps them.
 - An IPv4-mapped address, such as `[::ffff:127.0.0.1]`, counts as IPv4 in `--listen` and `--collector`, and so does a `--listen` with no host.
