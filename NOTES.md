@@ -2,6 +2,7 @@
 
 ## Open questions
 - **Should a pile's records of one second count as one toward the hundredth in rule 7?** They do. Dropping one cuts off the rest of that second, which may be cold, so the last place that an old report takes can cost a reading from each of the pile's probes. The next fresh report would have done the same. Refusing the old report instead would strand a backlog in a quiet yard, against rule 8.
+- **Should the newest records be spared even when there's been no old report?** They aren't, since the ticket names only old reports. So in a full store, a lost batch or a late backlog can still leave a new record as the oldest acknowledged one, and dropping it cuts off its pile's earlier readings. Sparing it would give fresh reports outcome 1 instead, until the collector catches up.
 
 ## Rules that must always hold
 1. A reading or a turn that was confirmed is kept until the collector acknowledges it, even through a power cut or when storage is full.

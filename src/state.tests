@@ -499,7 +499,11 @@ test "whenever old reports come, all but a hundredth of the capacity count for t
   _ = yard.state.deliver_all()
   yard.state.last_batch_number = 63 - u64(batches_before % 3)
   for step in steps {
-    if not is_orderly and yard.state.unacknowledged_count() == 0 { yard.replay(0, 2) }
+    if not is_orderly and yard.state.unacknowledged_count() == 0 {
+      dropped = yard.confirmed.find_where(record => not yard.state.has(record))
+      yard.replay(dropped else panic("some are always dropped"), 2)
+    }
+
     match step {
       :replay(from, count) => yard.replay(from, count)
       :fresh(twelfths) => {
