@@ -349,7 +349,6 @@ pub fn State.add(
   spec has_room = (old @records).size() < capacity and not is_memory_short
   spec was_old = record.at <= (old self).dropped_through(record.pile)
   spec has_to_wait = was_old and 100 * (old self).unacknowledged_count() >= capacity
-  spec newest = min((old @records).size(), capacity) - capacity.ceil_div(100) - 1
 
   // A record is confirmed only if it's here, and a new one is then on its way to the collector.
   claim (result.outcome is :stored) == (@records.row(record.key()) is not none)
@@ -364,7 +363,7 @@ pub fn State.add(
   claim (result.outcome is :full)
     == (is_new
       and is_timely
-      and (has_to_wait or (not has_room and (old self).can_drop_nothing(newest))))
+      and (has_to_wait or (not has_room and (old self).has_no_place_for(record, capacity))))
 
   claim if not is_new or not is_timely { identical(self, old self) }
 
@@ -376,7 +375,7 @@ pub fn State.add(
       old @has_had_old_report
     }
 
-  claim if result.dropped_at is some(at) { not (old self).spares(at, newest) }
+  claim if result.dropped_at is some(at) { not (old self).spares(at, capacity, record.at) }
 
   // A turn moves its own pile's `turned_at` up to its own time, and nothing else moves that.
   claim every pile: Pile {
@@ -416,8 +415,7 @@ pub fn State.add(
   has_had_old_report = is_old or (@has_had_old_report and @unacknowledged_count() > 0)
   var dropped_at: Time? = none
   if is_memory_short or @records.size() >= capacity {
-    // With this record, the newest that stay will have all but a hundredth of the capacity.
-    dropped_at = @forget_delivered(1, min(@records.size(), capacity) - hundredth_of(capacity) - 1)
+    dropped_at = @forget_delivered(1, capacity, record.at)
     if dropped_at is none { return Added { outcome: :full } }
   }
 
@@ -442,28 +440,32 @@ fn State.count_before(self, stage: Stage, at: Time) -> Int {
 
 // Whether the oldest delivered record, which has this time, has to stay for now. Old reports change
 // the order in which records are delivered, so it may be one of the newest of all, and dropping it
-// would cut off every earlier record of its pile. So after one, the `newest` records are spared.
-fn State.spares(self, at: Time, newest: Int) -> Bool {
-  @has_had_old_report
-    and @records.size() - @count_before(:waiting, at) - @count_before(:batched, at) <= newest
+// would cut off every earlier record of its pile. So after one, all but a hundredth of the places
+// have to be left with records that are at least as new. `incoming` is the time of any record that
+// would take its place.
+fn State.spares(self, at: Time, capacity: Int, incoming: Time?) -> Bool {
+  if not @has_had_old_report { return false }
+  as_new = @records.size() - @count_before(:waiting, at) - @count_before(:batched, at)
+  left = if incoming is some(time) and time >= at { as_new } else { as_new - 1 }
+  left < min(@records.size(), capacity) - hundredth_of(capacity)
 }
 
 // No record is delivered, or the oldest that is has to stay.
-spec fn State.can_drop_nothing(self, newest: Int) -> Bool {
+spec fn State.has_no_place_for(self, record: Record, capacity: Int) -> Bool {
   (every key: Key { @records.row(key) != :delivered })
-    or any key in @oldest(:delivered, 1) { @spares(key.1, newest) }
+    or any key in @oldest(:delivered, 1) { @spares(key.1, capacity, record.at) }
 }
 
 // Drops up to `count` of the oldest delivered records, and returns the time of the latest. It stops
 // at one that's spared.
-fn State.forget_delivered(edit self, count: Int, newest: Int) -> Time? {
+fn State.forget_delivered(edit self, count: Int, capacity: Int, incoming: Time?) -> Time? {
   claim forgets_exactly(old self, self)
   claim is_latest_drop(old self, self, result)
   claim (old @records).size() - @records.size() <= max(count, 0)
   claim if result is not none { @records.size() < (old @records).size() }
   claim if count > 0 and result is none {
     every key in (old self).oldest(:delivered, count).first_items(1) {
-      (old self).spares(key.1, newest)
+      (old self).spares(key.1, capacity, incoming)
     }
   }
 
@@ -483,7 +485,7 @@ fn State.forget_delivered(edit self, count: Int, newest: Int) -> Time? {
     invariant min(done, 1) <= (old @records).size() - @records.size() <= done
 
     Record { pile, at, .. } = Record.from_key(key)
-    if @spares(at, newest) { break }
+    if @spares(at, capacity, incoming) { break }
     cutoffs = @cutoffs_of(pile)
     if not cutoffs.has_forgotten_since(at) {
       @cutoffs.put(pile, Cutoffs { ..cutoffs, forgotten_through: at, forgot_second_0: at == 0 })
@@ -509,14 +511,14 @@ pub fn State.shrink_toward(edit self, capacity: Int) -> Time? {
     or @records.size() <= capacity
     or (every key: Key { @records.row(key) != :delivered })
     or any key: Key {
-      @records.row(key) == :delivered and @spares(key.1, capacity - capacity.ceil_div(100))
+      @records.row(key) == :delivered and @spares(key.1, capacity, none)
     }
 
   claim every pile: Pile { @turned_at(pile) == (old self).turned_at(pile) }
 
   excess = @records.size() - capacity
   if excess <= 0 { return none }
-  @forget_delivered(min(excess, max_forgotten_at_once), capacity - hundredth_of(capacity))
+  @forget_delivered(min(excess, max_forgotten_at_once), capacity, none)
 }
 
 // ## Batches

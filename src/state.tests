@@ -574,7 +574,23 @@ test "a record is spared after an old report only until the collector has caught
 
   // These are earlier than any delivered record, but aren't old, since their pile has lost none.
   outcomes = List.filled_by(20, i => state.add(ago(9000 - i), today, 1000).outcome)
-  expect outcomes.count(outcome => outcome == :stored) == if has_caught_up { 20 } else { 1 }
+  expect outcomes.count(outcome => outcome == :stored) == if has_caught_up { 20 } else { 0 }
+}
+
+// With no replay, the late one would take the place of the reading at 40, and all three would
+// count.
+test "after a replay, a late reading waits rather than cut itself off with a newer one" {
+  var state = State {}
+  for seconds in [50, 40, 20, 10] {
+    expect state.add(ago(seconds), today, 3).outcome == :stored
+    _ = state.deliver_all()
+  }
+
+  expect state.add(ago(50), today, 3).outcome == :stored
+  expect state.add(ago(30), today, 3).outcome == :full
+  _ = state.deliver_all()
+  expect state.add(ago(30), today, 3).outcome == :stored
+  expect state.cutoffs_of(1).forgotten_through == today - 40
 }
 
 // What has become of the reports, kept in plain lists.
@@ -589,15 +605,16 @@ fn Ledger.is_old(self, record: Record) -> Bool {
   @dropped.any(gone => gone.pile == record.pile and record.at <= gone.at)
 }
 
-// After an old report, a record can go only if all but a hundredth of the capacity are as new.
-fn Ledger.can_drop(self, record: Record, capacity: Int) -> Bool {
-  as_new = @kept.count(other => other.at >= record.at)
+// After an old report, a record can go only if it leaves all but a hundredth of the capacity as
+// new.
+fn Ledger.can_drop(self, record: Record, incoming: Record, capacity: Int) -> Bool {
+  as_new = (@kept + [incoming]).count(other => other != record and other.at >= record.at)
   not @owed.has(record) and (not @has_had_old or as_new >= capacity - capacity.ceil_div(100))
 }
 
 fn Ledger.outcome(self, record: Record, capacity: Int) -> Outcome {
   if @kept.has(record) { return :stored }
-  has_place = @kept.size < capacity or @kept.any(kept => @can_drop(kept, capacity))
+  has_place = @kept.size < capacity or @kept.any(kept => @can_drop(kept, record, capacity))
   if not has_place or (@is_old(record) and 100 * @owed.size >= capacity) { :full } else { :stored }
 }
 
