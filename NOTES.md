@@ -1,28 +1,19 @@
 # Notes
 
-## Open questions
-- **Should a pile's records of one second count as one toward the hundredth in rule 7?** They do. Dropping one cuts off the rest of that second, which may be cold, so the last place that an old report takes can cost a reading from each of the pile's probes. The next fresh report would have done the same. Refusing the old report instead would strand a backlog in a quiet yard, against rule 8.
-- **Should the newest records be spared even when there's been no old report?** They aren't, since the ticket names only old reports. So in a full store, a lost batch or a late backlog can still leave a new record as the oldest acknowledged one, and dropping it cuts off its pile's earlier readings. Sparing it would give fresh reports outcome 1 instead, until the collector catches up.
-
 ## Rules that must always hold
 1. A reading or a turn that was confirmed is kept until the collector acknowledges it, even through a power cut or when storage is full.
 2. Only the batches that the collector hasn't acknowledged are sent again, and a batch never changes.
 3. Turning a pile restarts its credit from zero, by when things happened and not by when the messages came.
-4. Duplicate readings, cold spells and long silences never add credit.
+4. Duplicate readings, cold spells, long silences and readings above 100.0 degrees never add credit.
 5. A pile gets credit for all the unbroken time at heat that its readings show, since it was turned, had a record dropped to make room, or had a cold reading refused that isn't stored yet.
-6. A stranger can't make up a reading, a turn or an ack, or shut them out by repeating a query.
-7. Old reports sent again never cost the piles' credit and histories more than a hundredth of the capacity, rounded up, in newer records, even through a collector's outage. While the collector keeps up, a flood of them doesn't keep fresh ones from being confirmed or forwarded.
-8. A real backlog, however old, all reaches the collector if the probe keeps sending and the collector keeps acknowledging. But it may wait for as long as fresh readings keep a hundredth of the capacity unacknowledged.
-9. A reading above 100.0 degrees never adds credit.
-10. The server never runs with a yard's key that can acknowledge batches.
-11. No answer gives credit across a pile's latest refused turn or its latest refused cold reading, unless that's dated over a minute ahead or the server has restarted since. A cold reading never makes the server forget a refused turn, nor a turn a refused cold reading.
-12. A pile passes only if `--periods` periods in a row each had the required unbroken time at heat, whatever order the reports came in.
-13. Dropping or refusing a record never makes a pile pass. A refused report that's no longer remembered counts as one that hasn't come yet.
-14. With `since` 0, the last period's stretch and `met` agree with `longest` and `met` in an ordinary answer at the same moment.
-15. A flood of history queries doesn't keep reports from being confirmed or forwarded.
-16. No period ends at a repeat, whatever order the reports came in. A repeat is a stored turn whose pile has an earlier stored turn at most `--turn-window` before it.
-17. Without `--turn-window`, no turn is a repeat, so each stored turn after a history's beginning ends a period.
-18. Repeating one query doesn't keep a different one from being answered.
+6. No answer gives credit across a pile's latest refused turn or its latest refused cold reading, unless that's dated over a minute ahead or the server has restarted since. Neither kind makes the server forget the other.
+7. A pile passes only if `--periods` periods in a row each had the required unbroken time at heat, and no period ends at a repeat, whatever order the reports came in.
+8. Dropping or refusing a record never makes a pile pass. A refused report that's no longer remembered counts as one that hasn't come yet.
+9. With `since` 0, the last period's stretch and `met` agree with `longest` and `met` in an ordinary answer at the same moment.
+10. A stranger can't make up a reading, a turn or an ack, and the server never runs with a yard's key that can acknowledge batches.
+11. A flood of queries of either kind doesn't shut out reports, acks or forwarding, and repeating one query doesn't keep a different one from being answered.
+12. Old reports sent again never cost the piles' credit and histories more than a hundredth of the capacity, rounded up, in newer records, even through a collector's outage. The exception is that dropping a record cuts off its pile's others of the same second, even beyond the hundredth. While the collector keeps up, a flood of old reports doesn't keep fresh ones from being confirmed or forwarded.
+13. A real backlog, however old, all reaches the collector if the probe keeps sending and the collector keeps acknowledging. But it may wait for as long as fresh readings keep a hundredth of the capacity unacknowledged.
 
 ## Other rules
 - A query is a copy of another if its kind, id, pile and any `since` are the same, whoever sends it. Only the sender of the one that's waiting gets the reply.
