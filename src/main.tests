@@ -1733,3 +1733,104 @@ test "a pile's latest refused turn and cold reading each count until that one is
     }
   })
 }
+
+// ## Limits and corners
+
+test "a second server exits with 3 if the data is in use, and with 1 if the port is" {
+  with_hour_server(() => {
+    report_all([ago(100)])
+    policy = "--collector 127.0.0.1:9000 --threshold 55 --duration 1h --max-gap 30m"
+    expect start_command("--listen 127.0.0.1:8091 {policy}").wait_for_exit(1m) == 3
+    expect start_command("--listen 127.0.0.1:8090 {policy} --data other").wait_for_exit(1m) == 1
+
+    report_all([ago(50)])
+    expect ask() == Answer { current: 50s, longest: 50s }
+  })
+}
+
+// A scene can't be given a shorter key, so that's for a script.
+test "a capacity of 0 is refused, and one of 1 and a key of 16 bytes are enough" {
+  (capacity, exit_code) = each((0, some(2)), (1, none))
+  variables: List<Text> = ["YARD_KEY={"k".repeat(16)}", both_keys[1]]
+  scenarios.run(main, autostart: false, settings: variables, () => {
+    server = start_command(hour_arguments("--capacity {capacity}").join(" "))
+    expect server.wait_for_exit(5s) == exit_code
+    expect server.stdout().contains("listening") == (exit_code is none)
+  })
+}
+
+test "dropping a record cuts off its pile's others of the same second, which stay stored" {
+  with_hour_server("--capacity 4", () => {
+    report_all([ago(3700), ago(1900), ago(100), ago(3700, probe: 2)])
+    var office = Office {}
+    office.collect(2s)
+    expect ask() == Answer { current: 1h, longest: 1h, is_met: true }
+
+    acknowledge(forwarded(ago(10, pile: 2)))
+    expect ask() == Answer { current: 30m, longest: 30m, forgotten_through: zero - 3700 }
+    expect report(ago(3700, probe: 2)) == stored
+    expect next_batch(10s) is none
+  })
+}
+
+test "with no old report, a lost batch in a full store can cost a pile its credit" {
+  with_hour_server("--capacity 4", () => {
+    report_all([ago(9000, pile: 2), ago(3700), ago(1900)])
+    expect next_batch()?.records.size == 3
+    acknowledge(forwarded(ago(100)))
+    expect ask() == Answer { current: 1h, longest: 1h, is_met: true }
+
+    expect report(ago(10, pile: 2)) == stored
+    expect ask() == Answer { current: 0s, longest: 0s, forgotten_through: zero - 100 }
+  })
+}
+
+test "an old turn that's held back moves `turned_at`, and is forwarded only once it's stored" {
+  with_hour_server("--capacity 3", () => {
+    for seconds in [5000, 3700, 1900] { acknowledge(forwarded(ago(seconds))) }
+    report_all([ago(100)])
+    expect report(turn_ago(6000)) == full
+    expected = Answer {
+      current: 1h,
+      longest: 1h,
+      is_met: true,
+      turned_at: zero - 6000,
+      forgotten_through: zero - 5000,
+    }
+
+    expect ask() == expected
+    start([])
+    expect ask() == expected
+
+    var office = Office {}
+    office.collect(5s)
+    expect office.records() == [ago(100)]
+    _ = forwarded(turn_ago(6000))
+  })
+}
+
+test "a dropped reading of second 0 is old when it's sent again, though no answer shows the drop" {
+  with_hour_server("--capacity 3", () => {
+    for second in [0, 1800, 3600] { acknowledge(forwarded(ago(zero - second))) }
+    expect ask() == Answer { current: 0s, longest: 30m }
+    batch = forwarded(ago(10, pile: 2))
+    expect ask() == Answer { current: 0s, longest: 30m }
+
+    expect report(ago(zero)) == full
+    start([])
+    expect report(ago(zero)) == full
+    acknowledge(batch)
+    expect report(ago(zero)) == stored
+  })
+}
+
+test "an ack with a range that runs backward counts for nothing" {
+  with_hour_server(() => {
+    batch = forwarded(ago(100))
+    expect batch.number == 1
+    send_ack(batch.epoch, [(1, 1), (3, 2)])
+    expect next_batch(3s) == batch
+    send_ack(batch.epoch, [(1, 1)])
+    expect next_batch(2m) is none
+  })
+}
