@@ -11,12 +11,18 @@ pub type Event = reading(probe: Probe, temperature: Temperature) | turn
 pub data Record { pile: Pile, at: Time, event: Event }
 
 // A record in a form that can be a table's key. A pile's records sort by time, and the readings of
-// one second from the coldest up.
+// one second from the coldest up. It's a tuple because a table can be searched by a tuple's first
+// part, and not by a record's first field.
 pub type Key = (Pile, Time, Bool, Temperature, Probe)
 
+pub fn pile_of(key: Key) -> Pile { key.0 }
+pub fn time_of(key: Key) -> Time { key.1 }
+pub fn is_turn(key: Key) -> Bool { key.2 }
+pub fn temperature_of(key: Key) -> Temperature { key.3 }
+
 pub fn Record.from_key(key: Key) -> Record {
-  (pile, at, is_turn, temperature, probe) = key
-  Record { pile, at, event: if is_turn { :turn } else { :reading(probe, temperature) } }
+  (pile, at, _, temperature, probe) = key
+  Record { pile, at, event: if is_turn(key) { :turn } else { :reading(probe, temperature) } }
 }
 
 pub fn Record.key(self) -> Key {
@@ -24,8 +30,8 @@ pub fn Record.key(self) -> Key {
   claim Record.from_key(result) == self
 
   // The claims about credit read a stored record from these parts of its key.
-  claim result.0 == @pile and result.1 == @at and result.2 == (@event is :turn)
-  claim if @event is :reading(_, temperature) { result.3 == temperature }
+  claim pile_of(result) == @pile and time_of(result) == @at and is_turn(result) == (@event is :turn)
+  claim if @event is :reading(_, temperature) { temperature_of(result) == temperature }
 
   match @event {
     :reading(probe, temperature) => (@pile, @at, false, temperature, probe)

@@ -4,7 +4,9 @@ import server/saved_state
 import server/store
 import ./credit { Credit, Policy, Sample, Seconds }
 import ./history { History, Timeline }
-import ./record { Ack, Batch, Key, Outcome, Pile, Record, Time }
+import ./record {
+  Ack, Batch, Key, Outcome, Pile, Record, Time, is_turn, pile_of, temperature_of, time_of,
+}
 
 part state/saving, state/reports, state/room, state/batches
 part state/timelines, state/credits, state/histories
@@ -16,7 +18,7 @@ type Stage = waiting | batched | delivered
 data RecordIndexes { by_stage: store.Index<(Text, Time)> }
 
 RecordIndexes is store.Indexes<Key, Stage> {
-  fn add_keys(edit self, key: Key, stage: Stage) { @by_stage.add((stage.name, key.1)) }
+  fn add_keys(edit self, key: Key, stage: Stage) { @by_stage.add((stage.name, time_of(key))) }
 }
 
 // A pile's readings count only if they're later than both of these, which start at 0.

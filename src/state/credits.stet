@@ -11,14 +11,15 @@ spec fn State.is_past_cutoffs(self, pile: Pile, at: Int) -> Bool {
 spec fn State.shows_heat(self, pile: Pile, policy: Policy, first: Int, last: Int) -> Bool {
   @is_past_cutoffs(pile, first)
     and first <= last
-    and (any key: Key { @has_reading(pile, key) and key.1 == first })
-    and (any key: Key { @has_reading(pile, key) and key.1 == last })
+    and (any key: Key { @has_reading(pile, key) and time_of(key) == first })
+    and (any key: Key { @has_reading(pile, key) and time_of(key) == last })
     and every key: Key {
       if @has_reading(pile, key) {
-        (if first <= key.1 <= last { key.3 >= policy.threshold })
-          and (if first <= key.1 < last {
+        (if first <= time_of(key) <= last { temperature_of(key) >= policy.threshold })
+          and (if first <= time_of(key) < last {
             any next: Key {
-              @has_reading(pile, next) and key.1 < next.1 <= key.1 + policy.max_gap
+              @has_reading(pile, next)
+                and time_of(key) < time_of(next) <= time_of(key) + policy.max_gap
             }
           })
       }
@@ -28,7 +29,7 @@ spec fn State.shows_heat(self, pile: Pile, policy: Policy, first: Int, last: Int
 // Since its reading at `last`, the pile hasn't been cold, or silent for too long.
 spec fn State.shows_no_break(self, pile: Pile, policy: Policy, last: Int, now: Int) -> Bool {
   now - last <= policy.max_gap and every key: Key {
-    if @has_reading(pile, key) and key.1 > last { key.3 >= policy.threshold }
+    if @has_reading(pile, key) and time_of(key) > last { temperature_of(key) >= policy.threshold }
   }
 }
 

@@ -35,7 +35,9 @@ pub proof fn only_heat_adds_credit(
   // `State.rules` proves these two of every change.
   require forgets_exactly(before, after), after.turned_at(pile) >= before.turned_at(pile)
   require every key: Key {
-    if after.has_reading(pile, key) and key.3 >= policy.threshold { before.has_reading(pile, key) }
+    if after.has_reading(pile, key) and temperature_of(key) >= policy.threshold {
+      before.has_reading(pile, key)
+    }
   }
 
   claim after.credit(pile, policy, now).longest <= before.credit(pile, policy, now).longest
@@ -63,7 +65,7 @@ pub proof fn faults_count_for_nothing(
 ) {
   require one.cutoffs.row(pile) == other.cutoffs.row(pile)
   require every key: Key {
-    key.3 > 1_000 or one.records.row(key) == other.records.row(key)
+    temperature_of(key) > 1_000 or one.records.row(key) == other.records.row(key)
   }
 
   claim one.credit(pile, policy, now, after) == other.credit(pile, policy, now, after)
@@ -128,7 +130,9 @@ pub proof fn losing_records_passes_no_pile(
   require forgets_exactly(before, after), after.turned_at(pile) >= before.turned_at(pile)
   require since <= later
   require every key: Key {
-    if key.0 == pile and after.records.row(key) is not none { before.records.row(key) is not none }
+    if pile_of(key) == pile and after.records.row(key) is not none {
+      before.records.row(key) is not none
+    }
   }
 
   spec was = before.history(pile, policy, now, since)

@@ -29,8 +29,8 @@ pub fn State.history(self, pile: Pile, policy: Policy, now: Int, after: Time = 0
           if run.first <= at <= run.last { not @has_turn(pile, at) }
         })
         and every key: Key {
-          if @has_reading(pile, key) and run.first <= key.1 <= run.last {
-            key.3 >= policy.threshold
+          if @has_reading(pile, key) and run.first <= time_of(key) <= run.last {
+            temperature_of(key) >= policy.threshold
           }
         }
     }

@@ -41,7 +41,7 @@ spec fn State.resends_nothing(self) -> Bool {
 // No stored turn is later than its pile's `turned_at`.
 spec fn State.knows_its_turns(self) -> Bool {
   every key: Key {
-    if key.2 and @records.row(key) is not none { @turned_at(key.0) >= key.1 }
+    if is_turn(key) and @records.row(key) is not none { @turned_at(pile_of(key)) >= time_of(key) }
   }
 }
 
@@ -95,19 +95,21 @@ spec fn is_dropped(before: State, after: State, key: Key) -> Bool {
 // This is the time of the latest record that was dropped, and none just if no record was.
 spec fn is_latest_drop(before: State, after: State, time: Time?) -> Bool {
   (every key: Key {
-    if is_dropped(before, after, key) { time is some(at) and key.1 <= at }
-  }) and (time is none or any key: Key { is_dropped(before, after, key) and key.1 == time })
+    if is_dropped(before, after, key) { time is some(at) and time_of(key) <= at }
+  }) and (time is none or any key: Key { is_dropped(before, after, key) and time_of(key) == time })
 }
 
 // Each pile's `forgotten_through` has moved up to its latest dropped record, and no further.
 spec fn forgets_exactly(before: State, after: State) -> Bool {
   (every key: Key {
-    if is_dropped(before, after, key) { after.dropped_through(key.0) >= key.1 }
+    if is_dropped(before, after, key) { after.dropped_through(pile_of(key)) >= time_of(key) }
   })
     and every pile: Pile {
       after.dropped_through(pile) >= before.dropped_through(pile)
         and (after.dropped_through(pile) == before.dropped_through(pile) or any key: Key {
-          is_dropped(before, after, key) and key.0 == pile and key.1 == after.dropped_through(pile)
+          is_dropped(before, after, key)
+            and pile_of(key) == pile
+            and time_of(key) == after.dropped_through(pile)
         })
     }
 }

@@ -17,11 +17,14 @@ fn hundredth_of(capacity: Int) -> Int { capacity.ceil_div(100) }
 // A report is old if it's no later than a dropped record of its pile. It may be a probe's backlog,
 // or a stranger's replay, and nothing tells them apart. So old ones get in a few at a time, and as
 // they're acknowledged they become the oldest delivered records, whose places the next ones take.
-fn State.is_old(self, key: Key) -> Bool { @cutoffs_of(key.0).has_forgotten_since(key.1) }
+fn State.is_old(self, key: Key) -> Bool {
+  @cutoffs_of(pile_of(key)).has_forgotten_since(time_of(key))
+}
 
 // How many records at a stage are dated before this time. The index counts them without a visit.
 fn State.count_before(self, stage: Stage, at: Time) -> Int {
-  tested claim result == @records.all().to_list().count(((key, its)) => its == stage and key.1 < at)
+  tested claim result
+    == @records.all().to_list().count(((key, its)) => its == stage and time_of(key) < at)
 
   @records.all_by(it => it.by_stage).under(stage.name).before((stage.name, at)).count()
 }
@@ -41,7 +44,7 @@ fn State.spares(self, at: Time, capacity: Int, incoming: Time?) -> Bool {
 // No record is delivered, or the oldest that is has to stay.
 spec fn State.has_no_place_for(self, record: Record, capacity: Int) -> Bool {
   (every key: Key { @records.row(key) != :delivered })
-    or any key in @oldest(:delivered, 1) { @spares(key.1, capacity, record.at) }
+    or any key in @oldest(:delivered, 1) { @spares(time_of(key), capacity, record.at) }
 }
 
 // Drops up to `count` of the oldest delivered records, and returns the time of the latest. It stops
@@ -53,7 +56,7 @@ fn State.forget_delivered(edit self, count: Int, capacity: Int, incoming: Time?)
   claim if result is not none { @records.size() < (old @records).size() }
   claim if count > 0 and result is none {
     every key in (old self).oldest(:delivered, count).first_items(1) {
-      (old self).spares(key.1, capacity, incoming)
+      (old self).spares(time_of(key), capacity, incoming)
     }
   }
 
@@ -99,7 +102,7 @@ pub fn State.shrink_toward(edit self, capacity: Int) -> Time? {
     or @records.size() <= capacity
     or (every key: Key { @records.row(key) != :delivered })
     or any key: Key {
-      @records.row(key) == :delivered and @spares(key.1, capacity, none)
+      @records.row(key) == :delivered and @spares(time_of(key), capacity, none)
     }
 
   claim every pile: Pile { @turned_at(pile) == (old self).turned_at(pile) }

@@ -92,10 +92,10 @@ pub State is saved_state.Stored {
     proved require kept_cutoffs
 
     cutoffs_keep_up = after.records.all_changes(before.records, (key, _, now) => {
-      (pile, at, is_turn, _, _) = key
+      (pile, at, ..) = key
       match now {
         none => after.cutoffs_of(pile).forgotten_through >= at
-        some(:waiting) if is_turn => after.cutoffs_of(pile).turned_at >= at
+        some(:waiting) if is_turn(key) => after.cutoffs_of(pile).turned_at >= at
         else => true
       }
     })

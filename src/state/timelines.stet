@@ -1,22 +1,26 @@
 // Reads a pile's turns and readings out of the table, for its credit or its history.
 part of state
 
-// Whether this is the key of a stored reading of the pile that isn't a probe's fault. Its time is
-// then `key.1`, and its temperature is `key.3`.
+// Whether this is the key of a stored reading of the pile that isn't a probe's fault.
 spec fn State.has_reading(self, pile: Pile, key: Key) -> Bool {
-  @records.row(key) is not none and key.0 == pile and not key.2 and key.3 <= 1_000
+  @records.row(key) is not none
+    and pile_of(key) == pile
+    and not is_turn(key)
+    and temperature_of(key) <= 1_000
 }
 
 // The samples are all of the pile's readings that are later than `after`, and no others.
 spec fn State.has_samples(self, pile: Pile, after: Time, samples: [Sample]) -> Bool {
   (every sample in samples {
     after < sample.at and any key: Key {
-      @has_reading(pile, key) and key.1 == sample.at and key.3 == sample.temperature
+      @has_reading(pile, key)
+        and time_of(key) == sample.at
+        and temperature_of(key) == sample.temperature
     }
   })
     and every key: Key {
-      if @has_reading(pile, key) and after < key.1 {
-        samples.has(Sample { at: key.1, temperature: key.3 })
+      if @has_reading(pile, key) and after < time_of(key) {
+        samples.has(Sample { at: time_of(key), temperature: temperature_of(key) })
       }
     }
 }
@@ -56,22 +60,25 @@ fn State.timeline_of(self, pile: Pile, cutoff: Time, turn_window: Seconds = 0) -
   for row in @records.all().under(pile).reversed() {
     invariant every sample in samples {
       sample.at > cutoff and any key: Key {
-        @has_reading(pile, key) and key.1 == sample.at and key.3 == sample.temperature
+        @has_reading(pile, key)
+          and time_of(key) == sample.at
+          and temperature_of(key) == sample.temperature
       }
     }
 
     invariant every key: Key {
-      if @has_reading(pile, key) and key.1 > cutoff {
+      if @has_reading(pile, key) and time_of(key) > cutoff {
         _rest.rows_left().get(key) is not none
-          or samples.has(Sample { at: key.1, temperature: key.3 })
+          or samples.has(Sample { at: time_of(key), temperature: temperature_of(key) })
       }
     }
 
     invariant every i in 1..samples.size { credit.is_in_order(samples[i], samples[i - 1]) }
     invariant samples.size == 0
-      or (not previous.2
-        and samples[samples.size - 1] == Sample { at: previous.1, temperature: previous.3 }
-        and previous.0 == pile)
+      or (not is_turn(previous)
+        and samples[samples.size - 1]
+          == Sample { at: time_of(previous), temperature: temperature_of(previous) }
+        and pile_of(previous) == pile)
     invariant every key: Key {
       if samples.size > 0 and _rest.rows_left().get(key) is not none { key < previous }
     }
@@ -95,20 +102,20 @@ fn State.timeline_of(self, pile: Pile, cutoff: Time, turn_window: Seconds = 0) -
     }
 
     key = row.key()
-    prove key.0 == pile and @records.row(key) is not none
+    prove pile_of(key) == pile and @records.row(key) is not none
     Record { at, event, .. } = Record.from_key(key)
-    is_turn = key == turn_key(pile, at)
+    is_at_turn = key == turn_key(pile, at)
     if at <= cutoff {
       first_turn = turns.last() else break
       if first_turn - at > turn_window { break }
-      if is_turn {
+      if is_at_turn {
         earlier_turn = at
         break
       }
-    } else if is_turn {
+    } else if is_at_turn {
       turns.push(at)
     } else if event is :reading(_, temperature) and credit.is_plausible(temperature) {
-      prove @has_reading(pile, key) and key.1 == at and key.3 == temperature
+      prove @has_reading(pile, key) and time_of(key) == at and temperature_of(key) == temperature
       spec previous = key
       samples.push(Sample { at, temperature })
     }
