@@ -29,6 +29,15 @@ pub data Credit {
   is_met: Bool,      // whether that's as long as the policy requires
 }
 
+// How far back an answer's credit can reach. It counts only the readings that are later than both
+// of these, and each is 0 if there's no such time.
+pub data Horizon {
+  turned_at: Time,          // the latest turn, whether it was stored or refused
+  forgotten_through: Time,  // the latest dropped record or refused cold reading
+}
+
+pub fn Horizon.latest(self) -> Time { max(@turned_at, @forgotten_through) }
+
 // Unbroken time at heat, from one hot reading to another.
 pub data Stretch { first: Time, last: Time } where first <= last
 

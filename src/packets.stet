@@ -1,9 +1,8 @@
 // The packets, as README.md lays them out. Numbers are big-endian.
 import cursor
-import ./credit { Credit }
+import ./credit { Credit, Horizon }
 import ./history { History, Period }
 import ./record { Ack, Batch, NumberRange, Outcome, Pile, Record, Time }
-import ./state { Cutoffs }
 
 pub const max_datagram_size = 1_200  // This crosses nearly any network in one piece.
 
@@ -137,12 +136,12 @@ pub fn receipt(record: Record, outcome: Outcome) -> List<u8> {
   packet
 }
 
-pub fn answer(query: Query, credit: Credit, cutoffs: Cutoffs) -> List<u8> {
+pub fn answer(query: Query, credit: Credit, horizon: Horizon) -> List<u8> {
   claim result.size == 24 and result[0] == 4
   claim result.be32(1) == query.id and result.be16(5) == query.pile
   claim result.be32(7) == credit.current and result.be32(11) == credit.longest
   claim result.get(15) == if credit.is_met { 1 } else { 0 }
-  claim result.be32(16) == cutoffs.turned_at and result.be32(20) == cutoffs.forgotten_through
+  claim result.be32(16) == horizon.turned_at and result.be32(20) == horizon.forgotten_through
 
   var packet: List<u8> = [Kind.answer.code]
   packet.put_be32(query.id)
@@ -150,8 +149,8 @@ pub fn answer(query: Query, credit: Credit, cutoffs: Cutoffs) -> List<u8> {
   packet.put_be32(credit.current)
   packet.put_be32(credit.longest)
   packet.push(if credit.is_met { 1 } else { 0 })
-  packet.put_be32(cutoffs.turned_at)
-  packet.put_be32(cutoffs.forgotten_through)
+  packet.put_be32(horizon.turned_at)
+  packet.put_be32(horizon.forgotten_through)
   packet
 }
 

@@ -2,8 +2,8 @@
 // across them. They can't be on disk, which may be why they were refused, but their senders repeat
 // them every few seconds.
 import ./credit { Policy }
-import ./record { Pile, Record }
-import ./state { Cutoffs, State, database }
+import ./record { Pile, Record, Time }
+import ./state { State, database }
 
 type Kind = turn | cold_reading
 
@@ -75,11 +75,14 @@ fn latest_break(state: State, pile: Pile, kind: Kind) -> Record? {
   if state.has(record) { none } else { record }
 }
 
-// Returns the cutoffs that the pile's refused reports make. A cold reading is treated as one that
-// was dropped.
-pub fn cutoffs_of(state: State, pile: Pile) -> Cutoffs {
-  Cutoffs {
-    turned_at: latest_break(state, pile, :turn)?.at else 0,
-    forgotten_through: latest_break(state, pile, :cold_reading)?.at else 0,
+// When a pile's refused reports are dated. Each is 0 if none of its kind is remembered.
+pub data Times { turn: Time, cold_reading: Time }
+
+pub fn Times.latest(self) -> Time { max(@turn, @cold_reading) }
+
+pub fn times_of(state: State, pile: Pile) -> Times {
+  Times {
+    turn: latest_break(state, pile, :turn)?.at else 0,
+    cold_reading: latest_break(state, pile, :cold_reading)?.at else 0,
   }
 }

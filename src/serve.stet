@@ -5,7 +5,8 @@ import net
 import runtime
 import tasks
 import server/saved_state
-import ./credit { Policy }
+import ./credit { Horizon, Policy }
+import ./cutoffs { Cutoffs }
 import ./line { Line, Question }
 import ./packets { HistoryQuery, Query }
 import ./record { Ack, Outcome, Record }
@@ -163,14 +164,14 @@ fn Server.respond(self, question: Question) {
 fn Server.answer(self, query: Query) -> List<u8>? {
   // The answer is for the query's pile, by the operator's policy, from one state that's on disk.
   // It counts nothing from before a refused turn or cold reading which that state lacks.
-  claim before packets.answer(asked, credit, cutoffs) {
+  claim before packets.answer(asked, credit, horizon) {
     asked == query and any saved_state.Database<State>.state() returned synced {
-      any refused.cutoffs_of(known, pile) returned missing {
+      any refused.times_of(known, pile) returned missing {
         identical(known, synced.value)
           and pile == query.pile
-          and cutoffs == synced.cutoffs_of(query.pile).including(missing)
+          and horizon == horizon_of(synced.cutoffs_of(query.pile), missing)
           and any Clock.now() returned time {
-            credit == synced.credit(query.pile, @policy, time.seconds(), cutoffs.latest())
+            credit == synced.credit(query.pile, @policy, time.seconds(), horizon.latest())
           }
       }
     }
@@ -179,9 +180,18 @@ fn Server.answer(self, query: Query) -> List<u8>? {
   state = database.state()
   policy = @policy
   now = Clock.now().seconds()
-  cutoffs = state.cutoffs_of(query.pile).including(refused.cutoffs_of(state, query.pile))
-  credit = try cores.compute(() => state.credit(query.pile, policy, now, cutoffs.latest()))
-  packets.answer(query, credit, cutoffs)
+  horizon = horizon_of(state.cutoffs_of(query.pile), refused.times_of(state, query.pile))
+  credit = try cores.compute(() => state.credit(query.pile, policy, now, horizon.latest()))
+  packets.answer(query, credit, horizon)
+}
+
+fn horizon_of(saved: Cutoffs, missing: refused.Times) -> Horizon {
+  claim result.latest() == max(saved.latest(), missing.latest())
+
+  Horizon {
+    turned_at: max(saved.turned_at, missing.turn),
+    forgotten_through: max(saved.latest_drop() else 0, missing.cold_reading),
+  }
 }
 
 // This too lets other datagrams be handled meanwhile, and returns none if it's canceled.
@@ -190,7 +200,7 @@ fn Server.answer_history(self, query: HistoryQuery) -> List<u8>? {
   // has nothing from before `since`, or a refused turn or cold reading which that state lacks.
   claim before packets.history_answer(asked, history) {
     asked == query and any saved_state.Database<State>.state() returned synced {
-      any refused.cutoffs_of(known, pile) returned missing {
+      any refused.times_of(known, pile) returned missing {
         identical(known, synced.value)
           and pile == query.pile
           and any Clock.now() returned time {
@@ -208,7 +218,7 @@ fn Server.answer_history(self, query: HistoryQuery) -> List<u8>? {
   state = database.state()
   policy = @policy
   now = Clock.now().seconds()
-  after = max(query.since, refused.cutoffs_of(state, query.pile).latest())
+  after = max(query.since, refused.times_of(state, query.pile).latest())
   history = try cores.compute(() => state.history(query.pile, policy, now, after))
   packets.history_answer(query, history)
 }

@@ -3,6 +3,7 @@ import server/rules
 import server/saved_state
 import server/store
 import ./credit { Credit, Policy, Sample, Seconds }
+import ./cutoffs { Cutoffs }
 import ./history { History, Timeline }
 import ./record {
   Ack, Batch, Key, Outcome, Pile, Record, Time, is_turn, pile_of, temperature_of, time_of,
@@ -21,36 +22,6 @@ RecordIndexes is store.Indexes<Key, Stage> {
   fn add_keys(edit self, key: Key, stage: Stage) { @by_stage.add((stage.name, time_of(key))) }
 }
 
-// A pile's readings count only if they're later than both of these, which start at 0.
-pub data Cutoffs {
-  turned_at: Time = 0,
-
-  // The time of the latest record that was dropped to make room. That may have been a cold reading,
-  // so no stretch may run across it.
-  forgotten_through: Time = 0,
-
-  // Whether that is 0 because a record dated second 0 was dropped, and not because none was.
-  forgot_second_0: Bool = false,
-}
-
-pub fn Cutoffs.latest(self) -> Time { max(@turned_at, @forgotten_through) }
-
-// Whether a record with this time, or a later one, was dropped to make room.
-fn Cutoffs.has_forgotten_since(self, at: Time) -> Bool {
-  at <= @forgotten_through and (@forgotten_through > 0 or @forgot_second_0)
-}
-
-// Moves each up to the one that refused reports make.
-pub fn Cutoffs.including(self, refused: Cutoffs) -> Cutoffs {
-  claim result.latest() == max(@latest(), refused.latest())
-
-  Cutoffs {
-    ..self,
-    turned_at: max(@turned_at, refused.turned_at),
-    forgotten_through: max(@forgotten_through, refused.forgotten_through),
-  }
-}
-
 pub type State {
   records: store.Table<Key, Stage, store.InMemory, RecordIndexes> = store.Table(),
   cutoffs: store.Table<Pile, Cutoffs> = store.Table(),
@@ -66,9 +37,9 @@ pub State is store.Tables
 
 pub fn State.cutoffs_of(self, pile: Pile) -> Cutoffs {
   claim result.turned_at == @turned_at(pile)
-    and result.forgotten_through == @forgotten_through(pile)
+    and (result.latest_drop() else -1) == @dropped_through(pile)
 
-  @cutoffs.get(pile) else Cutoffs {}
+  @cutoffs.get(pile) else Cutoffs()
 }
 
 // Returns up to `count` of the oldest records at a stage.

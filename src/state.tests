@@ -194,7 +194,7 @@ fn is_allowed(make_edit: fn(edit State)) -> Bool {
 // Drops a record properly, except that it doesn't ask whether the record was delivered.
 fn State.drop(edit self, record: Record) {
   @records.remove(record.key())
-  @cutoffs.put(record.pile, Cutoffs { forgotten_through: record.at })
+  @cutoffs.put(record.pile, Cutoffs().with_drop(record.at))
 }
 
 test "the rules refuse to drop an undelivered record, to change or reuse a batch, or to undo a turn" {
@@ -203,7 +203,7 @@ test "the rules refuse to drop an undelivered record, to change or reuse a batch
   expect not is_allowed(state => state.drop(hot(2)))
   expect not is_allowed(state => state.batches.put(each(1, 2, 3), other))
   expect not is_allowed(state => { state.last_batch_number = 1 })
-  expect not is_allowed(state => state.cutoffs.put(2, Cutoffs { turned_at: 4 }))
+  expect not is_allowed(state => state.cutoffs.put(2, Cutoffs().with_turn(4)))
   expect not is_allowed(state => state.cutoffs.remove(2))
 }
 
@@ -226,7 +226,7 @@ test "when storage is full, the oldest delivered record goes, and never an undel
   state.acknowledge(ack(7, 2, 3))
   expect state.add(hot(5), 5, 4).outcome == :stored
   expect state.records.all().keys() == [1, 3, 4, 5].map(at => hot(at).key())
-  expect state.cutoffs_of(1).forgotten_through == 2
+  expect state.cutoffs_of(1).latest_drop() == 2
   expect state.add(hot(6), 6, 4).outcome == :stored
   expect state.add(hot(7), 7, 4).outcome == :full
 }
@@ -449,7 +449,7 @@ test "a replay during an outage takes no pass away, wherever the batch numbers s
   at_office.extend(state.deliver_all())
 
   expect state.credit(1, hour, today) == Credit { current: 0, longest: 9999, is_met: true }
-  expect state.cutoffs_of(1).forgotten_through == today - 16_802
+  expect state.cutoffs_of(1).latest_drop() == today - 16_802
   expect state.history(1, hour, today).has_passed
   expect at_office.filter(record => record.pile == 1).sorted_by(record => record.at)
     == List.filled_by(13_199, i => ago(20_000 - i))
@@ -528,7 +528,7 @@ test "whenever old reports come, all but a hundredth of the capacity count for t
 
     for record in yard.confirmed.last_items(yard.capacity - yard.capacity.ceil_div(100)) {
       expect yard.state.has(record)
-        and record.at > yard.state.cutoffs_of(record.pile).forgotten_through
+        and record.at > (yard.state.cutoffs_of(record.pile).latest_drop() else 0)
     }
   }
 }
@@ -564,7 +564,7 @@ test "old reports in line don't keep a lower capacity from dropping the oldest o
   var state = with_replays()
   while state.shrink_toward(500) is not none {}
   expect state.records.size() == 505
-  expect state.cutoffs_of(9).forgotten_through == today - 4496
+  expect state.cutoffs_of(9).latest_drop() == today - 4496
 }
 
 test "a record is spared after an old report only until the collector has caught up" {
@@ -590,7 +590,7 @@ test "after a replay, a late reading waits rather than cut itself off with a new
   expect state.add(ago(30), today, 3).outcome == :full
   _ = state.deliver_all()
   expect state.add(ago(30), today, 3).outcome == :stored
-  expect state.cutoffs_of(1).forgotten_through == today - 40
+  expect state.cutoffs_of(1).latest_drop() == today - 40
 }
 
 // What has become of the reports, kept in plain lists.

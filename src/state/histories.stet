@@ -14,7 +14,7 @@ fn State.beginning_of(self, pile: Pile, after: Time) -> Time {
 
   cutoffs = @cutoffs_of(pile)
   is_turn_stored = @records.has(turn_key(pile, cutoffs.turned_at))
-  max(after, if is_turn_stored { cutoffs.forgotten_through } else { cutoffs.latest() })
+  max(after, if is_turn_stored { cutoffs.latest_drop() else 0 } else { cutoffs.latest() })
 }
 
 // Like credit, a history is never stored, and counts only the records that are later than `after`.

@@ -75,18 +75,13 @@ spec fn moves_one_batch(before: State, after: State) -> Bool {
 
 spec fn State.turned_at(self, pile: Pile) -> Int { @cutoffs.row(pile)?.turned_at else 0 }
 
-spec fn State.forgotten_through(self, pile: Pile) -> Int {
-  @cutoffs.row(pile)?.forgotten_through else 0
+// The time of the pile's latest dropped record, or -1 if it has had none dropped.
+spec fn State.dropped_through(self, pile: Pile) -> Int {
+  @cutoffs.row(pile)?.dropped_through() else -1
 }
 
-// The same, except that it's -1 for a pile that has had no record dropped.
-spec fn State.dropped_through(self, pile: Pile) -> Int {
-  if @forgotten_through(pile) > 0 or @cutoffs.row(pile)?.forgot_second_0 == true {
-    @forgotten_through(pile)
-  } else {
-    -1
-  }
-}
+// The same as an answer gives it, with 0 for none.
+spec fn State.forgotten_through(self, pile: Pile) -> Int { max(@dropped_through(pile), 0) }
 
 spec fn is_dropped(before: State, after: State, key: Key) -> Bool {
   before.records.row(key) is not none and after.records.row(key) is none
@@ -99,7 +94,7 @@ spec fn is_latest_drop(before: State, after: State, time: Time?) -> Bool {
   }) and (time is none or any key: Key { is_dropped(before, after, key) and time_of(key) == time })
 }
 
-// Each pile's `forgotten_through` has moved up to its latest dropped record, and no further.
+// Each pile's `dropped_through` has moved up to its latest dropped record, and no further.
 spec fn forgets_exactly(before: State, after: State) -> Bool {
   (every key: Key {
     if is_dropped(before, after, key) { after.dropped_through(pile_of(key)) >= time_of(key) }

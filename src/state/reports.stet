@@ -104,5 +104,5 @@ pub fn State.add(
 
 fn State.note_turn(edit self, pile: Pile, at: Time) {
   cutoffs = @cutoffs_of(pile)
-  if at > cutoffs.turned_at { @cutoffs.put(pile, Cutoffs { ..cutoffs, turned_at: at }) }
+  if at > cutoffs.turned_at { @cutoffs.put(pile, cutoffs.with_turn(at)) }
 }

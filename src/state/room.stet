@@ -18,7 +18,7 @@ fn hundredth_of(capacity: Int) -> Int { capacity.ceil_div(100) }
 // or a stranger's replay, and nothing tells them apart. So old ones get in a few at a time, and as
 // they're acknowledged they become the oldest delivered records, whose places the next ones take.
 fn State.is_old(self, key: Key) -> Bool {
-  @cutoffs_of(pile_of(key)).has_forgotten_since(time_of(key))
+  @cutoffs_of(pile_of(key)).has_dropped_since(time_of(key))
 }
 
 // How many records at a stage are dated before this time. The index counts them without a visit.
@@ -78,9 +78,7 @@ fn State.forget_delivered(edit self, count: Int, capacity: Int, incoming: Time?)
     Record { pile, at, .. } = Record.from_key(key)
     if @spares(at, capacity, incoming) { break }
     cutoffs = @cutoffs_of(pile)
-    if not cutoffs.has_forgotten_since(at) {
-      @cutoffs.put(pile, Cutoffs { ..cutoffs, forgotten_through: at, forgot_second_0: at == 0 })
-    }
+    if not cutoffs.has_dropped_since(at) { @cutoffs.put(pile, cutoffs.with_drop(at)) }
 
     @records.remove(key)
     latest = max(at, latest else 0)

@@ -86,7 +86,7 @@ pub State is saved_state.Stored {
       before.cutoffs,
       (_, was, now) => now is some(later)
         and later.turned_at >= (was?.turned_at else 0)
-        and later.forgotten_through >= (was?.forgotten_through else 0),
+        and (later.latest_drop() else 0) >= (was?.latest_drop() else 0),
     )
     kept_cutoffs = tx.keeps_rule("a late report never undoes a turn", cutoffs_advance)
     proved require kept_cutoffs
@@ -94,7 +94,7 @@ pub State is saved_state.Stored {
     cutoffs_keep_up = after.records.all_changes(before.records, (key, _, now) => {
       (pile, at, ..) = key
       match now {
-        none => after.cutoffs_of(pile).forgotten_through >= at
+        none => after.cutoffs_of(pile).has_dropped_since(at)
         some(:waiting) if is_turn(key) => after.cutoffs_of(pile).turned_at >= at
         else => true
       }
