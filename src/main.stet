@@ -22,7 +22,7 @@ import ./warn { Warnings }
 claim never uses saved_state.Database.change except [state.change, state.save_ack]
 
 // A record or an ack gets in only by a datagram, and `Server.handle` checks its signature.
-claim never uses state.State.add except [serve.save]
+claim never uses state.State.receive except [serve.save]
 claim never uses serve.save except [serve.Server.handle]
 claim never uses state.save_ack except [serve.Server.handle]
 

@@ -12,7 +12,7 @@ import ./packets { HistoryQuery, Query }
 import ./record { Ack, Outcome, Record }
 import ./refused
 import ./signing
-import ./state { Added, State, database }
+import ./state { Received, State, database }
 import ./warn
 
 // Reports that are handled together share a sync. Further ones wait in the socket's buffer.
@@ -121,7 +121,7 @@ fn Server.reply(self, to: net.Peer, packet: [u8]) {
 fn save(record: Record, capacity: Int, policy: Policy) -> Outcome {
   claim if result is :stored {
     (any saved_state.Database<State>.state() returned synced { synced.has(record) })
-      or any state.change<Added>(_) returned added { added.outcome is :stored }
+      or any state.change<Received>(_) returned added { added.outcome is :stored }
   }
 
   if database.state().has(record) { return :stored }
@@ -129,7 +129,7 @@ fn save(record: Record, capacity: Int, policy: Policy) -> Outcome {
   added = state.change((state, tx) => {
     claim if succeeds and result.outcome is :stored { state.has(record) }
 
-    state.add(record, tx.now.seconds(), capacity, is_memory_short)
+    state.receive(record, tx.now.seconds(), capacity, is_memory_short)
   }) catch e {
     return if e.status == 507 { :full } else { :try_again }
   }

@@ -28,12 +28,13 @@ pub type State {
   pub readonly batches: store.Table<u64, Batch> = store.Table(),  // the unacknowledged ones
   last_batch_number: u64 = 0,
 
-  // Whether an old report has been stored since the last time that a record was stored with nothing
-  // unacknowledged. It starts as true, since data from a version without it may have one in line.
-  has_had_old_report: Bool = true,
+  // Whether the newest records are spared until none is unacknowledged. Read it by `is_sparing`,
+  // since it says nothing once the collector has caught up. Data from a version without it may have
+  // an old report in line, so its default is true.
+  spare_until_caught_up: Bool = true,
 }
 
-pub State is store.Tables
+pub State is store.Tables { spare_until_caught_up as "has_had_old_report" }
 
 pub fn State.cutoffs_of(self, pile: Pile) -> Cutoffs {
   claim result.turned_at == @turned_at(pile)
@@ -48,9 +49,25 @@ fn State.oldest(self, stage: Stage, count: Int) -> List<Key> {
   claim every key in result { @records.row(key) == stage }
   claim every key: Key {
     if @records.row(key) == stage {
-      result.has(key) or result.size >= min(count, max_forgotten_at_once)
+      result.has(key) or result.size >= min(count, max_dropped_at_once)
     }
   }
 
   @records.all_by(it => it.by_stage).under(stage.name).limit(count).keys()
+}
+
+// The index counts these without visiting them, so a flood of old reports costs little.
+fn State.unacknowledged_count(self) -> Int {
+  // The store doesn't tell a proof what an index counts.
+  tested claim result == @records.all().values().count(stage => stage is not :delivered)
+
+  @records.size() - @records.all_by(it => it.by_stage).under(Stage.delivered.name).count()
+}
+
+// How many records at a stage are dated before this time. The index counts them without a visit.
+fn State.count_before(self, stage: Stage, at: Time) -> Int {
+  tested claim result
+    == @records.all().to_list().count(((key, its)) => its == stage and time_of(key) < at)
+
+  @records.all_by(it => it.by_stage).under(stage.name).before((stage.name, at)).count()
 }

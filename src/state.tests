@@ -76,9 +76,12 @@ test "credit matches the model, whatever the order of the reports" (
 ) {
   records = reports.map(report => report.record(middle))
   var forward = State {}, backward_twice = State {}
-  for record in records { expect forward.add(record, now, roomy).outcome == :stored }
+  for record in records {
+    expect forward.receive(record, now, roomy).outcome == :stored
+  }
+
   for record in (records + records).reversed() {
-    expect backward_twice.add(record, now, roomy).outcome == :stored
+    expect backward_twice.receive(record, now, roomy).outcome == :stored
   }
 
   for pile in with_neighbors(middle) {
@@ -95,9 +98,9 @@ test "a record comes back from its key" (record: Record) {
 test "a record may be dated a minute ahead, and one that's stored is confirmed whatever the time" {
   var state = State {}
   record = Record { pile: 1, at: 1_000, event: :turn }
-  expect state.add(record, 939, roomy).outcome == :future and state.cutoffs_of(1).turned_at == 0
-  expect state.add(record, 940, roomy).outcome == :stored
-  expect state.add(record, 0, roomy).outcome == :stored
+  expect state.receive(record, 939, roomy).outcome == :future and state.cutoffs_of(1).turned_at == 0
+  expect state.receive(record, 940, roomy).outcome == :stored
+  expect state.receive(record, 0, roomy).outcome == :stored
 }
 
 // ## Batches
@@ -117,7 +120,7 @@ fn State.acknowledge(edit self, ack: Ack) {
 fn with_batches(count: Int) -> State {
   var state = State {}
   for at in 1..=count {
-    expect state.add(hot(at), at, roomy).outcome == :stored
+    expect state.receive(hot(at), at, roomy).outcome == :stored
     state.seal_batch(7)
   }
 
@@ -126,7 +129,7 @@ fn with_batches(count: Int) -> State {
 
 test "batches take the oldest records first, a hundred at a time" {
   var state = State {}
-  for at in reverse 0..150 { expect state.add(hot(at), 150, roomy).outcome == :stored }
+  for at in reverse 0..150 { expect state.receive(hot(at), 150, roomy).outcome == :stored }
   for _ in 0..3 { state.seal_batch(7) }
 
   expect state.batches.all().to_list() == [
@@ -139,13 +142,13 @@ test "records go out, and later make room, oldest first whatever their piles" {
   records =
     [(9, 1), (2, 2), (5, 3), (1, 4)].map(((pile, at)) => Record { ..hot(at), pile: u16(pile) })
   var state = State {}
-  for record in records.reversed() { expect state.add(record, 4, 4).outcome == :stored }
+  for record in records.reversed() { expect state.receive(record, 4, 4).outcome == :stored }
   state.seal_batch(7)
   expect state.batches.get(1)?.records == records
 
   state.acknowledge(ack(7, 1, 1))
   for dropped in 1..=4 {
-    expect state.add(hot(10 + dropped), 20, 4).outcome == :stored
+    expect state.receive(hot(10 + dropped), 20, 4).outcome == :stored
     expect records.filter(record => state.has(record)) == records[dropped..]
   }
 }
@@ -176,7 +179,7 @@ test "one lost batch doesn't hold up the window" {
 test "a duplicate of a delivered record isn't forwarded again" {
   var state = with_batches(1)
   state.acknowledge(ack(7, 1, 1))
-  expect state.add(hot(1), 1, roomy).outcome == :stored and state.next_batch_size() == 0
+  expect state.receive(hot(1), 1, roomy).outcome == :stored and state.next_batch_size() == 0
 }
 
 // Returns whether the rules allow this edit, when batch 1 was delivered and batch 2 wasn't.
@@ -221,29 +224,29 @@ test "the rules refuse to drop a record, or to store a turn, without moving the 
 
 test "when storage is full, the oldest delivered record goes, and never an undelivered one" {
   var state = with_batches(4)
-  expect state.add(hot(5), 5, 4).outcome == :full
+  expect state.receive(hot(5), 5, 4).outcome == :full
 
   state.acknowledge(ack(7, 2, 3))
-  expect state.add(hot(5), 5, 4).outcome == :stored
+  expect state.receive(hot(5), 5, 4).outcome == :stored
   expect state.records.all().keys() == [1, 3, 4, 5].map(at => hot(at).key())
   expect state.cutoffs_of(1).latest_drop() == 2
-  expect state.add(hot(6), 6, 4).outcome == :stored
-  expect state.add(hot(7), 7, 4).outcome == :full
+  expect state.receive(hot(6), 6, 4).outcome == :stored
+  expect state.receive(hot(7), 7, 4).outcome == :full
 }
 
 test "forgetting a cold reading doesn't join the stretches on either side of it" {
   var state = with_batches(1)
-  expect state.add(Record { pile: 1, at: 2, event: :reading(1, 0) }, 2, 2).outcome == :stored
+  expect state.receive(Record { pile: 1, at: 2, event: :reading(1, 0) }, 2, 2).outcome == :stored
   state.seal_batch(7)
   state.acknowledge(ack(7, 2, 2))
-  expect state.add(hot(3), 3, 2).outcome == :stored
+  expect state.receive(hot(3), 3, 2).outcome == :stored
   expect state.credit(1, policy, 3).longest == 0
 }
 
 test "a turn that there's no room for still restarts the credit" {
   var state = with_batches(4)
   expect state.credit(1, policy, 4).is_met
-  expect state.add(Record { pile: 1, at: 4, event: :turn }, 4, 4).outcome == :full
+  expect state.receive(Record { pile: 1, at: 4, event: :turn }, 4, 4).outcome == :full
   expect state.credit(1, policy, 4).longest == 0
 }
 
@@ -258,7 +261,7 @@ test "in a small store, no confirmed record is lost, and forgetting adds no cred
     match step {
       :report(report) => {
         record = report.record(middle)
-        if state.add(record, 12, capacity).outcome == :stored { confirmed.push(record) }
+        if state.receive(record, 12, capacity).outcome == :stored { confirmed.push(record) }
       }
       :seal => state.seal_batch(7)
       :arrive(pick) => {
@@ -333,7 +336,7 @@ test "old reports never keep out more than a hundredth of the capacity, and all 
   var state = State {}, count = old_ones.size + room.capacity
   for at in 0..count {
     if at % room.capacity == 0 { _ = state.deliver_all() }
-    expect state.add(nth_record(at), now, room.capacity).outcome == :stored
+    expect state.receive(nth_record(at), now, room.capacity).outcome == :stored
   }
 
   _ = state.deliver_all()
@@ -341,11 +344,11 @@ test "old reports never keep out more than a hundredth of the capacity, and all 
   for step in steps {
     match step {
       :replay(from, many) => {
-        for record in old_ones[from..from + many] { _ = state.add(record, now, room.capacity) }
+        for record in old_ones[from..from + many] { _ = state.receive(record, now, room.capacity) }
       }
       :fresh(many) => {
         for _ in 0..many {
-          if state.add(nth_record(count), now, room.capacity).outcome == :stored {
+          if state.receive(nth_record(count), now, room.capacity).outcome == :stored {
             count += 1
             fresh_owed += 1
           } else {
@@ -366,7 +369,7 @@ test "old reports never keep out more than a hundredth of the capacity, and all 
   for record in old_ones {
     _ = state.deliver_all()
     is_duplicate = state.has(record)
-    expect state.add(record, now, room.capacity).outcome == :stored
+    expect state.receive(record, now, room.capacity).outcome == :stored
     expect is_duplicate or state.deliver_all() == [record]
   }
 }
@@ -377,16 +380,19 @@ test "during a flood of old reports, a fresh one goes out within 32 batches, and
   batches_before = each(0, 1, 30, 31)
   fresh_per_batch = each(0, 2)
   var state = with_batches(batches_before)
-  for at in 100_000..100_500 { expect state.add(hot(at), now, capacity).outcome == :stored }
+  for at in 100_000..100_500 {
+    expect state.receive(hot(at), now, capacity).outcome == :stored
+  }
+
   _ = state.deliver_all()
   expect state.shrink_toward(499) is not none
 
   // With memory short, each takes a place.
   var next_old = 1_000, sent = List<Record>()
   for round in 0..32 {
-    while state.add(hot(next_old), now, capacity, true).outcome is :stored { next_old += 1 }
+    while state.receive(hot(next_old), now, capacity, true).outcome is :stored { next_old += 1 }
     for i in 0..if round == 0 { 1 } else { fresh_per_batch } {
-      expect state.add(hot(200_000 + 2 * round + i), now, capacity, true).outcome == :stored
+      expect state.receive(hot(200_000 + 2 * round + i), now, capacity, true).outcome == :stored
     }
 
     state.seal_batch(7)
@@ -417,17 +423,17 @@ test "a replay during an outage takes no pass away, wherever the batch numbers s
   hour = Policy { threshold: 550, required: 3600, max_gap: 1800 }
   var state = State {}, at_office = List<Record>()
   for i in 0..capacity + last_batch - 100 {
-    expect state.add(ago(200_000 - i, 9), today, capacity).outcome == :stored
+    expect state.receive(ago(200_000 - i, 9), today, capacity).outcome == :stored
     if i >= capacity - 1 { _ = state.deliver_all() }
   }
 
   expect state.last_batch_number == u64(last_batch)
   for seconds in reverse 10_002..=20_000 {
     if has_replay and seconds == 20_000 - 32 {
-      expect state.add(ago(200_000, 9), today, capacity).outcome == :stored
+      expect state.receive(ago(200_000, 9), today, capacity).outcome == :stored
     }
 
-    expect state.add(ago(seconds), today, capacity).outcome == :stored
+    expect state.receive(ago(seconds), today, capacity).outcome == :stored
     state.seal_batch(7)
   }
 
@@ -440,12 +446,15 @@ test "a replay during an outage takes no pass away, wherever the batch numbers s
 
   var refused = List<Record>()
   for seconds in reverse 6802..10_002 {
-    if state.add(ago(seconds), today, capacity).outcome == :full { refused.push(ago(seconds)) }
+    if state.receive(ago(seconds), today, capacity).outcome == :full { refused.push(ago(seconds)) }
   }
 
   expect has_replay or refused.is_empty()
   at_office.extend(state.deliver_all())
-  for record in refused { expect state.add(record, today, capacity).outcome == :stored }
+  for record in refused {
+    expect state.receive(record, today, capacity).outcome == :stored
+  }
+
   at_office.extend(state.deliver_all())
 
   expect state.credit(1, hour, today) == Credit { current: 0, longest: 9999, is_met: true }
@@ -469,7 +478,7 @@ type Outage = List<Happening> where it.size <= 24
 type Yard { state: State = State {}, capacity: Int, confirmed: List<Record> = [] }
 
 fn Yard.report(edit self, record: Record) {
-  if @state.add(record, today, @capacity).outcome == :stored and not @confirmed.has(record) {
+  if @state.receive(record, today, @capacity).outcome == :stored and not @confirmed.has(record) {
     @confirmed.insert(@confirmed.partition_point(other => other.at < record.at), record)
   }
 }
@@ -478,7 +487,7 @@ fn Yard.report(edit self, record: Record) {
 fn Yard.report_next(edit self) { @report(nth_record(Int(@confirmed.last()?.at else 0) + 2)) }
 
 fn Yard.replay(edit self, from: Int, count: Int) {
-  for record in @confirmed[from..from + count] { _ = @state.add(record, today, @capacity) }
+  for record in @confirmed[from..from + count] { _ = @state.receive(record, today, @capacity) }
 }
 
 // Late reports and lost batches can cost records by themselves. So a run either has none, or has a
@@ -536,11 +545,11 @@ test "whenever old reports come, all but a hundredth of the capacity count for t
 // The first pile's reading is late, and dropping its next one makes it look like an old report.
 test "with no old report, the newest records never go out ahead of the rest" {
   var state = State {}
-  expect state.add(ago(900, 9), today, 200).outcome == :stored
+  expect state.receive(ago(900, 9), today, 200).outcome == :stored
   _ = state.deliver_all()
   state.last_batch_number = 31
   records = [ago(901, 9)] + List.filled_by(199, i => ago(200 - i))
-  for record in records { expect state.add(record, today, 200).outcome == :stored }
+  for record in records { expect state.receive(record, today, 200).outcome == :stored }
   expect state.deliver_all() == records
 }
 
@@ -548,13 +557,13 @@ test "with no old report, the newest records never go out ahead of the rest" {
 fn with_replays() -> State {
   var state = State {}
   for i in 0..1000 {
-    expect state.add(ago(5000 - i, 9), today, 1000).outcome == :stored
+    expect state.receive(ago(5000 - i, 9), today, 1000).outcome == :stored
   }
 
   _ = state.deliver_all()
   expect state.shrink_toward(999) is not none
   for i in 0..10 {
-    expect state.add(ago(5000 + i, 9), today, 1000).outcome == :stored
+    expect state.receive(ago(5000 + i, 9), today, 1000).outcome == :stored
   }
 
   state
@@ -573,8 +582,18 @@ test "a record is spared after an old report only until the collector has caught
   if has_caught_up { _ = state.deliver_all() }
 
   // These are earlier than any delivered record, but aren't old, since their pile has lost none.
-  outcomes = List.filled_by(20, i => state.add(ago(9000 - i), today, 1000).outcome)
+  outcomes = List.filled_by(20, i => state.receive(ago(9000 - i), today, 1000).outcome)
   expect outcomes.count(outcome => outcome == :stored) == if has_caught_up { 20 } else { 0 }
+}
+
+test "sparing lasts from when an old report is stored until the collector has caught up" {
+  expect not State {}.is_sparing() and not with_batches(1).is_sparing()
+
+  var state = with_replays()
+  expect state.is_sparing()
+  _ = state.deliver_all()
+  expect not state.is_sparing()
+  expect state.receive(ago(0), today, 1000).outcome == :stored and not state.is_sparing()
 }
 
 // With no replay, the late one would take the place of the reading at 40, and all three would
@@ -582,14 +601,14 @@ test "a record is spared after an old report only until the collector has caught
 test "after a replay, a late reading waits rather than cut itself off with a newer one" {
   var state = State {}
   for seconds in [50, 40, 20, 10] {
-    expect state.add(ago(seconds), today, 3).outcome == :stored
+    expect state.receive(ago(seconds), today, 3).outcome == :stored
     _ = state.deliver_all()
   }
 
-  expect state.add(ago(50), today, 3).outcome == :stored
-  expect state.add(ago(30), today, 3).outcome == :full
+  expect state.receive(ago(50), today, 3).outcome == :stored
+  expect state.receive(ago(30), today, 3).outcome == :full
   _ = state.deliver_all()
-  expect state.add(ago(30), today, 3).outcome == :stored
+  expect state.receive(ago(30), today, 3).outcome == :stored
   expect state.cutoffs_of(1).latest_drop() == today - 40
 }
 
@@ -629,7 +648,7 @@ test "a report is refused just when nothing can go, or it's old and enough are u
       :report(report) => {
         record = report.record(middle)
         expected = ledger.outcome(record, capacity)
-        expect state.add(record, 12, capacity).outcome == expected
+        expect state.receive(record, 12, capacity).outcome == expected
         if expected == :full {
           expect ledger.kept.all(kept => state.has(kept))
         } else if not ledger.kept.has(record) {
@@ -766,9 +785,9 @@ test "a history matches the model and the credit, whatever the order of the repo
 ) {
   records = windrow(seconds, middle) + reports.map(report => report.record(middle))
   var forward = State {}, backward_twice = State {}
-  for record in records { expect forward.add(record, 0, roomy).outcome == :stored }
+  for record in records { expect forward.receive(record, 0, roomy).outcome == :stored }
   for record in (records + records).reversed() {
-    expect backward_twice.add(record, 0, roomy).outcome == :stored
+    expect backward_twice.receive(record, 0, roomy).outcome == :stored
   }
 
   for (now, since) in [(12, u32(0)), (Int(drawn_now), u32(0)), (12, u32(drawn_since))] {
@@ -789,7 +808,10 @@ test "in a small store, a history begins after what's missing, and losing a reco
 ) {
   var state = State {}, confirmed = windrow(seconds, 1), capacity = max(confirmed.size, 1)
   var turns = confirmed.filter(record => record.event is :turn), dropped_through: Time = 0
-  for record in confirmed { expect state.add(record, 12, capacity).outcome == :stored }
+  for record in confirmed {
+    expect state.receive(record, 12, capacity).outcome == :stored
+  }
+
   policies = turn_windows.map(lenient)
   for step in steps {
     before = policies.map(asked => state.history(1, asked, 12))
@@ -797,7 +819,7 @@ test "in a small store, a history begins after what's missing, and losing a reco
     match step {
       :report(report) => {
         record = report.record(1)
-        has_news = state.add(record, 12, capacity).outcome == :stored and record.pile == 1
+        has_news = state.receive(record, 12, capacity).outcome == :stored and record.pile == 1
         if has_news { confirmed.push(record) }
         if report is :turn(_) { turns.push(record) }
       }
@@ -831,7 +853,7 @@ test "in a small store, a history begins after what's missing, and losing a reco
 test "a turn at or before the beginning makes a repeat, behind readings or at second 0" {
   var state = State {}
   for record in windrow([:turned, :hot, :hot, :turned], 1) {
-    expect state.add(record, 12, roomy).outcome == :stored
+    expect state.receive(record, 12, roomy).outcome == :stored
   }
 
   since = u32(each(0..3))

@@ -1,20 +1,22 @@
 // Puts waiting records in batches, and marks them as delivered when a batch is acknowledged.
 part of state
 
-// The most batches that may be unacknowledged at once. The other records wait for their turn.
-const window = 32
+// The most batches that may be unacknowledged at once. The other records have to wait.
+const max_batches_in_flight = 32
 
-// Returns how many records a new batch would get, which is 0 while the window is full.
+// Returns how many records a new batch would get, which is 0 while no more may be in flight.
 pub fn State.next_batch_size(self) -> Size {
   claim (result > 0)
-    == (@batches.size() < window and any key: Key { @records.row(key) == :waiting })
+    == (@batches.size() < max_batches_in_flight and any key: Key { @records.row(key) == :waiting })
 
-  if @batches.size() >= window { 0 } else { @oldest(:waiting, record.max_batch_size).size }
+  if @batches.size() >= max_batches_in_flight {
+    0
+  } else {
+    @oldest(:waiting, record.max_batch_size).size
+  }
 }
 
-// Returns the records for the next batch, which are usually the oldest that are waiting. But a
-// flood of old reports could fill every batch, so once in each window they give way to the newest.
-// That's done only while `spares` keeps the newest from being dropped first.
+// Returns the records for the next batch, which are usually the oldest that are waiting.
 fn State.next_batch_keys(self) -> List<Key> {
   claim result.size <= record.max_batch_size
   claim every key in result { @records.row(key) == :waiting }
@@ -23,19 +25,16 @@ fn State.next_batch_keys(self) -> List<Key> {
   }
 
   oldest = @oldest(:waiting, record.max_batch_size)
-  gives_way = @has_had_old_report
-    and @last_batch_number % window == window - 1
-    and oldest.any(key => @is_old(key))
-  if not gives_way { return oldest }
+  if not @lets_newest_go_first(oldest) { return oldest }
 
   waiting = @records.all_by(it => it.by_stage).under(Stage.waiting.name)
   waiting.reversed().limit(record.max_batch_size).keys().reversed()
 }
 
-// Puts waiting records in a new batch, if there are any and the window has room.
+// Puts waiting records in a new batch, if there are any and another may be in flight.
 pub fn State.seal_batch(edit self, epoch: u64) {
   spec number = old @last_batch_number + 1
-  spec is_due = (old @batches).size() < window
+  spec is_due = (old @batches).size() < max_batches_in_flight
     and any key: Key { (old @records).row(key) == :waiting }
 
   claim if (old self).is_valid() { @is_valid() }

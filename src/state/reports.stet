@@ -10,18 +10,16 @@ pub fn State.has(self, record: Record) -> Bool { @records.has(record.key()) }
 pub fn is_too_far_ahead(record: Record, now: Int) -> Bool { Int(record.at) - max_clock_lead > now }
 
 // `dropped_at` is the time of the record that made way for this one, if any did.
-pub data Added { outcome: Outcome, dropped_at: Time? = none }
+pub data Received { outcome: Outcome, dropped_at: Time? = none }
 
-// Stores a record, unless it's a duplicate or is held back. If there are already `capacity`
-// records, or memory is short, it takes the place of the oldest delivered one, unless that's
-// spared.
-pub fn State.add(
+// Does all that a report asks. It's `admit` that decides whether a new record gets a place.
+pub fn State.receive(
   edit self,
   record: Record,
   now: Int,
   capacity: Int,
   is_memory_short: Bool = false,
-) -> Added {
+) -> Received {
   spec is_new = (old @records).row(record.key()) is none
   spec is_timely = record.at <= now + max_clock_lead
   spec has_room = (old @records).size() < capacity and not is_memory_short
@@ -46,14 +44,16 @@ pub fn State.add(
   claim if not is_new or not is_timely { identical(self, old self) }
 
   // Records are spared from when an old report is stored until the collector has caught up.
-  claim @has_had_old_report
+  claim @spare_until_caught_up
     == if is_new and result.outcome is :stored {
-      was_old or (old @has_had_old_report and (old self).unacknowledged_count() > 0)
+      was_old or (old @spare_until_caught_up and (old self).unacknowledged_count() > 0)
     } else {
-      old @has_had_old_report
+      old @spare_until_caught_up
     }
 
-  claim if result.dropped_at is some(at) { not (old self).spares(at, capacity, record.at) }
+  claim if result.dropped_at is some(at) {
+    not (old self).spares(at, capacity, :new_record(record.at))
+  }
 
   // A turn moves its own pile's `turned_at` up to its own time, and nothing else moves that.
   claim every pile: Pile {
@@ -80,26 +80,13 @@ pub fn State.add(
 
   claim is_latest_drop(old self, self, result.dropped_at)
 
-  if @has(record) { return Added { outcome: :stored } }
-  if is_too_far_ahead(record, now) { return Added { outcome: :future } }
+  if @has(record) { return Received { outcome: :stored } }
+  if is_too_far_ahead(record, now) { return Received { outcome: :future } }
 
   // The pile's old credit has to go even if there's no room for the report.
   if record.event is :turn { @note_turn(record.pile, record.at) }
-  is_old = @is_old(record.key())
-  if is_old and @unacknowledged_count() >= hundredth_of(capacity) {
-    return Added { outcome: :full }
-  }
-
-  has_had_old_report = is_old or (@has_had_old_report and @unacknowledged_count() > 0)
-  var dropped_at: Time? = none
-  if is_memory_short or @records.size() >= capacity {
-    dropped_at = @forget_delivered(1, capacity, record.at)
-    if dropped_at is none { return Added { outcome: :full } }
-  }
-
-  @has_had_old_report = has_had_old_report
-  @records.insert(record.key(), :waiting)
-  Added { outcome: :stored, dropped_at }
+  prove @has_no_place_for(record, capacity) == (old self).has_no_place_for(record, capacity)
+  @admit(record, capacity, is_memory_short)
 }
 
 fn State.note_turn(edit self, pile: Pile, at: Time) {
