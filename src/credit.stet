@@ -18,7 +18,11 @@ pub data Policy {
   max_gap: Seconds,
   periods: PeriodCount = 1,  // how many periods in a row need the required time, for a pile to pass
   turn_window: Seconds = 0,  // A turn at most this long after another is a repeat of it.
-} where turn_window <= required  // So the time between a turn and its repeat is never enough.
+}
+  // The time at heat between a turn and its repeat must never be enough, or dropping the first turn
+  // could make a period that's met. Equal values are safe, since the second of a turn doesn't
+  // count, so the proofs cover them too. It's only `--turn-window` that has to be less.
+  where turn_window <= required
 
 // One plausible reading, from any of the pile's probes.
 pub data Sample { at: Time, temperature: Temperature }
@@ -150,7 +154,7 @@ pub fn find_stretches(samples: [Sample], policy: Policy, now: Int) -> Stretches 
     invariant if latest is some(run) {
       run.last <= now
         and stayed_hot(samples, policy, run.first, run.last)
-        and is_break(samples, policy, run.first)
+        and is_fresh_start(samples, policy, run.first)
         and (any i in 0..done { samples[i].at == run.last })
         and (if cold_at is some(time) { time < run.first })
     }
@@ -183,7 +187,7 @@ pub fn find_stretches(samples: [Sample], policy: Policy, now: Int) -> Stretches 
       cold_at = at
     } else if at != cold_at and at <= now {
       first = if latest is some(run) and at - run.last <= policy.max_gap { run.first } else { at }
-      prove is_break(samples, policy, first)
+      prove is_fresh_start(samples, policy, first)
       stretch = Stretch { first, last: at }
       if longest is none or stretch.length() > length_of(longest) { longest = stretch }
       latest = stretch
@@ -195,7 +199,7 @@ pub fn find_stretches(samples: [Sample], policy: Policy, now: Int) -> Stretches 
 }
 
 // No stretch at heat runs up to this time from an earlier one.
-spec fn is_break(samples: [Sample], policy: Policy, at: Int) -> Bool {
+spec fn is_fresh_start(samples: [Sample], policy: Policy, at: Int) -> Bool {
   every first: Int, last: Int {
     if first < at <= last { not stayed_hot(samples, policy, first, last) }
   }

@@ -21,9 +21,8 @@ pub data Collector { address: settings.Peer, key: keys.Key }
 // This isn't saved, so a restart sends every unacknowledged batch at once.
 data Retry { attempts: Int, due: MonotonicTime }
 
-// Batches leave from the socket that listens, which sends only by its own IP version, unless it's
-// on
-// [::]. An empty host there means every IPv4 address. A host name isn't checked.
+// Batches leave from the socket that listens, which sends only by its own IP version, unless it
+// listens on [::]. An empty `listen_host` means every IPv4 address. A host name isn't checked.
 pub fn may_reach(listen_host: Str, collector_host: Str) -> Bool {
   source = addr.parse(if listen_host.is_empty() { "0.0.0.0" } else { listen_host }) else return true
   target = addr.parse(collector_host) else return true
@@ -50,13 +49,13 @@ fn seal_batches(epoch: u64) {
   if database.state().next_batch_size() == 0 { return }
 
   // Near the memory limit this may be stopped, which would otherwise end the server.
-  tasks.isolated(() => tasks.uncanceled(state.save_timeout, () => fill_window(epoch))) catch e {
+  tasks.isolated(() => tasks.uncanceled(state.save_timeout, () => seal_all(epoch))) catch e {
     Log.line("can't save a batch: {e}")
   }
 }
 
-fn fill_window(epoch: u64) {
-  // One change makes one batch, so it goes on until nothing is waiting or the window is full.
+fn seal_all(epoch: u64) {
+  // One change makes one batch, so it goes on until nothing is waiting or no more may be in flight.
   claim if succeeds { last state.change<Bool> returned false }
 
   loop {

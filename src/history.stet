@@ -54,10 +54,10 @@ pub spec fn Timeline.is_in_order(self) -> Bool {
 // Spans are numbered from 0, and each turn ends the one that has its number.
 pub spec fn Timeline.start_of(self, number: Int) -> Int { @turns.get(number - 1) else @beginning }
 
-pub spec fn Timeline.ends_at_repeat(self, number: Int, window: Int) -> Bool {
+pub spec fn Timeline.ends_at_repeat(self, number: Int, turn_window: Int) -> Bool {
   @turns.get(number) is some(end)
     and (@turns.get(number - 1) else @earlier_turn) is some(turn)
-    and end <= turn + window
+    and end <= turn + turn_window
 }
 
 // How many periods end before this span.
@@ -152,10 +152,10 @@ pub spec fn Timeline.has_period(
 }
 
 // Each turn between the period's start and its end is a repeat.
-pub spec fn Timeline.has_only_repeats(self, period: Period, window: Int) -> Bool {
+pub spec fn Timeline.has_only_repeats(self, period: Period, turn_window: Int) -> Bool {
   every number, turn in @turns {
     if period.start < turn and (if period.end is some(end) { turn < end }) {
-      @ends_at_repeat(number, window)
+      @ends_at_repeat(number, turn_window)
     }
   }
 }
@@ -178,7 +178,7 @@ pub fn Timeline.history(self, policy: Policy, now: Int) -> History {
   claim result.listed[0].start == @beginning
   claim every i in 1..result.listed.size { result.listed[i - 1].end == result.listed[i].start }
 
-  // Only a repeat is passed over, and without a window there are none.
+  // Only a repeat is passed over, and without a turn window there are none.
   claim every period in result.listed { @has_only_repeats(period, policy.turn_window) }
   claim if policy.turn_window == 0 { result.count == @turns.size + 1 }
 
@@ -238,14 +238,14 @@ pub fn Timeline.history(self, policy: Policy, now: Int) -> History {
 }
 
 // Whether there's a turn with this number, and it's a repeat.
-fn Timeline.is_repeat(self, number: Size, window: Seconds) -> Bool {
+fn Timeline.is_repeat(self, number: Size, turn_window: Seconds) -> Bool {
   proved require @is_in_order()
 
-  claim result == @ends_at_repeat(number, window)
+  claim result == @ends_at_repeat(number, turn_window)
 
   turn = @turns.get(number) else return false
   previous = if number == 0 { @earlier_turn else return false } else { @turns[number - 1] }
-  turn - previous <= window
+  turn - previous <= turn_window
 }
 
 fn Timeline.period(self, number: Size, start: Time, policy: Policy, now: Int) -> Period {

@@ -61,27 +61,27 @@ test "the ends of time don't overflow" {
 
 // ## Repeats
 
-const with_window = Policy { ..policy, turn_window: 4 }
+const with_turn_window = Policy { ..policy, turn_window: 4 }
 
 fn bounds(history: History) -> List<(Time, Time?)> {
   history.listed.map(period => (period.start, period.end))
 }
 
-test "a turn within the window of the one before ends no period, even if that's a repeat too" {
+test "a turn within the turn window of the one before ends no period, even if that's a repeat too" {
   history =
-    Timeline { beginning: 0, turns: [2, 10, 14, 18, 23], samples: [] }.history(with_window, 99)
+    Timeline { beginning: 0, turns: [2, 10, 14, 18, 23], samples: [] }.history(with_turn_window, 99)
   expect history.count == 4 and bounds(history) == [(0, 2), (2, 10), (10, 23), (23, none)]
 }
 
 test "a period's time at heat starts after the last repeat" {
   samples = [hot(11), hot(13), hot(14), hot(15), hot(16)]
   turns: List<Time> = if each(true, false) { [10, 14] } else { [10, 14, 20] }
-  history = Timeline { beginning: 0, turns, samples }.history(with_window, 20)
+  history = Timeline { beginning: 0, turns, samples }.history(with_turn_window, 20)
   expect history.listed[1].start == 10
   expect history.listed[1].longest == Stretch { first: 15, last: 16 } and history.streak == 0
 }
 
-test "the widest window doesn't overflow" {
+test "the widest turn window doesn't overflow" {
   end = u32.max_value()
   lax = Policy { threshold: 550, required: end, max_gap: end, turn_window: end - 1 }
   history = Timeline { beginning: 0, turns: [1, end - 1, end], samples: [] }.history(lax, end)

@@ -40,11 +40,11 @@ type Celsius = Decimal(1)
   where i16.of(it.units) is some(tenths) and credit.is_plausible(tenths),
     "must be from -3276.8 to 100"
 
-type Span = Duration
+type TimeLimit = Duration
   where 1 <= it.seconds() <= u32.max_value() and it == Duration.from_seconds(it.seconds()),
     "must be a whole number of seconds, from 1s to 136 years"
 
-type Window = Duration
+type TurnWindow = Duration
   where it.seconds() >= 0 and it == Duration.from_seconds(it.seconds()),
     "must be a whole number of seconds, from 0s"
 
@@ -54,10 +54,10 @@ data Options is cli.Cli {
   listen: net.Address,  // where probes send their datagrams
   collector: settings.Peer,  // where the batches go
   threshold: Celsius,  // the lowest temperature that counts as hot, up to 100 degrees Celsius
-  duration: Span,  // how long a pile has to stay hot
-  max_gap: Span,  // the longest time between readings that doesn't break a pile's credit
+  duration: TimeLimit,  // how long a pile has to stay hot
+  max_gap: TimeLimit,  // the longest time between readings that doesn't break a pile's credit
   periods: PeriodCount = 1,  // how many periods in a row, between turns, a pile has to meet to pass
-  turn_window: Window = 0s,  // how soon after a turn another is a repeat, which ends no period
+  turn_window: TurnWindow = 0s,  // how soon after a turn another is a repeat, which ends no period
   capacity: Capacity = 1_000_000,  // the most records to keep
   data: cli.File?,  // the folder that holds the records (data by default)
 }
@@ -131,7 +131,7 @@ fn main() -> u8 {
   signing.check_keys_differ(yard_key, collector_key)
   data: Path = options.data?.path() else "data"
   with saved_state.Store = database.open_in(data, saved_state.Options {}),
-      Refused = refused.no_breaks(),
+      Refused = refused.nothing_yet(),
       Warnings = warn.no_warnings() {
     database.upkeep().run(() => run(options, yard_key, collector_key))
   }

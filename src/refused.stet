@@ -13,11 +13,11 @@ fn kind_of(record: Record) -> Kind {
 
 // Each pile needs only its latest of each kind, since credit then counts just what came after that.
 // Neither kind can stand in for the other, since it may be stored first.
-pub type Breaks { latest: Map<(Pile, Kind), Record> = Map() }
+pub type RefusedReports { latest: Map<(Pile, Kind), Record> = Map() }
 
-fn Breaks.get(self, pile: Pile, kind: Kind) -> Record? { @latest.get((pile, kind)) }
+fn RefusedReports.get(self, pile: Pile, kind: Kind) -> Record? { @latest.get((pile, kind)) }
 
-fn Breaks.put(edit self, record: Record) {
+fn RefusedReports.put(edit self, record: Record) {
   // A turn never takes a cold reading's place, nor a cold reading a turn's.
   claim every pile: Pile, kind: Kind {
     @get(pile, kind)
@@ -31,23 +31,23 @@ fn Breaks.put(edit self, record: Record) {
   @latest[(record.pile, kind_of(record))] = record
 }
 
-pub fn no_breaks() -> Breaks { Breaks {} }
+pub fn nothing_yet() -> RefusedReports { RefusedReports {} }
 
-pub shared port Refused = Breaks { get, put }
+pub shared port Refused = RefusedReports { get, put }
 
 // Call this for a record that there was no room for, or whose save failed.
 pub fn note(record: Record, policy: Policy) {
-  spec is_break = match record.event {
+  spec has_to_be_noted = match record.event {
     :turn => true
     :reading(_, temperature) => temperature < policy.threshold and temperature <= 1_000
   }
 
   // A turn or a cold reading is remembered, unless it's dated over a minute ahead or its pile has
   // one of the same kind that's at least as late.
-  claim if is_break {
+  claim if has_to_be_noted {
     Refused.put(record) called
       or (any Clock.now() returned time { record.at > time.seconds() + 60 })
-      or any latest_break(_, pile, kind) returned known {
+      or any still_refused(_, pile, kind) returned known {
         pile == record.pile and kind == kind_of(record) and (known?.at else -1) >= record.at
       }
   }
@@ -55,8 +55,8 @@ pub fn note(record: Record, policy: Policy) {
   // Nothing else is, and it never takes the place of a later one.
   claim before Refused.put(noted) {
     noted == record
-      and is_break
-      and last latest_break(_, pile, kind) returned known
+      and has_to_be_noted
+      and last still_refused(_, pile, kind) returned known
       and pile == record.pile
       and kind == kind_of(record)
       and (known?.at else -1) < record.at
@@ -64,13 +64,13 @@ pub fn note(record: Record, policy: Policy) {
 
   is_hot_or_faulty = record.event is :reading(_, temperature) and temperature >= policy.threshold
   if is_hot_or_faulty or state.is_too_far_ahead(record, Clock.now().seconds()) { return }
-  latest = latest_break(database.state(), record.pile, kind_of(record))
+  latest = still_refused(database.state(), record.pile, kind_of(record))
   if latest is some(known) and known.at >= record.at { return }
   Refused.put(record)
 }
 
 // Returns the pile's latest refused report of this kind, unless that has been stored since.
-fn latest_break(state: State, pile: Pile, kind: Kind) -> Record? {
+fn still_refused(state: State, pile: Pile, kind: Kind) -> Record? {
   record = try Refused.get(pile, kind)
   if state.has(record) { none } else { record }
 }
@@ -82,7 +82,7 @@ pub fn Times.latest(self) -> Time { max(@turn, @cold_reading) }
 
 pub fn times_of(state: State, pile: Pile) -> Times {
   Times {
-    turn: latest_break(state, pile, :turn)?.at else 0,
-    cold_reading: latest_break(state, pile, :cold_reading)?.at else 0,
+    turn: still_refused(state, pile, :turn)?.at else 0,
+    cold_reading: still_refused(state, pile, :cold_reading)?.at else 0,
   }
 }

@@ -29,7 +29,7 @@ pub data Server {
 data Datagram { sender: net.Peer, bytes: List<u8> }
 
 // Returns when it's canceled, or when the socket fails. A query may have a million readings to go
-// through, so queries take turns in a line of their own, and can't crowd out reports and acks.
+// through, so queries wait in a line of their own, and can't crowd out reports and acks.
 pub fn Server.run(self) {
   with Line = line.empty() {
     tasks.cancel_when(
@@ -61,7 +61,7 @@ fn next_datagram(socket: net.Socket) -> tasks.Next<Datagram> {
   }
 }
 
-// Does what a report or an ack asks. A query is returned instead, to be answered in its turn.
+// Does what a report or an ack asks. A query is returned instead, to wait in the line.
 fn Server.handle(self, datagram: Datagram) -> Question? {
   // What's saved is just what this datagram says, and only if it's signed with the right key.
   claim before save(record, _, _) { was_signed(datagram.bytes, @yard_key, :report(record)) }

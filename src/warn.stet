@@ -10,7 +10,7 @@ type Topic = capacity | clock(Pile)
 pub type Pace { warned_at: Map<Topic, MonotonicTime> = Map() }
 
 // Returns whether a warning is due, and if so, counts it as given.
-fn Pace.take_turn(edit self, topic: Topic, now: MonotonicTime) -> Bool {
+fn Pace.count_if_due(edit self, topic: Topic, now: MonotonicTime) -> Bool {
   if @warned_at.get(topic) is some(last) and now - last < time_between_warnings { return false }
   @warned_at[topic] = now
   true
@@ -18,13 +18,13 @@ fn Pace.take_turn(edit self, topic: Topic, now: MonotonicTime) -> Bool {
 
 pub fn no_warnings() -> Pace { Pace {} }
 
-pub shared port Warnings = Pace { take_turn }
+pub shared port Warnings = Pace { count_if_due }
 
 // Call this once a change that dropped records is saved, with the time of the latest of them. A
 // pile may still need such a record in order to pass.
 pub fn of_drop(dropped_at: Time, policy: Policy) {
   is_needed = Clock.now().seconds() - dropped_at < policy.periods * policy.required
-  if is_needed and Warnings.take_turn(:capacity, Clock.monotonic()) {
+  if is_needed and Warnings.count_if_due(:capacity, Clock.monotonic()) {
     Log.line(
       "warning: piles may never reach the required time in enough periods, since records younger than --periods times --duration are being dropped to make room: raise --capacity, or the memory limit if memory is short"
     )
@@ -33,7 +33,7 @@ pub fn of_drop(dropped_at: Time, policy: Policy) {
 
 // Call this for a record that was refused because it's dated too far ahead.
 pub fn of_fast_clock(record: Record) {
-  if not Warnings.take_turn(:clock(record.pile), Clock.monotonic()) { return }
+  if not Warnings.count_if_due(:clock(record.pile), Clock.monotonic()) { return }
   report: LogLine = match record.event {
     :turn => "a turn of pile {record.pile}"
     :reading(probe, _) => "a reading of pile {record.pile} from probe {probe}"
