@@ -20,8 +20,16 @@ const full: u8 = 1
 const try_again: u8 = 2
 const future: u8 = 3
 
-// A scene begins on 2027-03-01 at 09:00. Its records are dated in minutes from the midnight before.
-const midnight = 1_803_859_200
+// Every time in a scene is given as how long before the scene began it is, so -1m is a minute in.
+const scene_start = Moment.from_seconds(1_803_891_600)  // 09:00 on 2027-03-01
+
+fn to_field(ago: Duration) -> u32 { u32((scene_start - ago).seconds()) }
+
+fn from_field(field: u32) -> Duration { scene_start - Moment.from_seconds(field) }
+
+const zero = from_field(0)  // A packet's field has this time when it has none to give.
+
+fn wait_until(ago: Duration) { wait(scene_start - ago - Moment.from_ms(checkpoint().at)) }
 
 const flags =
   "--listen 127.0.0.1:8090 --collector 127.0.0.1:9000 --threshold 55 --duration 3h --max-gap 1h"
@@ -51,33 +59,25 @@ fn hour_arguments(more_flags: Str) -> List<Text> {
   arguments(more_flags).map(word => word.replace("1h", "30m").replace("3h", "1h"))
 }
 
-fn record_bytes(kind: u8, pile: u16, second: Int, probe: u16, tenths: Int) -> List<u8> {
+fn record_bytes(kind: u8, pile: u16, ago: Duration, probe: u16, tenths: Int) -> List<u8> {
   var bytes: List<u8> = [kind]
   bytes.put_be16(pile)
-  bytes.put_be32(u32(midnight + second))
+  bytes.put_be32(to_field(ago))
   bytes.put_be16(probe)
   bytes.put_be16(u16.wrap(tenths))
   bytes
 }
 
-fn reading(
-  minute: Int,
-  second: Int = 0,
-  tenths: Int = 600,
-  pile: u16 = 1,
-  probe: u16 = 1,
-) -> List<u8> {
-  record_bytes(1, pile, 60 * minute + second, probe, tenths)
+// It's hot, unless it's given another temperature.
+fn reading(ago: Duration, tenths: Int = 600, pile: u16 = 1, probe: u16 = 1) -> List<u8> {
+  record_bytes(1, pile, ago, probe, tenths)
 }
 
-// A reading from this many seconds before the scene began.
-fn ago(seconds: Int, tenths: Int = 600, pile: u16 = 1, probe: u16 = 1) -> List<u8> {
-  reading(540, -seconds, tenths, pile, probe)
-}
+fn readings(times: [Duration]) -> List<List<u8>> { times.map(ago => reading(ago)) }
 
-fn turn(minute: Int, second: Int = 0, pile: u16 = 1) -> List<u8> {
-  record_bytes(2, pile, 60 * minute + second, 0, 0)
-}
+fn cold(ago: Duration, pile: u16 = 1, probe: u16 = 1) -> List<u8> { reading(ago, 200, pile, probe) }
+
+fn turn(ago: Duration, pile: u16 = 1) -> List<u8> { record_bytes(2, pile, ago, 0, 0) }
 
 fn signed(key: Str, packet: [u8]) -> List<u8> {
   concat([packet, sha256.hmac(key, packet).to_send()])
@@ -113,8 +113,8 @@ data Answer {
   current: Duration,
   longest: Duration,
   is_met: Bool = false,
-  turned_at: Int = 0,
-  forgotten_through: Int = 0,
+  turned_at: Duration = zero,
+  forgotten_through: Duration = zero,
 }
 
 fn ask(pile: u16 = 1, sender: Str = "operator") -> Answer {
@@ -131,8 +131,8 @@ fn ask(pile: u16 = 1, sender: Str = "operator") -> Answer {
       1 => true
       else => panic("`met` is neither 0 nor 1")
     },
-    turned_at: fields.be32(),
-    forgotten_through: fields.be32(),
+    turned_at: from_field(fields.be32()),
+    forgotten_through: from_field(fields.be32()),
   }
 
   expect fields.is_at_end()
@@ -141,10 +141,10 @@ fn ask(pile: u16 = 1, sender: Str = "operator") -> Answer {
 
 test "confirmed records survive a power cut, and a duplicate is stored once" {
   with_server(() => {
-    for record in [reading(0), turn(0), reading(0)] { expect report(record) == stored }
+    for record in [reading(540m), turn(540m), reading(540m)] { expect report(record) == stored }
     power_loss()
     start([])
-    expect report(reading(0)) == stored
+    expect report(reading(540m)) == stored
     expect stored_rows("records").size == 2
   })
 }
@@ -152,20 +152,20 @@ test "confirmed records survive a power cut, and a duplicate is stored once" {
 test "a duplicate isn't confirmed while the first copy is still being saved" {
   with_server(() => {
     set_disk_fault(:slow(5s))
-    outcomes = tasks.map_index(3, i => report(reading(0), "probe-{i}"))
+    outcomes = tasks.map_index(3, i => report(reading(540m), "probe-{i}"))
     expect outcomes.all(outcome => outcome is none)
   })
 }
 
 test "a full disk refuses a new record, and still confirms one that it has" {
   with_server(() => {
-    expect report(reading(0)) == stored
+    expect report(reading(540m)) == stored
     set_disk_fault(:full)
-    expect report(reading(1)) == full
-    expect report(reading(0)) == stored
+    expect report(reading(539m)) == full
+    expect report(reading(540m)) == stored
 
     set_disk_fault(:ok)
-    expect report(reading(1)) == stored
+    expect report(reading(539m)) == stored
   })
 }
 
@@ -174,13 +174,13 @@ test "a datagram that isn't a request gets no reply" {
     expect exchange("stranger", "hello").is_empty()
     expect exchange("probe", signed(yard_key, "hello")).is_empty()
     expect exchange("probe", signed(yard_key, "")).is_empty()
-    expect report(reading(0)) == stored
+    expect report(reading(540m)) == stored
   })
 }
 
 test "a report that's unsigned, forged or damaged isn't stored" {
   with_server(() => {
-    packet = concat([[1], reading(0)])
+    packet = concat([[1], reading(540m)])
     var damaged = signed(yard_key, packet)
     damaged[11] ^= 1
     for datagram in [packet, signed("the key of a stranger", packet), damaged] {
@@ -248,7 +248,7 @@ test "however the keys are written, the server starts just when they differ" {
     } else {
       start(arguments(""))
       udp_listen_at("collector", 9000)
-      report_all([reading(0)])
+      report_all([reading(540m)])
       expect packet_in(other_key, write_bytes("collector", [], 2s).bytes()) is not none
     }
   })
@@ -284,7 +284,7 @@ test "a shutdown waits for a record that's being saved" {
     since = checkpoint()
     set_disk_fault(:slow(1s))
     (outcome, _) = tasks.all(
-      () => report(reading(0)),
+      () => report(reading(540m)),
       () => {
         wait(100ms)
         send_sigterm()
@@ -297,41 +297,39 @@ test "a shutdown waits for a record that's being saved" {
 test "a pile earns credit, loses it to a late turn, and keeps what it has through a power cut" {
   with_server(() => {
     expect ask() == Answer { current: 0s, longest: 0s }
-    report_all([reading(480), reading(300), reading(420, tenths: 550), reading(360, probe: 2)])
-    report_all([reading(400, tenths: 200, pile: 2), turn(400, pile: 2)])
+    report_all([reading(60m), reading(240m), reading(120m, tenths: 550), reading(180m, probe: 2)])
+    report_all([cold(140m, pile: 2), turn(140m, pile: 2)])
     expect ask() == Answer { current: 180m, longest: 180m, is_met: true }
 
-    report_all([turn(360), turn(10)])
-    turned_at = midnight + 360 * 60
-    expect ask() == Answer { current: 60m, longest: 60m, turned_at }
+    report_all([turn(180m), turn(530m)])
+    expect ask() == Answer { current: 60m, longest: 60m, turned_at: 180m }
 
     power_loss()
     start([])
-    expect ask() == Answer { current: 60m, longest: 60m, turned_at }
+    expect ask() == Answer { current: 60m, longest: 60m, turned_at: 180m }
     move_clock(1h)
-    expect ask() == Answer { current: 0s, longest: 60m, turned_at }
+    expect ask() == Answer { current: 0s, longest: 60m, turned_at: 180m }
   })
 }
 
 test "each pile has its own credit, turn and dropped records" {
   with_server("--capacity 9", () => {
-    acknowledge(forwarded(reading(400, second: 7, pile: 256)))
-    report_all([reading(500, pile: 0), reading(530, second: 1, pile: 0)])
-    report_all([reading(505, pile: 256), reading(520, second: 59, pile: 256)])
-    report_all([reading(521, tenths: -10, pile: 256), turn(510, second: 30, pile: 65_535)])
-    report_all([510, 511, 535].map(minute => reading(minute, second: 30, pile: 65_535)))
+    acknowledge(forwarded(reading(140m - 7s, pile: 256)))
+    report_all([reading(40m, pile: 0), reading(10m - 1s, pile: 0)])
+    report_all([reading(35m, pile: 256), reading(20m - 59s, pile: 256)])
+    report_all([reading(19m, tenths: -10, pile: 256), turn(30m - 30s, pile: 65_535)])
+    report_all([30m, 29m, 5m].map(ago => reading(ago - 30s, pile: 65_535)))
 
     expect ask(0) == Answer { current: 30m + 1s, longest: 30m + 1s }
     expect ask(1) == Answer { current: 0s, longest: 0s }
-    expect ask(256)
-      == Answer { current: 0s, longest: 15m + 59s, forgotten_through: midnight + 400 * 60 + 7 }
-    expect ask(65_535) == Answer { current: 24m, longest: 24m, turned_at: midnight + 510 * 60 + 30 }
+    expect ask(256) == Answer { current: 0s, longest: 15m + 59s, forgotten_through: 140m - 7s }
+    expect ask(65_535) == Answer { current: 24m, longest: 24m, turned_at: 30m - 30s }
   })
 }
 
 test "hundreds of piles may be asked about at once" {
   with_server(() => {
-    report_all([reading(500, pile: 299), reading(520, pile: 299)])
+    report_all([reading(40m, pile: 299), reading(20m, pile: 299)])
     answers = tasks.map_index(300, pile => ask(u16(pile), "operator-{pile}"))
     expect answers.map(answer => answer.longest) == List.filled(299, 0s) + [20m]
   })
@@ -339,47 +337,47 @@ test "hundreds of piles may be asked about at once" {
 
 test "the required time and the longest gap are exact to the second" {
   with_server(() => {
-    report_all([200, 260, 320].map(minute => reading(minute)))
-    report_all([reading(379, second: 59)])
+    report_all(readings([340m, 280m, 220m]))
+    report_all([reading(161m - 59s)])
     expect ask() == Answer { current: 0s, longest: 3h - 1s }
-    report_all([reading(380)])
+    report_all([reading(160m)])
     expect ask() == Answer { current: 0s, longest: 3h, is_met: true }
 
-    report_all([reading(440, pile: 2), reading(500, second: 1, pile: 2), reading(501, pile: 2)])
+    report_all([reading(100m, pile: 2), reading(40m - 1s, pile: 2), reading(39m, pile: 2)])
     expect ask(2) == Answer { current: 59s, longest: 59s }
   })
 }
 
 test "a record from the future is refused until its time is near" {
   with_server(() => {
-    report_all([reading(500), reading(530)])
-    expect report(turn(545)) == future
+    report_all([reading(40m), reading(10m)])
+    expect report(turn(-5m)) == future
     expect ask() == Answer { current: 30m, longest: 30m }
 
     move_clock(4m)
-    expect report(turn(545)) == stored
+    expect report(turn(-5m)) == stored
     expect ask().longest == 0s
   })
 }
 
 test "a record may be dated a minute ahead of the server's clock, and not a second more" {
   with_server(() => {
-    expect report(reading(541, second: 1)) == future
-    expect report(reading(541)) == stored
+    expect report(reading(-1m - 1s)) == future
+    expect report(reading(-1m)) == stored
   })
 }
 
 test "a threshold may be below zero" {
   scenarios.run(main, autostart: false, settings: both_keys, () => {
     start(flags.replace("--threshold 55", "--threshold=-0.5").split(' ').map(word => copy word))
-    report_all([reading(500, tenths: -6), reading(510, tenths: -5), reading(530, tenths: 0)])
+    report_all([reading(40m, tenths: -6), reading(30m, tenths: -5), reading(10m, tenths: 0)])
     expect ask() == Answer { current: 20m, longest: 20m }
   })
 }
 
 test "a new policy applies to the readings that are already stored" {
   with_server(() => {
-    report_all([reading(490, tenths: 549), reading(510), reading(530)])
+    report_all([reading(50m, tenths: 549), reading(30m), reading(10m)])
     expect ask() == Answer { current: 20m, longest: 20m }
 
     send_sigterm()
@@ -406,7 +404,7 @@ test "--periods is a whole number from 1 to 1000" {
 test "a threshold may be 100 degrees, and no more" {
   scenarios.run(main, autostart: false, settings: both_keys, () => {
     start(arguments("").map(word => word.replace("55", "100")))
-    report_all([reading(500, tenths: 1000), reading(520, tenths: 1000)])
+    report_all([reading(40m, tenths: 1000), reading(20m, tenths: 1000)])
     expect ask() == Answer { current: 20m, longest: 20m }
 
     send_sigterm()
@@ -417,16 +415,20 @@ test "a threshold may be 100 degrees, and no more" {
 
 test "a reading above 100 degrees is forwarded, but adds no credit and fills no gap" {
   with_hour_server(() => {
-    broken = [3610, 1810, 10].map(seconds => ago(seconds, tenths: 32_767))
+    broken = [3610s, 1810s, 10s].map(ago => reading(ago, tenths: 32_767))
     report_all(broken)
     var office = Office {}
     office.collect(2s)
     expect office.records() == broken
     expect ask() == Answer { current: 0s, longest: 0s }
 
-    report_all([ago(3610, pile: 2), ago(10, pile: 2), ago(1810, tenths: 1001, pile: 2)])
+    report_all([
+      reading(3610s, pile: 2),
+      reading(10s, pile: 2),
+      reading(1810s, tenths: 1001, pile: 2),
+    ])
     expect ask(2) == Answer { current: 0s, longest: 0s }
-    report_all([ago(1810, tenths: 1000, pile: 2, probe: 2)])
+    report_all([reading(1810s, tenths: 1000, pile: 2, probe: 2)])
     expect ask(2) == Answer { current: 1h, longest: 1h, is_met: true }
   })
 }
@@ -472,7 +474,7 @@ fn acknowledge(batch: Batch) { send_ack(batch.epoch, [(batch.number, batch.numbe
 test "a batch is sent again, less and less often, until it's acknowledged" {
   with_server(() => {
     since = checkpoint()
-    batch = forwarded(turn(0))
+    batch = forwarded(turn(540m))
     for seconds in [2, 4, 8, 16, 32, 60, 60] {
       before = checkpoint().at
       expect next_batch(2m) == batch
@@ -488,17 +490,17 @@ test "a batch is sent again, less and less often, until it's acknowledged" {
 
 test "a batch is still being sent when the collector first starts, a day later" {
   scenarios.run(main, settings: both_keys + arguments(""), () => {
-    report_all([reading(0)])
+    report_all([reading(540m)])
     wait(24h, jumps: 200)
     udp_listen_at("collector", 9000)
-    expect next_batch(61s)?.records == [reading(0)]
-    expect report(reading(1)) == stored
+    expect next_batch(61s)?.records == [reading(540m)]
+    expect report(reading(539m)) == stored
   })
 }
 
 test "more records than fit in a batch all go out within a second" {
   with_server(() => {
-    records = List.filled_by(101, minute => reading(minute))
+    records = List.filled_by(101, i => reading(540m - 1m * i))
     outcomes = tasks.map_index(records.size, i => report(records[i], "probe-{i}"))
     expect outcomes.all(outcome => outcome == stored)
     expect next_batch(1s)?.records == records[..100]
@@ -508,10 +510,10 @@ test "more records than fit in a batch all go out within a second" {
 
 test "only the missing batch is sent again, even after a power cut" {
   with_server(() => {
-    first = forwarded(reading(1))
-    second = forwarded(reading(2, tenths: -50))
+    first = forwarded(reading(539m))
+    second = forwarded(reading(538m, tenths: -50))
     acknowledge(first)
-    third = forwarded(reading(3))
+    third = forwarded(reading(537m))
     expect [first.number, second.number, third.number] == [1, 2, 3]
 
     send_ack(first.epoch, [(1, 1), (3, 3)])
@@ -522,24 +524,24 @@ test "only the missing batch is sent again, even after a power cut" {
     acknowledge(second)
     expect next_batch(2m) is none
 
-    fourth = forwarded(reading(4))
+    fourth = forwarded(reading(536m))
     expect fourth.number == 4 and fourth.epoch != first.epoch
   })
 }
 
 test "an ack counts only with the collector's key and the batch's epoch" {
   with_server(() => {
-    batch = forwarded(reading(0))
+    batch = forwarded(reading(540m))
     send_ack(batch.epoch, [(1, 1)], key: yard_key)
     send_ack(batch.epoch ^ 1, [(1, 1)])
     expect next_batch(3s) == batch
-    expect exchange("office", signed(collector_key, concat([[1], turn(0)]))).is_empty()
+    expect exchange("office", signed(collector_key, concat([[1], turn(540m)]))).is_empty()
   })
 }
 
 test "an ack may have 72 ranges" {
   with_server(() => {
-    batch = forwarded(reading(0))
+    batch = forwarded(reading(540m))
     send_ack(batch.epoch, List.filled_by(72, i => (u64(143 - 2 * i), u64(143 - 2 * i))))
     expect next_batch(10s) is none
   })
@@ -547,8 +549,8 @@ test "an ack may have 72 ranges" {
 
 test "delivered readings still count for credit, and their duplicates aren't forwarded" {
   with_server(() => {
-    for minute in [500, 530] { acknowledge(forwarded(reading(minute))) }
-    report_all([reading(500), reading(530)])
+    for ago in [40m, 10m] { acknowledge(forwarded(reading(ago))) }
+    report_all([reading(40m), reading(10m)])
     expect next_batch(10s) is none
     expect ask() == Answer { current: 30m, longest: 30m }
   })
@@ -558,13 +560,13 @@ test "delivered readings still count for credit, and their duplicates aren't for
 
 test "a full store refuses new records until the collector has taken some" {
   with_server("--capacity 3", () => {
-    first = forwarded(reading(500))
-    report_all([reading(510), reading(520)])
-    expect report(reading(530)) == full
+    first = forwarded(reading(40m))
+    report_all([reading(30m), reading(20m)])
+    expect report(reading(10m)) == full
 
     acknowledge(first)
-    expect report(reading(530)) == stored
-    expect ask() == Answer { current: 20m, longest: 20m, forgotten_through: midnight + 500 * 60 }
+    expect report(reading(10m)) == stored
+    expect ask() == Answer { current: 20m, longest: 20m, forgotten_through: 40m }
   })
 }
 
@@ -572,17 +574,17 @@ test "a full store refuses new records until the collector has taken some" {
 // alone don't take the server that far, as slow/memory.py shows.
 test "with memory full, nothing is lost, acks still count, and forwarding resumes once there's room" {
   with_server(() => {
-    first = forwarded(reading(500))
-    report_all([reading(520)])
+    first = forwarded(reading(40m))
+    report_all([reading(20m)])
     runtime.simulate_memory_shortage(true)
-    expect report(reading(530)) == full and report(reading(500)) == stored
+    expect report(reading(10m)) == full and report(reading(40m)) == stored
     expect ask() == Answer { current: 20m, longest: 20m }
     acknowledge(first)
     expect next_batch(10s) is none
 
     runtime.simulate_memory_shortage(false)
-    expect next_batch()?.records == [reading(520)]
-    expect report(reading(530)) == stored
+    expect next_batch()?.records == [reading(20m)]
+    expect report(reading(10m)) == stored
     expect ask() == Answer { current: 30m, longest: 30m }
   })
 }
@@ -590,45 +592,45 @@ test "with memory full, nothing is lost, acks still count, and forwarding resume
 // The earlier turn gives the pile a row of cutoffs, which the store wouldn't add in this shortage.
 test "when memory is short, a turn is refused as at capacity, and so still restarts the credit" {
   with_server(() => {
-    report_all([turn(400), reading(500), reading(520)])
+    report_all([turn(140m), reading(40m), reading(20m)])
     runtime.simulate_memory_shortage(true)
-    expect report(turn(530)) == full
+    expect report(turn(10m)) == full
     expect ask().longest == 0s
   })
 }
 
 test "a cold reading that there's no room for still breaks the stretch" {
   with_server("--capacity 4", () => {
-    report_all([340, 400, 460, 520].map(minute => reading(minute)))
-    expect report(reading(430, tenths: 200, probe: 2)) == full
-    expect ask() == Answer { current: 1h, longest: 1h, forgotten_through: midnight + 430 * 60 }
+    report_all(readings([200m, 140m, 80m, 20m]))
+    expect report(cold(110m, probe: 2)) == full
+    expect ask() == Answer { current: 1h, longest: 1h, forgotten_through: 110m }
   })
 }
 
 test "a turn that a full disk can't take still restarts the credit" {
   with_server(() => {
-    report_all([340, 400, 460, 520].map(minute => reading(minute)))
+    report_all(readings([200m, 140m, 80m, 20m]))
     set_disk_fault(:full)
-    expect report(turn(530)) == full
-    expect ask() == Answer { current: 0s, longest: 0s, turned_at: midnight + 530 * 60 }
+    expect report(turn(10m)) == full
+    expect ask() == Answer { current: 0s, longest: 0s, turned_at: 10m }
   })
 }
 
 test "a refused cold reading hides the credit before it only until it's stored" {
   with_server(() => {
-    report_all([340, 400, 460, 520].map(minute => reading(minute)))
+    report_all(readings([200m, 140m, 80m, 20m]))
     runtime.simulate_memory_shortage(true)
-    expect report(reading(530, tenths: 200)) == full
-    expect ask() == Answer { current: 0s, longest: 0s, forgotten_through: midnight + 530 * 60 }
+    expect report(cold(10m)) == full
+    expect ask() == Answer { current: 0s, longest: 0s, forgotten_through: 10m }
 
     runtime.simulate_memory_shortage(false)
-    report_all([reading(530, tenths: 200)])
+    report_all([cold(10m)])
     expect ask() == Answer { current: 0s, longest: 3h, is_met: true }
 
     // The one that has been stored doesn't stand in for an earlier one.
     runtime.simulate_memory_shortage(true)
-    expect report(reading(430, tenths: 200)) == full
-    expect ask() == Answer { current: 0s, longest: 1h, forgotten_through: midnight + 430 * 60 }
+    expect report(cold(110m)) == full
+    expect ask() == Answer { current: 0s, longest: 1h, forgotten_through: 110m }
   })
 }
 
@@ -636,51 +638,52 @@ test "a refused cold reading hides the credit before it only until it's stored" 
 // for.
 test "a refused turn with a wrong year takes no credit away" {
   with_server(() => {
-    report_all([reading(500), reading(520)])
+    report_all([reading(40m), reading(20m)])
     power_loss()
     set_disk_fault(:full)
     start([])
-    expect report(turn(600_000)) == full
+    expect report(turn(-10_000h)) == full
     expect ask() == Answer { current: 20m, longest: 20m }
   })
 }
 
 test "when several cold readings are refused at once, the latest counts" {
   with_server("--capacity 4", () => {
-    report_all([340, 400, 460, 520].map(minute => reading(minute)))
+    report_all(readings([200m, 140m, 80m, 20m]))
     outcomes = simulate(only: [], () => {
-      tasks.map([370, 430, 350], minute => report(reading(minute, tenths: 200), "probe-{minute}"))
+      tasks.map([170m, 110m, 190m], ago => report(cold(ago), "probe-{ago}"))
     })
 
     expect outcomes.all(outcome => outcome == full)
-    expect ask() == Answer { current: 1h, longest: 1h, forgotten_through: midnight + 430 * 60 }
+    expect ask() == Answer { current: 1h, longest: 1h, forgotten_through: 110m }
   })
 }
 
 test "a refused cold reading counts even if it's only a second after the last" {
   with_hour_server("--capacity 3", () => {
-    report_all([ago(3700), ago(1900), ago(100)])
-    nine = midnight + 540 * 60
-    expect report(ago(1901, tenths: 200, probe: 2)) == full
-    expect ask() == Answer { current: 30m, longest: 30m, forgotten_through: nine - 1901 }
-    expect report(ago(1900, tenths: 200, probe: 2)) == full
-    expect ask() == Answer { current: 0s, longest: 0s, forgotten_through: nine - 1900 }
+    report_all(readings([3700s, 1900s, 100s]))
+    expect report(cold(1901s, probe: 2)) == full
+    expect ask() == Answer { current: 30m, longest: 30m, forgotten_through: 1901s }
+    expect report(cold(1900s, probe: 2)) == full
+    expect ask() == Answer { current: 0s, longest: 0s, forgotten_through: 1900s }
   })
 }
 
 test "a refused cold reading that's dated up to a minute ahead counts at once" {
-  lead = each(1, 30, 60)
+  lead = each(1s, 30s, 60s)
   with_hour_server("--capacity 3", () => {
-    report_all([ago(3700), ago(1900), ago(100)])
-    expect report(ago(-lead, tenths: 200, probe: 2)) == full
-    expect ask()
-      == Answer { current: 0s, longest: 0s, forgotten_through: midnight + 540 * 60 + lead }
+    report_all(readings([3700s, 1900s, 100s]))
+    expect report(cold(-lead, probe: 2)) == full
+    expect ask() == Answer { current: 0s, longest: 0s, forgotten_through: -lead }
   })
 }
 
 test "when several probes want the last place, one gets it" {
   with_server("--capacity 1", () => {
-    outcomes = simulate(only: [], () => tasks.map_index(3, i => report(reading(i), "probe-{i}")))
+    outcomes = simulate(only: [], () => {
+      tasks.map([540m, 539m, 538m], ago => report(reading(ago), "probe-{ago}"))
+    })
+
     expect outcomes.count(outcome => outcome == stored) == 1
     expect outcomes.count(outcome => outcome == full) == 2
   })
@@ -689,35 +692,35 @@ test "when several probes want the last place, one gets it" {
 // The cold reading can go as soon as the ack is saved, and the hot one is stored only if it has.
 test "while an ack, a report and a query race, credit never runs across a cold reading" {
   with_server("--capacity 3", () => {
-    cold = forwarded(reading(510, tenths: 200))
-    report_all([reading(500), reading(520)])
+    cold_batch = forwarded(cold(30m))
+    report_all([reading(40m), reading(20m)])
     (_, outcome, answer) = simulate(only: [], () => {
-      tasks.all(() => acknowledge(cold), () => report(reading(530)), () => ask())
+      tasks.all(() => acknowledge(cold_batch), () => report(reading(10m)), () => ask())
     })
 
     before = Answer { current: 0s, longest: 0s }
-    after = Answer { current: 10m, longest: 10m, forgotten_through: midnight + 510 * 60 }
+    after = Answer { current: 10m, longest: 10m, forgotten_through: 30m }
     expect (outcome == full and answer == before)
       or (outcome == stored and [before, after].has(answer))
 
-    expect report(reading(530)) == stored
+    expect report(reading(10m)) == stored
     power_loss()
     start([])
     expect ask() == after
     var office = Office {}
     office.collect(3s)
-    expect office.records() == [reading(500), reading(520), reading(530)]
+    expect office.records() == [reading(40m), reading(20m), reading(10m)]
   })
 }
 
 test "a lower capacity drops delivered records at startup, and keeps the others" {
   with_server(() => {
-    acknowledge(forwarded(reading(0)))
-    report_all([reading(1), reading(2)])
+    acknowledge(forwarded(reading(540m)))
+    report_all([reading(539m), reading(538m)])
     send_sigterm()
     start(arguments("--capacity 1"))
     expect stored_rows("records").size == 2
-    expect report(reading(3)) == full
+    expect report(reading(537m)) == full
   })
 }
 
@@ -730,8 +733,8 @@ fn warnings(since: scenarios.Checkpoint) -> Int {
 test "dropping a record that's still needed logs a warning, once" {
   with_hour_server("--capacity 3", () => {
     since = checkpoint()
-    for (seconds, expected) in [(3610, 0), (2710, 0), (1810, 0), (910, 0), (10, 1), (0, 1)] {
-      acknowledge(forwarded(ago(seconds)))
+    for (ago, expected) in [(3610s, 0), (2710s, 0), (1810s, 0), (910s, 0), (10s, 1), (0s, 1)] {
+      acknowledge(forwarded(reading(ago)))
       expect warnings(since) == expected
     }
   })
@@ -742,41 +745,41 @@ type Squeeze = at_capacity | short_memory | restart
 // The store takes no change that adds data in this shortage, so the pile has had a drop before it.
 test "whatever drops a record, there's a warning just when it's younger than the required time" {
   squeeze = each(Squeeze.all)
-  age = each(3599, 3600)  // when it's dropped, a minute into the scene
+  age = each(1h - 1s, 1h)  // when it's dropped, a minute into the scene
   with_hour_server("--capacity 3", () => {
     since = checkpoint()
-    for seconds in [9000, 8000, age - 60, 10] { acknowledge(forwarded(ago(seconds))) }
-    wait(Moment.from_seconds(midnight + 541 * 60) - Moment.from_ms(checkpoint().at))
+    for ago in [9000s, 8000s, age - 1m, 10s] { acknowledge(forwarded(reading(ago))) }
+    wait_until(-1m)
     match squeeze {
-      :at_capacity => report_all([ago(1), ago(0)])
+      :at_capacity => report_all([reading(1s), reading(0s)])
       :short_memory => {
         start(hour_arguments(""))
         runtime.simulate_memory_shortage(true)
-        report_all([ago(1), ago(0)])
+        report_all([reading(1s), reading(0s)])
       }
       :restart => start(hour_arguments("--capacity 1"))
     }
 
-    expect ask().forgotten_through == midnight + 541 * 60 - age
-    expect warnings(since) == if age < 3600 { 1 } else { 0 }
+    expect ask().forgotten_through == age - 1m
+    expect warnings(since) == if age < 1h { 1 } else { 0 }
   })
 }
 
 test "with several periods, a record is needed for that many times the required time" {
   is_restart = each(true, false)
-  age = each(10_799, 10_800)  // when it's dropped, a minute into the scene
+  age = each(3h - 1s, 3h)  // when it's dropped, a minute into the scene
   with_hour_server("--capacity 2 --periods 3", () => {
     since = checkpoint()
-    for seconds in [age - 60, 10] { acknowledge(forwarded(ago(seconds))) }
-    wait(Moment.from_seconds(midnight + 541 * 60) - Moment.from_ms(checkpoint().at))
+    for ago in [age - 1m, 10s] { acknowledge(forwarded(reading(ago))) }
+    wait_until(-1m)
     if is_restart {
       start(hour_arguments("--capacity 1 --periods 3"))
     } else {
-      report_all([ago(0)])
+      report_all([reading(0s)])
     }
 
-    expect ask().forgotten_through == midnight + 541 * 60 - age
-    expect warnings(since) == if age < 10_800 { 1 } else { 0 }
+    expect ask().forgotten_through == age - 1m
+    expect warnings(since) == if age < 3h { 1 } else { 0 }
   })
 }
 
@@ -785,7 +788,7 @@ test "a thousand periods of the longest duration need every record" {
     since = checkpoint()
     start(arguments("--capacity 1 --periods 1000").map(word => word.replace("3h", "4294967295s")))
     udp_listen_at("collector", 9000)
-    for record in [reading(0, second: -midnight), reading(0)] { acknowledge(forwarded(record)) }
+    for record in [reading(zero), reading(540m)] { acknowledge(forwarded(record)) }
     expect warnings(since) == 1
   })
 }
@@ -793,28 +796,28 @@ test "a thousand periods of the longest duration need every record" {
 test "the warning comes at the first drop of a run, and then at most once an hour" {
   with_server("--capacity 2", () => {
     since = checkpoint()
-    for minute in [530, 531] { acknowledge(forwarded(reading(minute))) }
+    for ago in [10m, 9m] { acknowledge(forwarded(reading(ago))) }
     start(arguments("--capacity 1"))
     expect warnings(since) == 1
 
     // Setting the clock isn't time passing.
     move_clock(61m)
     wait(59m)
-    acknowledge(forwarded(reading(630)))
+    acknowledge(forwarded(reading(-90m)))
     expect warnings(since) == 1
     wait(1m)
-    acknowledge(forwarded(reading(620)))
+    acknowledge(forwarded(reading(-80m)))
     expect warnings(since) == 2
-    acknowledge(forwarded(reading(640)))
+    acknowledge(forwarded(reading(-100m)))
     expect warnings(since) == 2
 
     start([])
-    acknowledge(forwarded(reading(610)))
+    acknowledge(forwarded(reading(-70m)))
     expect warnings(since) == 3
 
     // This drops an old one, which doesn't move `forgotten_through`.
     start([])
-    acknowledge(forwarded(reading(650)))
+    acknowledge(forwarded(reading(-110m)))
     expect warnings(since) == 4
   })
 }
@@ -822,13 +825,13 @@ test "the warning comes at the first drop of a run, and then at most once an hou
 test "reports that drop records at once share a warning, and one that isn't saved logs none" {
   with_server("--capacity 3", () => {
     since = checkpoint()
-    for minute in [500, 510, 520] { acknowledge(forwarded(reading(minute))) }
+    for ago in [40m, 30m, 20m] { acknowledge(forwarded(reading(ago))) }
     set_disk_fault(:full)
-    expect report(reading(530)) == full and warnings(since) == 0
+    expect report(reading(10m)) == full and warnings(since) == 0
 
     set_disk_fault(:ok)
     outcomes = simulate(only: [], () => {
-      tasks.map_index(3, i => report(reading(530 + i), "probe-{i}"))
+      tasks.map_index(3, i => report(reading(10m - 1m * i), "probe-{i}"))
     })
 
     expect outcomes.all(outcome => outcome == stored) and warnings(since) == 1
@@ -841,19 +844,19 @@ fn clock_warnings(since: scenarios.Checkpoint) -> List<Text> {
   since.log_lines().filter(line => line.contains("warning") and line.contains("check the clocks"))
 }
 
-// A record's time, in the form that `ago` takes, if it's this far ahead of the scene's clock.
-fn ahead(seconds: Int) -> Int { zero - checkpoint().at / 1000 - seconds }
+// The time that's this far ahead of the second that the scene's clock shows.
+fn ahead(lead: Duration) -> Duration { from_field(u32(checkpoint().at / 1000)) - lead }
 
 test "a report from a fast clock logs a warning, once for each pile in a run" {
   with_hour_server(() => {
     since = checkpoint()
-    report_all([ago(3700), ago(1900), ago(100), ago(-60, pile: 3)])
+    report_all([reading(3700s), reading(1900s), reading(100s), reading(-60s, pile: 3)])
     expect clock_warnings(since).is_empty()
 
-    fast_turn = turn_ago(ahead(3600))
+    fast_turn = turn(ahead(3600s))
     for _ in 0..11 { expect report(fast_turn) == future }
     expect ask().is_met
-    expect report(ago(ahead(600), pile: 2, probe: 7)) == future
+    expect report(reading(ahead(600s), pile: 2, probe: 7)) == future
     [first, second] = clock_warnings(since) else panic("there should be two warnings")
     expect first.contains("a turn of pile 1 is dated 3600 seconds ahead")
     expect second.contains("a reading of pile 2 from probe 7 is dated 600 seconds ahead")
@@ -890,10 +893,10 @@ test "each outcome 3 logs a warning, unless its pile has had one within the hour
       wait(dated.pause.length + Duration.from_ms(1000 - checkpoint().at % 1000))
       since = checkpoint()
       pile: u16 = if dated.is_last_pile { 65_535 } else { 0 }
-      seconds = ahead(dated.lead.seconds)
+      ago = ahead(Duration.from_seconds(dated.lead.seconds))
       (record, name) = match dated.probe {
-        some(probe) => (ago(seconds, 600, pile, probe), "pile {pile} from probe {probe}")
-        none => (turn(540, -seconds, pile), "turn of pile {pile}")
+        some(probe) => (reading(ago, 600, pile, probe), "pile {pile} from probe {probe}")
+        none => (turn(ago, pile), "turn of pile {pile}")
       }
 
       expect report(record) == if dated.lead is :allowed { stored } else { future }
@@ -913,11 +916,11 @@ test "fast reports that come at once share a warning, and it doesn't stand in fo
   with_server("--capacity 1", () => {
     since = checkpoint()
     outcomes = simulate(only: [], () => {
-      tasks.map_index(3, i => report(reading(600 + i), "probe-{i}"))
+      tasks.map_index(3, i => report(reading(-60m - 1m * i), "probe-{i}"))
     })
 
     expect outcomes.all(outcome => outcome == future) and clock_warnings(since).size == 1
-    for minute in [530, 531] { acknowledge(forwarded(reading(minute))) }
+    for ago in [10m, 9m] { acknowledge(forwarded(reading(ago))) }
     expect warnings(since) == 1
   })
 }
@@ -928,9 +931,9 @@ test "old reports sent again erase no credit, and all get through while the coll
   set_time_limit(120s)
   with_hour_server("--capacity 200", () => {
     since = checkpoint()
-    old_ones = List.filled_by(300, i => ago(200_000 - i, pile: 9))
-    later_ones = List.filled_by(197, i => ago(100_000 - i, pile: 9))
-    for records in (old_ones + later_ones + [ago(3700), ago(1900), ago(100)]).chunks(100) {
+    old_ones = List.filled_by(300, i => reading(200_000s - 1s * i, pile: 9))
+    later_ones = List.filled_by(197, i => reading(100_000s - 1s * i, pile: 9))
+    for records in (old_ones + later_ones + readings([3700s, 1900s, 100s])).chunks(100) {
       report_all(records)
       var first_office = Office {}
       first_office.collect(2s)
@@ -941,7 +944,7 @@ test "old reports sent again erase no credit, and all get through while the coll
     expect old_ones.map(record => report(record) else panic("no receipt came"))
       == List.filled(2, stored) + List.filled(298, full)
     expect ask() == met
-    expect report(ago(0, pile: 2)) == stored
+    expect report(reading(0s, pile: 2)) == stored
 
     var office = Office {}
     for record in old_ones[2..] {
@@ -952,7 +955,7 @@ test "old reports sent again erase no credit, and all get through while the coll
     }
 
     office.collect(2s)
-    expect office.records() == (old_ones + [ago(0, pile: 2)]).sorted()
+    expect office.records() == (old_ones + [reading(0s, pile: 2)]).sorted()
     expect ask() == met and warnings(since) == 0
   })
 }
@@ -960,9 +963,9 @@ test "old reports sent again erase no credit, and all get through while the coll
 test "old reports don't fill the room that a higher capacity makes" {
   set_time_limit(120s)
   with_hour_server("--capacity 200", () => {
-    old_ones = List.filled_by(400, i => ago(200_000 - i, pile: 9))
-    later_ones = List.filled_by(197, i => ago(100_000 - i, pile: 9))
-    for records in (old_ones + later_ones + [ago(3700), ago(1900), ago(100)]).chunks(100) {
+    old_ones = List.filled_by(400, i => reading(200_000s - 1s * i, pile: 9))
+    later_ones = List.filled_by(197, i => reading(100_000s - 1s * i, pile: 9))
+    for records in (old_ones + later_ones + readings([3700s, 1900s, 100s])).chunks(100) {
       report_all(records)
       var office = Office {}
       office.collect(2s)
@@ -972,31 +975,34 @@ test "old reports don't fill the room that a higher capacity makes" {
     start(hour_arguments("--capacity 600"))
     expect old_ones.map(record => report(record) else panic("no receipt came"))
       == List.filled(6, stored) + List.filled(394, full)
-    report_all(List.filled_by(400, i => ago(i, pile: 2)))
+    report_all(List.filled_by(400, i => reading(1s * i, pile: 2)))
     expect ask() == Answer { current: 1h, longest: 1h, is_met: true }
   })
 }
 
 test "while memory is short, old reports still get a hundredth of the capacity, even after a restart" {
   with_server("--capacity 200", () => {
-    acknowledge(forwarded(reading(100)))
+    acknowledge(forwarded(reading(440m)))
     send_sigterm()
     start(arguments("--capacity 1"))
-    acknowledge(forwarded(reading(500)))
+    acknowledge(forwarded(reading(40m)))
     power_loss()
     start(arguments("--capacity 200"))
-    for minute in [510, 520, 530] { acknowledge(forwarded(reading(minute))) }
+    for ago in [30m, 20m, 10m] { acknowledge(forwarded(reading(ago))) }
 
     runtime.simulate_memory_shortage(true)
-    expect [98, 99, 100].map(minute => report(reading(minute))) == [stored, stored, full]
-    expect report(reading(535)) == stored
+    expect [442m, 441m, 440m].map(ago => report(reading(ago))) == [stored, stored, full]
+    expect report(reading(5m)) == stored
   })
 }
 
 test "when several old reports come at once, just a hundredth of the capacity get in" {
   with_server("--capacity 4", () => {
-    for minute in [100, 340, 400, 460, 520] { acknowledge(forwarded(reading(minute))) }
-    outcomes = simulate(only: [], () => tasks.map_index(3, i => report(reading(i), "probe-{i}")))
+    for ago in [440m, 200m, 140m, 80m, 20m] { acknowledge(forwarded(reading(ago))) }
+    outcomes = simulate(only: [], () => {
+      tasks.map([540m, 539m, 538m], ago => report(reading(ago), "probe-{ago}"))
+    })
+
     expect outcomes.count(outcome => outcome == stored) == 1
     expect outcomes.count(outcome => outcome == full) == 2
     expect ask().longest == 2h
@@ -1007,9 +1013,9 @@ test "when several old reports come at once, just a hundredth of the capacity ge
 test "whatever needs room after a replay, it waits for the collector and takes no pass away" {
   squeeze = each(Squeeze.all)
   with_hour_server("--capacity 5", () => {
-    for i in 0..5 { acknowledge(forwarded(ago(200_000 - i, pile: 9))) }
-    acknowledge(forwarded(ago(100)))
-    report_all([ago(200_000, pile: 9), ago(5500), ago(3700), ago(1900)])
+    for i in 0..5 { acknowledge(forwarded(reading(200_000s - 1s * i, pile: 9))) }
+    acknowledge(forwarded(reading(100s)))
+    report_all([reading(200_000s, pile: 9), reading(5500s), reading(3700s), reading(1900s)])
     power_loss()
     start(hour_arguments(match squeeze {
       :at_capacity => "--capacity 5"
@@ -1018,31 +1024,28 @@ test "whatever needs room after a replay, it waits for the collector and takes n
     }))
 
     runtime.simulate_memory_shortage(squeeze is :short_memory)
-    expect report(ago(0, pile: 2)) == full
+    expect report(reading(0s, pile: 2)) == full
     expect ask() == Answer { current: 90m, longest: 90m, is_met: true }
 
     runtime.simulate_memory_shortage(false)
     var office = Office {}
     office.collect(5s)
-    report_all([ago(0, pile: 2)])
+    report_all([reading(0s, pile: 2)])
     expect ask().longest == 90m and ask_history().has_passed
   })
 }
 
 // ## Histories
 
-// Times here are in seconds before the scene began, so this is what a field of 0 reads as.
-const zero = midnight + 540 * 60
-
 type Ending = no_stretch | cold | turn | going | silence  // in the order of their codes
 
 // A period's start, end, first, last, met and ended_by.
-type Period = (Int, Int, Int, Int, Bool, Ending)
+type Period = (Duration, Duration, Duration, Duration, Bool, Ending)
 
 data History { periods: Int, streak: Int, has_passed: Bool = false, listed: List<Period> }
 
-fn history_query(since: Int, pile: u16, id: u32 = 0x09080706) -> List<u8> {
-  concat([[7], id.be_bytes(), pile.be_bytes(), u32(zero - since).be_bytes()])
+fn history_query(since: Duration, pile: u16, id: u32 = 0x09080706) -> List<u8> {
+  concat([[7], id.be_bytes(), pile.be_bytes(), to_field(since).be_bytes()])
 }
 
 fn as_flag(byte: u8) -> Bool {
@@ -1051,7 +1054,7 @@ fn as_flag(byte: u8) -> Bool {
 }
 
 fn ask_history(
-  since: Int = 12_000,
+  since: Duration = 12_000s,
   pile: u16 = 1,
   sender: Str = "operator",
   id: u32 = 0x09080706,
@@ -1071,10 +1074,10 @@ fn ask_history(
   while not fields.is_at_end() {
     history.listed.push(
       (
-        zero - Int(fields.be32()),
-        zero - Int(fields.be32()),
-        zero - Int(fields.be32()),
-        zero - Int(fields.be32()),
+        from_field(fields.be32()),
+        from_field(fields.be32()),
+        from_field(fields.be32()),
+        from_field(fields.be32()),
         as_flag(fields.u8()),
         Ending.all[fields.u8()],
       )
@@ -1084,16 +1087,14 @@ fn ask_history(
   history
 }
 
-fn turn_ago(seconds: Int) -> List<u8> { turn(540, -seconds) }
-
 fn windrow() -> List<List<u8>> {
-  [12_000, 8000, 4000].map(turn_ago)
-    + [11_900, 10_100, 8300, 7900, 6100, 4300, 3700, 1900, 100].map(seconds => ago(seconds))
+  [12_000s, 8000s, 4000s].map(ago => turn(ago))
+    + readings([11_900s, 10_100s, 8300s, 7900s, 6100s, 4300s, 3700s, 1900s, 100s])
 }
 
-const first_period: Period = (12_000, 8000, 11_900, 8300, true, :turn)
-const second_period: Period = (8000, 4000, 7900, 4300, true, :turn)
-const third_period: Period = (4000, zero, 3700, 100, true, :going)
+const first_period: Period = (12_000s, 8000s, 11_900s, 8300s, true, :turn)
+const second_period: Period = (8000s, 4000s, 7900s, 4300s, true, :turn)
+const third_period: Period = (4000s, zero, 3700s, 100s, true, :going)
 
 const passed = History {
   periods: 3,
@@ -1121,7 +1122,7 @@ test "a windrow that's hot between three turns passes, in any order and after a 
     start([])
     expect ask_history() == passed
 
-    before_it_was_built: Period = (zero, 12_000, zero, zero, false, :no_stretch)
+    before_it_was_built: Period = (zero, 12_000s, zero, zero, false, :no_stretch)
     expect ask_history(zero)
       == History { ..passed, periods: 4, listed: [before_it_was_built] + passed.listed }
 
@@ -1132,24 +1133,27 @@ test "a windrow that's hot between three turns passes, in any order and after a 
 
 test "one period is enough by default, and the next turn doesn't take the pass away" {
   with_hour_server(() => {
-    report_all([ago(3700), ago(1900), ago(100), turn_ago(-60)])
+    report_all([reading(3700s), reading(1900s), reading(100s), turn(-60s)])
     expect not ask().is_met
     expect ask_history() == History {
       periods: 2,
       streak: 1,
       has_passed: true,
-      listed: [(12_000, -60, 3700, 100, true, :turn), (-60, zero, zero, zero, false, :no_stretch)],
+      listed: [
+        (12_000s, -60s, 3700s, 100s, true, :turn),
+        (-60s, zero, zero, zero, false, :no_stretch),
+      ],
     }
   })
 }
 
 test "late news of a turn splits its period" {
   with_hour_server("--periods 3", () => {
-    report_all(windrow() + [turn_ago(6100)])
+    report_all(windrow() + [turn(6100s)])
     expect ask_history() == not_passed(1, [
       first_period,
-      (8000, 6100, 7900, 7900, false, :turn),
-      (6100, 4000, 4300, 4300, false, :turn),
+      (8000s, 6100s, 7900s, 7900s, false, :turn),
+      (6100s, 4000s, 4300s, 4300s, false, :turn),
       third_period,
     ])
   })
@@ -1157,28 +1161,28 @@ test "late news of a turn splits its period" {
 
 test "a cold reading fails a period only from inside its stretch, and a faulty one never does" {
   with_hour_server("--periods 3", () => {
-    report_all(windrow() + [ago(7000, tenths: 1001, probe: 2)])
+    report_all(windrow() + [reading(7000s, tenths: 1001, probe: 2)])
     expect ask_history() == passed
-    report_all([ago(4200, tenths: 200, probe: 2)])
+    report_all([cold(4200s, probe: 2)])
     expect ask_history() == History {
       ..passed,
-      listed: [first_period, (8000, 4000, 7900, 4300, true, :cold), third_period],
+      listed: [first_period, (8000s, 4000s, 7900s, 4300s, true, :cold), third_period],
     }
 
-    report_all([ago(7000, tenths: 200, probe: 2)])
+    report_all([cold(7000s, probe: 2)])
     expect ask_history()
-      == not_passed(1, [first_period, (8000, 4000, 6100, 4300, false, :cold), third_period])
+      == not_passed(1, [first_period, (8000s, 4000s, 6100s, 4300s, false, :cold), third_period])
   })
 }
 
 test "a pile that was never turned has one period, from `since` on" {
   with_hour_server("--periods 3", () => {
-    report_all([9000, 8000, 6199, 5199].map(seconds => ago(seconds)))
-    expect ask_history(zero) == not_passed(0, [(zero, zero, 9000, 8000, false, :silence)])
-    expect ask_history(9000) == not_passed(0, [(9000, zero, 6199, 5199, false, :silence)])
+    report_all(readings([9000s, 8000s, 6199s, 5199s]))
+    expect ask_history(zero) == not_passed(0, [(zero, zero, 9000s, 8000s, false, :silence)])
+    expect ask_history(9000s) == not_passed(0, [(9000s, zero, 6199s, 5199s, false, :silence)])
     expect ask_history(zero, 2) == not_passed(0, [(zero, zero, zero, zero, false, :no_stretch)])
 
-    end_of_time = zero - Int(u32.max_value())
+    end_of_time = from_field(u32.max_value())
     expect ask_history(end_of_time)
       == not_passed(0, [(end_of_time, zero, zero, zero, false, :no_stretch)])
   })
@@ -1186,13 +1190,13 @@ test "a pile that was never turned has one period, from `since` on" {
 
 test "a history lists the oldest 50 periods, and the last one's end leads to the rest" {
   with_hour_server("--periods 3", () => {
-    turns = List.filled_by(60, i => 6000 - 100 * i)
-    report_all(turns.map(turn_ago))
+    turns = List.filled_by(60, i => 6000s - 100s * i)
+    report_all(turns.map(ago => turn(ago)))
     bounds = [zero] + turns + [zero]
     periods: List<Period> =
       List.filled_by(61, i => (bounds[i], bounds[i + 1], zero, zero, false, Ending.no_stretch))
     expect ask_history(zero) == History { periods: 61, streak: 0, listed: periods[..50] }
-    expect ask_history(1100) == History { periods: 11, streak: 0, listed: periods[50..] }
+    expect ask_history(1100s) == History { periods: 11, streak: 0, listed: periods[50..] }
   })
 }
 
@@ -1213,12 +1217,12 @@ test "a history query of the wrong size, or without the yard's key, gets no repl
 test "a history begins at a refused turn" {
   with_hour_server("--periods 3 --capacity 12", () => {
     report_all(windrow())
-    expect report(turn_ago(9000)) == full
+    expect report(turn(9000s)) == full
     expect ask_history()
-      == not_passed(2, [(9000, 8000, 8300, 8300, false, :turn), second_period, third_period])
+      == not_passed(2, [(9000s, 8000s, 8300s, 8300s, false, :turn), second_period, third_period])
 
-    expect report(turn_ago(2000)) == full
-    expected = not_passed(0, [(2000, zero, 1900, 100, false, :going)])
+    expect report(turn(2000s)) == full
+    expected = not_passed(0, [(2000s, zero, 1900s, 100s, false, :going)])
     expect ask_history() == expected
     start([])
     expect ask_history() == expected
@@ -1228,15 +1232,14 @@ test "a history begins at a refused turn" {
 test "a history begins at a refused cold reading until that's stored, or at `since` if it's later" {
   with_hour_server("--periods 3", () => {
     report_all(windrow())
-    cold = ago(4200, tenths: 200)
     set_disk_fault(:full)
-    expect report(cold) == full
+    expect report(cold(4200s)) == full
     expect ask_history()
-      == not_passed(1, [(4200, 4000, zero, zero, false, :no_stretch), third_period])
-    expect ask_history(4000) == not_passed(1, [third_period])
+      == not_passed(1, [(4200s, 4000s, zero, zero, false, :no_stretch), third_period])
+    expect ask_history(4000s) == not_passed(1, [third_period])
 
     set_disk_fault(:ok)
-    report_all([cold])
+    report_all([cold(4200s)])
     expect ask_history().has_passed
   })
 }
@@ -1245,10 +1248,10 @@ test "a history begins at a refused cold reading until that's stored, or at `sin
 test "after a restart, a refused turn that isn't the latest counts only once it's sent again" {
   with_hour_server("--periods 3 --capacity 12", () => {
     report_all(windrow())
-    expect report(turn_ago(9000)) == full
+    expect report(turn(9000s)) == full
     start([])
     expect ask_history() == passed
-    expect report(turn_ago(9000)) == full
+    expect report(turn(9000s)) == full
     expect not ask_history().has_passed
   })
 }
@@ -1259,14 +1262,17 @@ test "a history begins at its pile's latest dropped record" {
     report_all(windrow())
     var office = Office {}
     office.collect(2s)
-    report_all([ago(30, pile: 2)])
+    report_all([reading(30s, pile: 2)])
     expect ask_history() == passed
 
-    report_all([ago(20, pile: 2)])
-    expect ask_history()
-      == not_passed(2, [(11_900, 8000, 10_100, 8300, false, :turn), second_period, third_period])
+    report_all([reading(20s, pile: 2)])
+    expect ask_history() == not_passed(2, [
+      (11_900s, 8000s, 10_100s, 8300s, false, :turn),
+      second_period,
+      third_period,
+    ])
     expect warnings(since) == 0
-    report_all([ago(10, pile: 2)])
+    report_all([reading(10s, pile: 2)])
     expect warnings(since) == 1
   })
 }
@@ -1276,7 +1282,7 @@ test "histories that race with a turn have all of it or none" {
     report_all(windrow())
     (outcome, histories) = simulate(only: [], () => {
       tasks.all(
-        () => report(turn_ago(2000)),
+        () => report(turn(2000s)),
         () => tasks.map_index(3, i => ask_history(sender: "operator-{i}", id: u32(i))),
       )
     })
@@ -1284,8 +1290,8 @@ test "histories that race with a turn have all of it or none" {
     after = not_passed(2, [
       first_period,
       second_period,
-      (4000, 2000, 3700, 3700, false, :turn),
-      (2000, zero, 1900, 100, false, :going),
+      (4000s, 2000s, 3700s, 3700s, false, :turn),
+      (2000s, zero, 1900s, 100s, false, :going),
     ])
     expect outcome == stored and histories.all(history => history == passed or history == after)
     expect ask_history() == after
@@ -1298,7 +1304,7 @@ test "queries that differ in any one field are all answered, amid copies that co
     others = [
       history_query(zero, 1, id: 1),
       history_query(zero, 2),
-      history_query(zero - 1, 1),
+      history_query(zero - 1s, 1),
       concat([[3], overheard[1..7]]),
     ]
 
@@ -1315,9 +1321,11 @@ test "queries that differ in any one field are all answered, amid copies that co
 
 const window_flags = "--periods 3 --turn-window 2m"
 
-fn windrow_with_repeats() -> List<List<u8>> { windrow() + [7950, 3880].map(turn_ago) }
+fn windrow_with_repeats() -> List<List<u8>> { windrow() + [7950s, 3880s].map(ago => turn(ago)) }
 
-fn empty_period(start: Int, end: Int) -> Period { (start, end, zero, zero, false, :no_stretch) }
+fn empty_period(start: Duration, end: Duration) -> Period {
+  (start, end, zero, zero, false, :no_stretch)
+}
 
 test "a repeat ends no period, in any order and after a restart, but is otherwise a turn" {
   records = windrow_with_repeats()
@@ -1328,7 +1336,7 @@ test "a repeat ends no period, in any order and after a restart, but is otherwis
     kill()
     start([])
     expect ask_history() == passed
-    expect ask().turned_at == zero - 3880
+    expect ask().turned_at == 3880s
     var office = Office {}
     office.collect(3s)
     expect office.records() == records.sorted()
@@ -1337,25 +1345,25 @@ test "a repeat ends no period, in any order and after a restart, but is otherwis
     start(hour_arguments("--periods 3"))
     expect ask_history() == not_passed(1, [
       first_period,
-      empty_period(8000, 7950),
-      (7950, 4000, 7900, 4300, true, :turn),
-      empty_period(4000, 3880),
-      (3880, zero, 3700, 100, true, :going),
+      empty_period(8000s, 7950s),
+      (7950s, 4000s, 7900s, 4300s, true, :turn),
+      empty_period(4000s, 3880s),
+      (3880s, zero, 3700s, 100s, true, :going),
     ])
   })
 }
 
 test "a turn a second past the window becomes a repeat when one between is reported late" {
   with_hour_server(window_flags, () => {
-    report_all(windrow() + [turn_ago(3879)])
+    report_all(windrow() + [turn(3879s)])
     expect ask_history() == not_passed(2, [
       first_period,
       second_period,
-      empty_period(4000, 3879),
-      (3879, zero, 3700, 100, true, :going),
+      empty_period(4000s, 3879s),
+      (3879s, zero, 3700s, 100s, true, :going),
     ])
 
-    report_all([turn_ago(3940)])
+    report_all([turn(3940s)])
     expect ask_history() == passed
   })
 }
@@ -1363,49 +1371,50 @@ test "a turn a second past the window becomes a repeat when one between is repor
 test "a turn is a repeat even if the one before it is no later than `since`" {
   with_hour_server(window_flags, () => {
     report_all(windrow_with_repeats())
-    expect ask_history(8000) == not_passed(2, [second_period, third_period])
-    expect ask_history(7970) == not_passed(2, [(7970, 4000, 7900, 4300, true, :turn), third_period])
+    expect ask_history(8000s) == not_passed(2, [second_period, third_period])
+    expect ask_history(7970s)
+      == not_passed(2, [(7970s, 4000s, 7900s, 4300s, true, :turn), third_period])
   })
 }
 
 test "a turn is no repeat of another pile's" {
   with_hour_server(window_flags, () => {
-    report_all(windrow() + [turn(540, -3950, pile: 2)])
+    report_all(windrow() + [turn(3950s, pile: 2)])
     expect ask_history(pile: 2)
-      == not_passed(0, [empty_period(12_000, 3950), empty_period(3950, zero)])
+      == not_passed(0, [empty_period(12_000s, 3950s), empty_period(3950s, zero)])
   })
 }
 
 test "a history begins at a refused repeat" {
   with_hour_server("{window_flags} --capacity 12", () => {
     report_all(windrow())
-    expect report(turn_ago(7950)) == full
-    expect ask_history() == not_passed(2, [(7950, 4000, 7900, 4300, true, :turn), third_period])
+    expect report(turn(7950s)) == full
+    expect ask_history() == not_passed(2, [(7950s, 4000s, 7900s, 4300s, true, :turn), third_period])
   })
 }
 
 test "a refused turn makes no repeat of another" {
   with_hour_server("{window_flags} --capacity 12", () => {
     report_all(windrow())
-    expect report(turn_ago(8050)) == full
-    expect ask_history() == not_passed(2, [empty_period(8050, 8000), second_period, third_period])
+    expect report(turn(8050s)) == full
+    expect ask_history() == not_passed(2, [empty_period(8050s, 8000s), second_period, third_period])
   })
 }
 
 test "a dropped turn makes no repeat of another" {
   with_hour_server("{window_flags} --capacity 13", () => {
-    report_all(windrow() + [turn_ago(11_950)])
+    report_all(windrow() + [turn(11_950s)])
     var office = Office {}
     office.collect(2s)
     expect ask_history() == passed
 
-    report_all([ago(30, pile: 2)])
+    report_all([reading(30s, pile: 2)])
     expect ask_history() == History {
       ..passed,
       periods: 4,
       listed: [
-        empty_period(12_000, 11_950),
-        (11_950, 8000, 11_900, 8300, true, :turn),
+        empty_period(12_000s, 11_950s),
+        (11_950s, 8000s, 11_900s, 8300s, true, :turn),
         second_period,
         third_period,
       ],
@@ -1415,45 +1424,45 @@ test "a dropped turn makes no repeat of another" {
 
 test "the next 50 periods may begin at a turn that was repeated" {
   with_hour_server(window_flags, () => {
-    turns = List.filled_by(60, i => 18_000 - 300 * i)
-    report_all(turns.map(turn_ago) + turns.map(seconds => turn_ago(seconds - 60)))
+    turns = List.filled_by(60, i => 18_000s - 300s * i)
+    report_all(turns.map(ago => turn(ago)) + turns.map(ago => turn(ago - 60s)))
     bounds = [zero] + turns + [zero]
     periods = List.filled_by(61, i => empty_period(bounds[i], bounds[i + 1]))
     expect ask_history(zero) == History { periods: 61, streak: 0, listed: periods[..50] }
-    expect ask_history(3300) == History { periods: 11, streak: 0, listed: periods[50..] }
+    expect ask_history(3300s) == History { periods: 11, streak: 0, listed: periods[50..] }
   })
 }
 
 test "a repeat restarts the time at heat in a history, as it does in an ordinary answer" {
   with_hour_server(window_flags, () => {
-    report_all([turn_ago(4000)] + [3950, 3700, 1900, 350].map(seconds => ago(seconds)))
-    expect ask_history(4000) == not_passed(1, [(4000, zero, 3950, 350, true, :going)])
+    report_all([turn(4000s)] + readings([3950s, 3700s, 1900s, 350s]))
+    expect ask_history(4000s) == not_passed(1, [(4000s, zero, 3950s, 350s, true, :going)])
 
-    report_all([turn_ago(3900)])
-    expect ask() == Answer { current: 3350s, longest: 3350s, turned_at: zero - 3900 }
-    expect ask_history(4000) == not_passed(0, [(4000, zero, 3700, 350, false, :going)])
+    report_all([turn(3900s)])
+    expect ask() == Answer { current: 3350s, longest: 3350s, turned_at: 3900s }
+    expect ask_history(4000s) == not_passed(0, [(4000s, zero, 3700s, 350s, false, :going)])
 
-    report_all([turn_ago(10)])
-    expect ask_history(4000)
-      == not_passed(0, [(4000, 10, 3700, 350, false, :turn), empty_period(10, zero)])
+    report_all([turn(10s)])
+    expect ask_history(4000s)
+      == not_passed(0, [(4000s, 10s, 3700s, 350s, false, :turn), empty_period(10s, zero)])
   })
 }
 
 test "when several report one turning at once, it ends one period" {
   with_hour_server(window_flags, () => {
     outcomes = simulate(only: [], () => {
-      tasks.map([3800, 4000, 3900], seconds => report(turn_ago(seconds), "driver-{seconds}"))
+      tasks.map([3800s, 4000s, 3900s], ago => report(turn(ago), "driver-{ago}"))
     })
 
     expect outcomes.all(outcome => outcome == stored)
-    expect ask_history() == not_passed(0, [empty_period(12_000, 4000), empty_period(4000, zero)])
+    expect ask_history() == not_passed(0, [empty_period(12_000s, 4000s), empty_period(4000s, zero)])
   })
 }
 
 test "--turn-window may be from 0s to a second less than --duration" {
   (window, periods) = each(("0s", 4), ("3598s", 3), ("3599s", 2))
   with_hour_server("--turn-window {window}", () => {
-    report_all([4000, 3999, 400].map(turn_ago))
+    report_all([4000s, 3999s, 400s].map(ago => turn(ago)))
     expect ask_history().periods == periods
   })
 }
@@ -1502,7 +1511,7 @@ fn Office.records(self) -> List<List<u8>> { @batches.flat_map(batch => batch.rec
 test "whatever fails, each confirmed record reaches the collector, and in just one batch" {
   set_time_limit(120s)
   with_server(() => {
-    records = [reading(500), turn(505), reading(510), reading(530)]
+    records = [reading(40m), turn(35m), reading(30m), reading(10m)]
     var office = Office {}
     outcomes = simulate(() => {
       outcomes = tasks.map_index(records.size, i => report(records[i], "probe-{i}"))
@@ -1520,14 +1529,14 @@ test "whatever fails, each confirmed record reaches the collector, and in just o
     office.collect(3s)
     expect office.records() == records.sorted()
     expect next_batch(5s) is none
-    expect ask() == Answer { current: 20m, longest: 20m, turned_at: midnight + 505 * 60 }
+    expect ask() == Answer { current: 20m, longest: 20m, turned_at: 35m }
   })
 }
 
 test "a record whose sync fails isn't confirmed" {
   with_server(() => {
     set_disk_fault(:error)
-    expect report(reading(0)) == try_again
+    expect report(reading(540m)) == try_again
     expect next_batch(5s) is none
   })
 }
@@ -1535,8 +1544,8 @@ test "a record whose sync fails isn't confirmed" {
 // A new batch has to be saved before it's sent, so it waits for the disk.
 test "with the disk full, saved batches are still sent, and the rest follow once there's room" {
   with_server(() => {
-    first = forwarded(reading(0))
-    report_all([reading(1)])
+    first = forwarded(reading(540m))
+    report_all([reading(539m)])
     set_disk_fault(:full)
     var office = Office {}
     office.collect(5s)
@@ -1544,13 +1553,13 @@ test "with the disk full, saved batches are still sent, and the rest follow once
 
     set_disk_fault(:ok)
     office.collect(70s)
-    expect office.records() == [reading(0), reading(1)]
+    expect office.records() == [reading(540m), reading(539m)]
   })
 }
 
 test "the server comes back from a power cut while the disk is full" {
   with_server(() => {
-    batch = forwarded(reading(500))
+    batch = forwarded(reading(40m))
     power_loss()
     set_disk_fault(:full)
     start([])
@@ -1564,26 +1573,26 @@ test "however it stopped, the server starts with no room to save, and serves wha
   trouble = each(Trouble.full_disk, Trouble.full_memory)  // The store won't open if syncs fail.
   capacity = each(1, 9)
   with_server(() => {
-    acknowledge(forwarded(turn(400)))
-    batch = forwarded(reading(500))
-    report_all([reading(520)])
+    acknowledge(forwarded(turn(140m)))
+    batch = forwarded(reading(40m))
+    report_all([reading(20m)])
     if is_clean { send_sigterm() } else { power_loss() }
 
     trouble.begin()
     start(arguments("--capacity {capacity}"))
     expect next_batch() == batch
-    expect report(reading(520)) == stored
+    expect report(reading(20m)) == stored
     expect ask().longest == 20m
 
     trouble.end()
     var office = Office {}
     office.collect(70s)
-    expect office.records() == [reading(500), reading(520)]
-    expect report(reading(530)) == stored
+    expect office.records() == [reading(40m), reading(20m)]
+    expect report(reading(10m)) == stored
   })
 }
 
-// A report, and the longest stretch that it leaves of one from minute 340 to minute 520.
+// A report, and the longest stretch that it leaves of one from 200m to 20m ago.
 table News   | longest: Duration {
   early_cold | 120m
   late_cold  | 60m
@@ -1596,13 +1605,13 @@ table News   | longest: Duration {
 
 fn News.record(self) -> List<u8> {
   match self {
-    :early_cold => reading(370, tenths: 549, probe: 2)
-    :late_cold => reading(430, tenths: 549, probe: 2)
-    :early_turn => turn(340)
-    :late_turn => turn(440)
-    :hot => reading(470, tenths: 550)
-    :faulty => reading(470, tenths: 1001)
-    :elsewhere => reading(430, tenths: 0, pile: 2)
+    :early_cold => reading(170m, tenths: 549, probe: 2)
+    :late_cold => reading(110m, tenths: 549, probe: 2)
+    :early_turn => turn(200m)
+    :late_turn => turn(100m)
+    :hot => reading(70m, tenths: 550)
+    :faulty => reading(70m, tenths: 1001)
+    :elsewhere => reading(110m, tenths: 0, pile: 2)
   }
 }
 
@@ -1612,7 +1621,7 @@ test "no credit runs across a refused turn or cold reading, whatever the cause a
   all_news: [News; 3],
 ) {
   with_server(if trouble is none { "--capacity 4" } else { "" }, () => {
-    report_all([340, 400, 460, 520].map(minute => reading(minute)))
+    report_all(readings([200m, 140m, 80m, 20m]))
     wait(2s)
     if trouble is some(cause) { cause.begin() }
     var longest = 180m
@@ -1621,7 +1630,7 @@ test "no credit runs across a refused turn or cold reading, whatever the cause a
       longest = min(longest, news.longest)
       expect ask().longest == longest
       (_, _, first, last, is_met, _) = ask_history(zero).listed.last() else panic("no period")
-      expect first - last == longest.seconds() and is_met == (longest == 3h)
+      expect first - last == longest and is_met == (longest == 3h)
     }
 
     if trouble is some(cause) {
@@ -1629,106 +1638,104 @@ test "no credit runs across a refused turn or cold reading, whatever the cause a
       wait(1m)
       report_all(all_news.map(news => news.record()))
       answer = ask()
-      expect answer.longest == longest and answer.forgotten_through == 0
+      expect answer.longest == longest and answer.forgotten_through == zero
     }
   })
 }
 
 // ## A refused turn beside a refused cold reading
 
-fn cold_ago(seconds: Int) -> List<u8> { ago(seconds, tenths: 200) }
-
 // Stores an hour at heat, and has a full disk refuse these. There's then room again.
 fn refuse_after_an_hour(records: [List<u8>]) {
-  report_all([ago(3700), ago(1900), ago(100)])
+  report_all(readings([3700s, 1900s, 100s]))
   set_disk_fault(:full)
   for record in records { expect report(record) == full }
   set_disk_fault(:ok)
 }
 
-fn no_credit(turned: Int, forgotten: Int) -> Answer {
-  Answer { current: 0s, longest: 0s, turned_at: zero - turned, forgotten_through: zero - forgotten }
+fn no_credit(turned_at: Duration, forgotten_through: Duration) -> Answer {
+  Answer { current: 0s, longest: 0s, turned_at, forgotten_through }
 }
 
 test "a turn and a cold reading that are refused in the same second are both remembered" {
-  records = each([cold_ago(50), turn_ago(50)], [turn_ago(50), cold_ago(50)])
+  records = each([cold(50s), turn(50s)], [turn(50s), cold(50s)])
   with_hour_server(() => {
     refuse_after_an_hour(records)
-    expect ask() == no_credit(50, 50)
+    expect ask() == no_credit(50s, 50s)
 
-    report_all([cold_ago(50)])
-    expect ask() == no_credit(50, zero)
-    expect ask_history(zero) == not_passed(0, [empty_period(50, zero)])
+    report_all([cold(50s)])
+    expect ask() == no_credit(50s, zero)
+    expect ask_history(zero) == not_passed(0, [empty_period(50s, zero)])
 
-    report_all([turn_ago(50)])
+    report_all([turn(50s)])
     expect ask_history(zero) == History {
       periods: 2,
       streak: 1,
       has_passed: true,
-      listed: [(zero, 50, 3700, 100, true, :turn), empty_period(50, zero)],
+      listed: [(zero, 50s, 3700s, 100s, true, :turn), empty_period(50s, zero)],
     }
   })
 }
 
 test "a refused turn is still remembered once a later cold reading is stored" {
   with_hour_server(() => {
-    refuse_after_an_hour([turn_ago(50), cold_ago(20)])
-    expect ask() == no_credit(50, 20)
-    expect ask_history(zero) == not_passed(0, [empty_period(20, zero)])
+    refuse_after_an_hour([turn(50s), cold(20s)])
+    expect ask() == no_credit(50s, 20s)
+    expect ask_history(zero) == not_passed(0, [empty_period(20s, zero)])
 
-    report_all([cold_ago(20)])
-    expect ask() == no_credit(50, zero)
-    expect ask_history(zero) == not_passed(0, [empty_period(50, zero)])
+    report_all([cold(20s)])
+    expect ask() == no_credit(50s, zero)
+    expect ask_history(zero) == not_passed(0, [empty_period(50s, zero)])
   })
 }
 
 test "a refused cold reading is still remembered once a later turn is stored" {
   with_hour_server(() => {
-    refuse_after_an_hour([cold_ago(1000), turn_ago(50)])
-    report_all([turn_ago(50)])
-    expect ask() == no_credit(50, 1000)
+    refuse_after_an_hour([cold(1000s), turn(50s)])
+    report_all([turn(50s)])
+    expect ask() == no_credit(50s, 1000s)
     expect ask_history(zero)
-      == not_passed(0, [(1000, 50, 100, 100, false, :turn), empty_period(50, zero)])
+      == not_passed(0, [(1000s, 50s, 100s, 100s, false, :turn), empty_period(50s, zero)])
   })
 }
 
 // One of a few turns and cold readings, which often tie. It's reported with or without room.
 data Attempt { is_turn: Bool, when: When, has_room: Bool }
 
-table When | seconds_ago: Int {
-  early    | 1000
-  middle   | 50
-  late     | 20
+table When | ago: Duration {
+  early    | 1000s
+  middle   | 50s
+  late     | 20s
 }
 
 type Attempts = List<Attempt> where it.size <= 8
 
-// What the server should know of one kind of report, in seconds before the scene began.
-type Known { stored: List<Int> = [], refused: Int = zero }
+// What the server should know of one kind of report.
+type Known { stored: List<Duration> = [], refused: Duration = zero }
 
 test "a pile's latest refused turn and cold reading each count until that one is stored" (
   attempts: Attempts,
 ) {
   with_hour_server(() => {
-    report_all([ago(3700), ago(1900), ago(100)])
+    report_all(readings([3700s, 1900s, 100s]))
     var turns = Known {}, colds = Known {}
     for attempt in attempts {
-      seconds = attempt.when.seconds_ago
+      ago = attempt.when.ago
       edit known = if attempt.is_turn { turns } else { colds }
       set_disk_fault(if attempt.has_room { :ok } else { :full }, optional: true)
-      outcome = report(if attempt.is_turn { turn_ago(seconds) } else { cold_ago(seconds) })
-      if attempt.has_room or known.stored.has(seconds) {
+      outcome = report(if attempt.is_turn { turn(ago) } else { cold(ago) })
+      if attempt.has_room or known.stored.has(ago) {
         expect outcome == stored
-        known.stored.push(seconds)
-        if known.refused == seconds { known.refused = zero }
+        known.stored.push(ago)
+        if known.refused == ago { known.refused = zero }
       } else {
         expect outcome == full
-        known.refused = min(known.refused, seconds)
+        known.refused = min(known.refused, ago)
       }
 
       answer = ask()
-      expect zero - answer.turned_at == min(turns.refused, turns.stored.min() else zero)
-      expect zero - answer.forgotten_through == colds.refused
+      expect answer.turned_at == min(turns.refused, turns.stored.min() else zero)
+      expect answer.forgotten_through == colds.refused
       expect ask_history(zero).listed[0].0 == min(turns.refused, colds.refused)
     }
   })
@@ -1738,12 +1745,12 @@ test "a pile's latest refused turn and cold reading each count until that one is
 
 test "a second server exits with 3 if the data is in use, and with 1 if the port is" {
   with_hour_server(() => {
-    report_all([ago(100)])
+    report_all([reading(100s)])
     policy = "--collector 127.0.0.1:9000 --threshold 55 --duration 1h --max-gap 30m"
     expect start_command("--listen 127.0.0.1:8091 {policy}").wait_for_exit(1m) == 3
     expect start_command("--listen 127.0.0.1:8090 {policy} --data other").wait_for_exit(1m) == 1
 
-    report_all([ago(50)])
+    report_all([reading(50s)])
     expect ask() == Answer { current: 50s, longest: 50s }
   })
 }
@@ -1761,41 +1768,41 @@ test "a capacity of 0 is refused, and one of 1 and a key of 16 bytes are enough"
 
 test "dropping a record cuts off its pile's others of the same second, which stay stored" {
   with_hour_server("--capacity 4", () => {
-    report_all([ago(3700), ago(1900), ago(100), ago(3700, probe: 2)])
+    report_all([reading(3700s), reading(1900s), reading(100s), reading(3700s, probe: 2)])
     var office = Office {}
     office.collect(2s)
     expect ask() == Answer { current: 1h, longest: 1h, is_met: true }
 
-    acknowledge(forwarded(ago(10, pile: 2)))
-    expect ask() == Answer { current: 30m, longest: 30m, forgotten_through: zero - 3700 }
-    expect report(ago(3700, probe: 2)) == stored
+    acknowledge(forwarded(reading(10s, pile: 2)))
+    expect ask() == Answer { current: 30m, longest: 30m, forgotten_through: 3700s }
+    expect report(reading(3700s, probe: 2)) == stored
     expect next_batch(10s) is none
   })
 }
 
 test "with no old report, a lost batch in a full store can cost a pile its credit" {
   with_hour_server("--capacity 4", () => {
-    report_all([ago(9000, pile: 2), ago(3700), ago(1900)])
+    report_all([reading(9000s, pile: 2), reading(3700s), reading(1900s)])
     expect next_batch()?.records.size == 3
-    acknowledge(forwarded(ago(100)))
+    acknowledge(forwarded(reading(100s)))
     expect ask() == Answer { current: 1h, longest: 1h, is_met: true }
 
-    expect report(ago(10, pile: 2)) == stored
-    expect ask() == Answer { current: 0s, longest: 0s, forgotten_through: zero - 100 }
+    expect report(reading(10s, pile: 2)) == stored
+    expect ask() == Answer { current: 0s, longest: 0s, forgotten_through: 100s }
   })
 }
 
 test "an old turn that's held back moves `turned_at`, and is forwarded only once it's stored" {
   with_hour_server("--capacity 3", () => {
-    for seconds in [5000, 3700, 1900] { acknowledge(forwarded(ago(seconds))) }
-    report_all([ago(100)])
-    expect report(turn_ago(6000)) == full
+    for ago in [5000s, 3700s, 1900s] { acknowledge(forwarded(reading(ago))) }
+    report_all([reading(100s)])
+    expect report(turn(6000s)) == full
     expected = Answer {
       current: 1h,
       longest: 1h,
       is_met: true,
-      turned_at: zero - 6000,
-      forgotten_through: zero - 5000,
+      turned_at: 6000s,
+      forgotten_through: 5000s,
     }
 
     expect ask() == expected
@@ -1804,29 +1811,29 @@ test "an old turn that's held back moves `turned_at`, and is forwarded only once
 
     var office = Office {}
     office.collect(5s)
-    expect office.records() == [ago(100)]
-    _ = forwarded(turn_ago(6000))
+    expect office.records() == [reading(100s)]
+    _ = forwarded(turn(6000s))
   })
 }
 
 test "a dropped reading of second 0 is old when it's sent again, though no answer shows the drop" {
   with_hour_server("--capacity 3", () => {
-    for second in [0, 1800, 3600] { acknowledge(forwarded(ago(zero - second))) }
+    for ago in [zero, zero - 1800s, zero - 3600s] { acknowledge(forwarded(reading(ago))) }
     expect ask() == Answer { current: 0s, longest: 30m }
-    batch = forwarded(ago(10, pile: 2))
+    batch = forwarded(reading(10s, pile: 2))
     expect ask() == Answer { current: 0s, longest: 30m }
 
-    expect report(ago(zero)) == full
+    expect report(reading(zero)) == full
     start([])
-    expect report(ago(zero)) == full
+    expect report(reading(zero)) == full
     acknowledge(batch)
-    expect report(ago(zero)) == stored
+    expect report(reading(zero)) == stored
   })
 }
 
 test "an ack with a range that runs backward counts for nothing" {
   with_hour_server(() => {
-    batch = forwarded(ago(100))
+    batch = forwarded(reading(100s))
     expect batch.number == 1
     send_ack(batch.epoch, [(1, 1), (3, 2)])
     expect next_batch(3s) == batch
