@@ -31,32 +31,54 @@ const zero = from_field(0)  // A packet's field has this time when it has none t
 
 fn wait_until(ago: Duration) { wait(scene_start - ago - Moment.from_ms(checkpoint().at)) }
 
-const flags =
-  "--listen 127.0.0.1:8090 --collector 127.0.0.1:9000 --threshold 55 --duration 3h --max-gap 1h"
-
-fn arguments(more_flags: Str) -> List<Text> {
-  var words = List<Text>()
-  for word in "{flags} {more_flags}".words() { words.push(word) }
-  words
-}
-
-fn with_server(more_flags: Str = "", scene: fn()) {
-  scenarios.run(main, settings: both_keys + arguments(more_flags), () => {
-    udp_listen_at("collector", 9000)
-    scene()
-  })
+// Returns a command line, with `more` at its end.
+fn flags(
+  more: Str = "",
+  threshold: Str = "55",
+  duration: Str = "3h",
+  max_gap: Str = "1h",
+  listen: Str = "127.0.0.1",
+  port: Int = 8090,
+  collector: Str = "127.0.0.1",
+) -> Text {
+  policy = "--threshold {threshold} --duration {duration} --max-gap {max_gap}"
+  "--listen {listen}:{port} --collector {collector}:9000 {policy} {more}"
 }
 
 // The same, but a pile needs only an hour, and gaps of up to half an hour are tolerated.
-fn with_hour_server(more_flags: Str = "", scene: fn()) {
-  scenarios.run(main, settings: both_keys + hour_arguments(more_flags), () => {
+fn hour_flags(more: Str = "") -> Text { flags(more, duration: "1h", max_gap: "30m") }
+
+fn without_server(variables: [Text] = both_keys, scene: fn()) {
+  scenarios.run(main, autostart: false, settings: variables.map(variable => variable[..]), scene)
+}
+
+fn with_server(command: Str, variables: [Text] = both_keys, scene: fn()) {
+  scenarios.run(main, settings: variables + words_of(command), () => {
     udp_listen_at("collector", 9000)
     scene()
   })
 }
 
-fn hour_arguments(more_flags: Str) -> List<Text> {
-  arguments(more_flags).map(word => word.replace("1h", "30m").replace("3h", "1h"))
+// Stops the server if it's running, and starts it with these flags in place of the earlier ones.
+fn restart(command: Str) { start(words_of(command)) }
+
+fn words_of(command: Str) -> List<Text> { command.words().map(word => copy word) }
+
+// The server has to exit with code 2 before it listens, name these settings, and show no key.
+fn expect_refusal(command: Str, named: [Str], variables: [Text] = both_keys) {
+  without_server(variables, () => {
+    server = start_command(command)
+    expect server.wait_for_exit(5s) == 2 and server.stdout() == ""
+    for name in named { expect server.stderr().contains(name) }
+    expect not server.stderr().contains(yard_key) and not server.stderr().contains(collector_key)
+  })
+}
+
+fn expect_start(command: Str, variables: [Text] = both_keys) {
+  without_server(variables, () => {
+    server = start_command(command)
+    expect server.wait_for_exit(5s) is none and server.stdout().contains("listening")
+  })
 }
 
 fn record_bytes(kind: u8, pile: u16, ago: Duration, probe: u16, tenths: Int) -> List<u8> {
@@ -140,7 +162,7 @@ fn ask(pile: u16 = 1, sender: Str = "operator") -> Answer {
 }
 
 test "confirmed records survive a power cut, and a duplicate is stored once" {
-  with_server(() => {
+  with_server(flags(), () => {
     for record in [reading(540m), turn(540m), reading(540m)] { expect report(record) == stored }
     power_loss()
     start([])
@@ -150,7 +172,7 @@ test "confirmed records survive a power cut, and a duplicate is stored once" {
 }
 
 test "a duplicate isn't confirmed while the first copy is still being saved" {
-  with_server(() => {
+  with_server(flags(), () => {
     set_disk_fault(:slow(5s))
     outcomes = tasks.map_index(3, i => report(reading(540m), "probe-{i}"))
     expect outcomes.all(outcome => outcome is none)
@@ -158,7 +180,7 @@ test "a duplicate isn't confirmed while the first copy is still being saved" {
 }
 
 test "a full disk refuses a new record, and still confirms one that it has" {
-  with_server(() => {
+  with_server(flags(), () => {
     expect report(reading(540m)) == stored
     set_disk_fault(:full)
     expect report(reading(539m)) == full
@@ -170,7 +192,7 @@ test "a full disk refuses a new record, and still confirms one that it has" {
 }
 
 test "a datagram that isn't a request gets no reply" {
-  with_server(() => {
+  with_server(flags(), () => {
     expect exchange("stranger", "hello").is_empty()
     expect exchange("probe", signed(yard_key, "hello")).is_empty()
     expect exchange("probe", signed(yard_key, "")).is_empty()
@@ -179,7 +201,7 @@ test "a datagram that isn't a request gets no reply" {
 }
 
 test "a report that's unsigned, forged or damaged isn't stored" {
-  with_server(() => {
+  with_server(flags(), () => {
     packet = concat([[1], reading(540m)])
     var damaged = signed(yard_key, packet)
     damaged[11] ^= 1
@@ -192,7 +214,7 @@ test "a report that's unsigned, forged or damaged isn't stored" {
 }
 
 test "a query is answered only if it's signed with the yard's key" {
-  with_server(() => {
+  with_server(flags(), () => {
     packet: List<u8> = [3, 9, 8, 7, 6, 0, 1]
     for datagram in [
       packet,
@@ -208,20 +230,12 @@ test "a query is answered only if it's signed with the yard's key" {
 
 test "the server won't start without both keys" {
   (given, missing) = each((both_keys[0], "COLLECTOR_KEY"), (both_keys[1], "YARD_KEY"))
-  scenarios.run(main, autostart: false, settings: [given], () => {
-    outcome = run_command(flags)
-    expect outcome.exit_code == 2 and outcome.stderr.contains(missing)
-  })
+  expect_refusal(flags(), [missing], [given])
 }
 
 test "the server won't start with equal keys" {
   same_keys: List<Text> = ["YARD_KEY={yard_key}", "COLLECTOR_KEY={yard_key}"]
-  scenarios.run(main, autostart: false, settings: same_keys, () => {
-    server = start_command(flags)
-    expect server.wait_for_exit(5s) == 2 and server.stdout() == ""
-    expect server.stderr().contains("YARD_KEY") and server.stderr().contains("COLLECTOR_KEY")
-    expect not server.stderr().contains(yard_key)
-  })
+  expect_refusal(flags(), ["YARD_KEY", "COLLECTOR_KEY"], same_keys)
 }
 
 // The ways that a variable can give a key.
@@ -242,45 +256,35 @@ test "however the keys are written, the server starts just when they differ" {
     "COLLECTOR_KEY={each(Spelling.all).of(other_key)}",
   ]
 
-  scenarios.run(main, autostart: false, settings: variables, () => {
-    if other_key == yard_key {
-      expect start_command(flags).wait_for_exit(5s) == 2
-    } else {
-      start(arguments(""))
-      udp_listen_at("collector", 9000)
+  if other_key == yard_key {
+    expect_refusal(flags(), ["YARD_KEY", "COLLECTOR_KEY"], variables)
+  } else {
+    with_server(flags(), variables, () => {
       report_all([reading(540m)])
       expect packet_in(other_key, write_bytes("collector", [], 2s).bytes()) is not none
-    }
-  })
-}
-
-fn flags_with(listen: Str, collector: Str) -> Text {
-  flags.replace("127.0.0.1:8090", "{listen}:8090").replace("127.0.0.1:9000", "{collector}:9000")
+    })
+  }
 }
 
 test "the server won't start if it listens on IPv4 and the collector is on IPv6, or the reverse" {
   (listen, collector) = each(("127.0.0.1", "[::1]"), ("[::1]", "127.0.0.1"))
-  scenarios.run(main, autostart: false, settings: both_keys, () => {
-    server = start_command(flags_with(listen, collector))
-    expect server.wait_for_exit(5s) == 2 and server.stdout() == ""
-    expect server.stderr().contains("--listen") and server.stderr().contains("--collector")
-  })
+  expect_refusal(flags(listen: listen, collector: collector), ["--listen", "--collector"])
 }
 
 // test/addresses.py tries the loopback addresses on the built server.
 test "listening on every address reaches an IPv4 collector, and an IPv6 one only from [::]" {
   listen = each("", "0.0.0.0", "[::ffff:0.0.0.0]", "[::]", "[0:0::0]")
   collector = each("192.0.2.1", "[::ffff:192.0.2.1]", "[2001:db8::1]", "office.example")
-  is_refused = collector == "[2001:db8::1]" and listen != "[::]" and listen != "[0:0::0]"
-  scenarios.run(main, autostart: false, settings: both_keys, () => {
-    server = start_command(flags_with(listen, collector))
-    expect server.wait_for_exit(5s) == if is_refused { some(2) } else { none }
-    expect server.stdout().contains("listening") != is_refused
-  })
+  command = flags(listen: listen, collector: collector)
+  if collector == "[2001:db8::1]" and listen != "[::]" and listen != "[0:0::0]" {
+    expect_refusal(command, ["--listen", "--collector"])
+  } else {
+    expect_start(command)
+  }
 }
 
 test "a shutdown waits for a record that's being saved" {
-  with_server(() => {
+  with_server(flags(), () => {
     since = checkpoint()
     set_disk_fault(:slow(1s))
     (outcome, _) = tasks.all(
@@ -295,7 +299,7 @@ test "a shutdown waits for a record that's being saved" {
 }
 
 test "a pile earns credit, loses it to a late turn, and keeps what it has through a power cut" {
-  with_server(() => {
+  with_server(flags(), () => {
     expect ask() == Answer { current: 0s, longest: 0s }
     report_all([reading(60m), reading(240m), reading(120m, tenths: 550), reading(180m, probe: 2)])
     report_all([cold(140m, pile: 2), turn(140m, pile: 2)])
@@ -313,7 +317,7 @@ test "a pile earns credit, loses it to a late turn, and keeps what it has throug
 }
 
 test "each pile has its own credit, turn and dropped records" {
-  with_server("--capacity 9", () => {
+  with_server(flags("--capacity 9"), () => {
     acknowledge(forwarded(reading(140m - 7s, pile: 256)))
     report_all([reading(40m, pile: 0), reading(10m - 1s, pile: 0)])
     report_all([reading(35m, pile: 256), reading(20m - 59s, pile: 256)])
@@ -328,7 +332,7 @@ test "each pile has its own credit, turn and dropped records" {
 }
 
 test "hundreds of piles may be asked about at once" {
-  with_server(() => {
+  with_server(flags(), () => {
     report_all([reading(40m, pile: 299), reading(20m, pile: 299)])
     answers = tasks.map_index(300, pile => ask(u16(pile), "operator-{pile}"))
     expect answers.map(answer => answer.longest) == List.filled(299, 0s) + [20m]
@@ -336,7 +340,7 @@ test "hundreds of piles may be asked about at once" {
 }
 
 test "the required time and the longest gap are exact to the second" {
-  with_server(() => {
+  with_server(flags(), () => {
     report_all(readings([340m, 280m, 220m]))
     report_all([reading(161m - 59s)])
     expect ask() == Answer { current: 0s, longest: 3h - 1s }
@@ -349,7 +353,7 @@ test "the required time and the longest gap are exact to the second" {
 }
 
 test "a record from the future is refused until its time is near" {
-  with_server(() => {
+  with_server(flags(), () => {
     report_all([reading(40m), reading(10m)])
     expect report(turn(-5m)) == future
     expect ask() == Answer { current: 30m, longest: 30m }
@@ -361,60 +365,57 @@ test "a record from the future is refused until its time is near" {
 }
 
 test "a record may be dated a minute ahead of the server's clock, and not a second more" {
-  with_server(() => {
+  with_server(flags(), () => {
     expect report(reading(-1m - 1s)) == future
     expect report(reading(-1m)) == stored
   })
 }
 
 test "a threshold may be below zero" {
-  scenarios.run(main, autostart: false, settings: both_keys, () => {
-    start(flags.replace("--threshold 55", "--threshold=-0.5").split(' ').map(word => copy word))
+  with_server(flags(threshold: "-0.5"), () => {
     report_all([reading(40m, tenths: -6), reading(30m, tenths: -5), reading(10m, tenths: 0)])
     expect ask() == Answer { current: 20m, longest: 20m }
   })
 }
 
 test "a new policy applies to the readings that are already stored" {
-  with_server(() => {
+  with_server(flags(), () => {
     report_all([reading(50m, tenths: 549), reading(30m), reading(10m)])
     expect ask() == Answer { current: 20m, longest: 20m }
 
     send_sigterm()
-    start(flags.replace("55", "54.9").replace("3h", "40m").split(' ').map(word => copy word))
+    restart(flags(threshold: "54.9", duration: "40m"))
     expect ask() == Answer { current: 40m, longest: 40m, is_met: true }
   })
 }
 
-test "a policy that makes no sense is refused" {
-  (good, bad) = each(("55", "5000"), ("55", "55.55"), ("3h", "0s"), ("1h", "1500ms"))
-  scenarios.run(main, autostart: false, settings: both_keys, () => {
-    expect run_command(flags.replace(good, bad)).exit_code == 2
-  })
+test "--threshold is in tenths of a degree, and no more than 100" {
+  expect_refusal(flags(threshold: each("5000", "100.1", "55.55")), ["--threshold"])
+}
+
+test "--duration and --max-gap are whole seconds, from 1s" {
+  bad = each("0s", "1500ms")
+  if each(true, false) {
+    expect_refusal(flags(duration: bad), ["--duration"])
+  } else {
+    expect_refusal(flags(max_gap: bad), ["--max-gap"])
+  }
 }
 
 test "--periods is a whole number from 1 to 1000" {
   bad = each("0", "1001", "-1", "1.5", "three")
-  scenarios.run(main, autostart: false, settings: both_keys, () => {
-    refusal = start_command("{flags} --periods {bad}")
-    expect refusal.wait_for_exit(5s) == 2 and refusal.stderr().contains("--periods")
-  })
+  expect_refusal(flags("--periods {bad}"), ["--periods"])
 }
 
-test "a threshold may be 100 degrees, and no more" {
-  scenarios.run(main, autostart: false, settings: both_keys, () => {
-    start(arguments("").map(word => word.replace("55", "100")))
+test "a threshold may be 100 degrees" {
+  with_server(flags(threshold: "100"), () => {
     report_all([reading(40m, tenths: 1000), reading(20m, tenths: 1000)])
     expect ask() == Answer { current: 20m, longest: 20m }
-
-    send_sigterm()
-    refusal = start_command(flags.replace("55", "100.1"))
-    expect refusal.wait_for_exit(5s) == 2 and refusal.stderr().contains("--threshold")
   })
 }
 
 test "a reading above 100 degrees is forwarded, but adds no credit and fills no gap" {
-  with_hour_server(() => {
+  with_server(hour_flags(), () => {
     broken = [3610s, 1810s, 10s].map(ago => reading(ago, tenths: 32_767))
     report_all(broken)
     var office = Office {}
@@ -472,7 +473,7 @@ fn send_ack(epoch: u64, ranges: [(u64, u64)], key: Str = collector_key) {
 fn acknowledge(batch: Batch) { send_ack(batch.epoch, [(batch.number, batch.number)]) }
 
 test "a batch is sent again, less and less often, until it's acknowledged" {
-  with_server(() => {
+  with_server(flags(), () => {
     since = checkpoint()
     batch = forwarded(turn(540m))
     for seconds in [2, 4, 8, 16, 32, 60, 60] {
@@ -489,7 +490,8 @@ test "a batch is sent again, less and less often, until it's acknowledged" {
 }
 
 test "a batch is still being sent when the collector first starts, a day later" {
-  scenarios.run(main, settings: both_keys + arguments(""), () => {
+  without_server(() => {
+    restart(flags())
     report_all([reading(540m)])
     wait(24h, jumps: 200)
     udp_listen_at("collector", 9000)
@@ -499,7 +501,7 @@ test "a batch is still being sent when the collector first starts, a day later" 
 }
 
 test "more records than fit in a batch all go out within a second" {
-  with_server(() => {
+  with_server(flags(), () => {
     records = List.filled_by(101, i => reading(540m - 1m * i))
     outcomes = tasks.map_index(records.size, i => report(records[i], "probe-{i}"))
     expect outcomes.all(outcome => outcome == stored)
@@ -509,7 +511,7 @@ test "more records than fit in a batch all go out within a second" {
 }
 
 test "only the missing batch is sent again, even after a power cut" {
-  with_server(() => {
+  with_server(flags(), () => {
     first = forwarded(reading(539m))
     second = forwarded(reading(538m, tenths: -50))
     acknowledge(first)
@@ -530,7 +532,7 @@ test "only the missing batch is sent again, even after a power cut" {
 }
 
 test "an ack counts only with the collector's key and the batch's epoch" {
-  with_server(() => {
+  with_server(flags(), () => {
     batch = forwarded(reading(540m))
     send_ack(batch.epoch, [(1, 1)], key: yard_key)
     send_ack(batch.epoch ^ 1, [(1, 1)])
@@ -540,7 +542,7 @@ test "an ack counts only with the collector's key and the batch's epoch" {
 }
 
 test "an ack may have 72 ranges" {
-  with_server(() => {
+  with_server(flags(), () => {
     batch = forwarded(reading(540m))
     send_ack(batch.epoch, List.filled_by(72, i => (u64(143 - 2 * i), u64(143 - 2 * i))))
     expect next_batch(10s) is none
@@ -548,7 +550,7 @@ test "an ack may have 72 ranges" {
 }
 
 test "delivered readings still count for credit, and their duplicates aren't forwarded" {
-  with_server(() => {
+  with_server(flags(), () => {
     for ago in [40m, 10m] { acknowledge(forwarded(reading(ago))) }
     report_all([reading(40m), reading(10m)])
     expect next_batch(10s) is none
@@ -559,7 +561,7 @@ test "delivered readings still count for credit, and their duplicates aren't for
 // ## Storage
 
 test "a full store refuses new records until the collector has taken some" {
-  with_server("--capacity 3", () => {
+  with_server(flags("--capacity 3"), () => {
     first = forwarded(reading(40m))
     report_all([reading(30m), reading(20m)])
     expect report(reading(10m)) == full
@@ -573,7 +575,7 @@ test "a full store refuses new records until the collector has taken some" {
 // This shortage is past three quarters of the limit, where the store saves no new batch. Records
 // alone don't take the server that far, as slow/memory.py shows.
 test "with memory full, nothing is lost, acks still count, and forwarding resumes once there's room" {
-  with_server(() => {
+  with_server(flags(), () => {
     first = forwarded(reading(40m))
     report_all([reading(20m)])
     runtime.simulate_memory_shortage(true)
@@ -591,7 +593,7 @@ test "with memory full, nothing is lost, acks still count, and forwarding resume
 
 // The earlier turn gives the pile a row of cutoffs, which the store wouldn't add in this shortage.
 test "when memory is short, a turn is refused as at capacity, and so still restarts the credit" {
-  with_server(() => {
+  with_server(flags(), () => {
     report_all([turn(140m), reading(40m), reading(20m)])
     runtime.simulate_memory_shortage(true)
     expect report(turn(10m)) == full
@@ -600,7 +602,7 @@ test "when memory is short, a turn is refused as at capacity, and so still resta
 }
 
 test "a cold reading that there's no room for still breaks the stretch" {
-  with_server("--capacity 4", () => {
+  with_server(flags("--capacity 4"), () => {
     report_all(readings([200m, 140m, 80m, 20m]))
     expect report(cold(110m, probe: 2)) == full
     expect ask() == Answer { current: 1h, longest: 1h, forgotten_through: 110m }
@@ -608,7 +610,7 @@ test "a cold reading that there's no room for still breaks the stretch" {
 }
 
 test "a turn that a full disk can't take still restarts the credit" {
-  with_server(() => {
+  with_server(flags(), () => {
     report_all(readings([200m, 140m, 80m, 20m]))
     set_disk_fault(:full)
     expect report(turn(10m)) == full
@@ -617,7 +619,7 @@ test "a turn that a full disk can't take still restarts the credit" {
 }
 
 test "a refused cold reading hides the credit before it only until it's stored" {
-  with_server(() => {
+  with_server(flags(), () => {
     report_all(readings([200m, 140m, 80m, 20m]))
     runtime.simulate_memory_shortage(true)
     expect report(cold(10m)) == full
@@ -637,7 +639,7 @@ test "a refused cold reading hides the credit before it only until it's stored" 
 // After this start the store takes no change at all, so the turn's date isn't what it's refused
 // for.
 test "a refused turn with a wrong year takes no credit away" {
-  with_server(() => {
+  with_server(flags(), () => {
     report_all([reading(40m), reading(20m)])
     power_loss()
     set_disk_fault(:full)
@@ -648,7 +650,7 @@ test "a refused turn with a wrong year takes no credit away" {
 }
 
 test "when several cold readings are refused at once, the latest counts" {
-  with_server("--capacity 4", () => {
+  with_server(flags("--capacity 4"), () => {
     report_all(readings([200m, 140m, 80m, 20m]))
     outcomes = simulate(only: [], () => {
       tasks.map([170m, 110m, 190m], ago => report(cold(ago), "probe-{ago}"))
@@ -660,7 +662,7 @@ test "when several cold readings are refused at once, the latest counts" {
 }
 
 test "a refused cold reading counts even if it's only a second after the last" {
-  with_hour_server("--capacity 3", () => {
+  with_server(hour_flags("--capacity 3"), () => {
     report_all(readings([3700s, 1900s, 100s]))
     expect report(cold(1901s, probe: 2)) == full
     expect ask() == Answer { current: 30m, longest: 30m, forgotten_through: 1901s }
@@ -671,7 +673,7 @@ test "a refused cold reading counts even if it's only a second after the last" {
 
 test "a refused cold reading that's dated up to a minute ahead counts at once" {
   lead = each(1s, 30s, 60s)
-  with_hour_server("--capacity 3", () => {
+  with_server(hour_flags("--capacity 3"), () => {
     report_all(readings([3700s, 1900s, 100s]))
     expect report(cold(-lead, probe: 2)) == full
     expect ask() == Answer { current: 0s, longest: 0s, forgotten_through: -lead }
@@ -679,7 +681,7 @@ test "a refused cold reading that's dated up to a minute ahead counts at once" {
 }
 
 test "when several probes want the last place, one gets it" {
-  with_server("--capacity 1", () => {
+  with_server(flags("--capacity 1"), () => {
     outcomes = simulate(only: [], () => {
       tasks.map([540m, 539m, 538m], ago => report(reading(ago), "probe-{ago}"))
     })
@@ -691,7 +693,7 @@ test "when several probes want the last place, one gets it" {
 
 // The cold reading can go as soon as the ack is saved, and the hot one is stored only if it has.
 test "while an ack, a report and a query race, credit never runs across a cold reading" {
-  with_server("--capacity 3", () => {
+  with_server(flags("--capacity 3"), () => {
     cold_batch = forwarded(cold(30m))
     report_all([reading(40m), reading(20m)])
     (_, outcome, answer) = simulate(only: [], () => {
@@ -714,11 +716,11 @@ test "while an ack, a report and a query race, credit never runs across a cold r
 }
 
 test "a lower capacity drops delivered records at startup, and keeps the others" {
-  with_server(() => {
+  with_server(flags(), () => {
     acknowledge(forwarded(reading(540m)))
     report_all([reading(539m), reading(538m)])
     send_sigterm()
-    start(arguments("--capacity 1"))
+    restart(flags("--capacity 1"))
     expect stored_rows("records").size == 2
     expect report(reading(537m)) == full
   })
@@ -731,7 +733,7 @@ fn warnings(since: scenarios.Checkpoint) -> Int {
 }
 
 test "dropping a record that's still needed logs a warning, once" {
-  with_hour_server("--capacity 3", () => {
+  with_server(hour_flags("--capacity 3"), () => {
     since = checkpoint()
     for (ago, expected) in [(3610s, 0), (2710s, 0), (1810s, 0), (910s, 0), (10s, 1), (0s, 1)] {
       acknowledge(forwarded(reading(ago)))
@@ -746,18 +748,18 @@ type Squeeze = at_capacity | short_memory | restart
 test "whatever drops a record, there's a warning just when it's younger than the required time" {
   squeeze = each(Squeeze.all)
   age = each(1h - 1s, 1h)  // when it's dropped, a minute into the scene
-  with_hour_server("--capacity 3", () => {
+  with_server(hour_flags("--capacity 3"), () => {
     since = checkpoint()
     for ago in [9000s, 8000s, age - 1m, 10s] { acknowledge(forwarded(reading(ago))) }
     wait_until(-1m)
     match squeeze {
       :at_capacity => report_all([reading(1s), reading(0s)])
       :short_memory => {
-        start(hour_arguments(""))
+        restart(hour_flags())
         runtime.simulate_memory_shortage(true)
         report_all([reading(1s), reading(0s)])
       }
-      :restart => start(hour_arguments("--capacity 1"))
+      :restart => restart(hour_flags("--capacity 1"))
     }
 
     expect ask().forgotten_through == age - 1m
@@ -768,12 +770,12 @@ test "whatever drops a record, there's a warning just when it's younger than the
 test "with several periods, a record is needed for that many times the required time" {
   is_restart = each(true, false)
   age = each(3h - 1s, 3h)  // when it's dropped, a minute into the scene
-  with_hour_server("--capacity 2 --periods 3", () => {
+  with_server(hour_flags("--capacity 2 --periods 3"), () => {
     since = checkpoint()
     for ago in [age - 1m, 10s] { acknowledge(forwarded(reading(ago))) }
     wait_until(-1m)
     if is_restart {
-      start(hour_arguments("--capacity 1 --periods 3"))
+      restart(hour_flags("--capacity 1 --periods 3"))
     } else {
       report_all([reading(0s)])
     }
@@ -784,20 +786,18 @@ test "with several periods, a record is needed for that many times the required 
 }
 
 test "a thousand periods of the longest duration need every record" {
-  scenarios.run(main, autostart: false, settings: both_keys, () => {
+  with_server(flags("--capacity 1 --periods 1000", duration: "4294967295s"), () => {
     since = checkpoint()
-    start(arguments("--capacity 1 --periods 1000").map(word => word.replace("3h", "4294967295s")))
-    udp_listen_at("collector", 9000)
     for record in [reading(zero), reading(540m)] { acknowledge(forwarded(record)) }
     expect warnings(since) == 1
   })
 }
 
 test "the warning comes at the first drop of a run, and then at most once an hour" {
-  with_server("--capacity 2", () => {
+  with_server(flags("--capacity 2"), () => {
     since = checkpoint()
     for ago in [10m, 9m] { acknowledge(forwarded(reading(ago))) }
-    start(arguments("--capacity 1"))
+    restart(flags("--capacity 1"))
     expect warnings(since) == 1
 
     // Setting the clock isn't time passing.
@@ -823,7 +823,7 @@ test "the warning comes at the first drop of a run, and then at most once an hou
 }
 
 test "reports that drop records at once share a warning, and one that isn't saved logs none" {
-  with_server("--capacity 3", () => {
+  with_server(flags("--capacity 3"), () => {
     since = checkpoint()
     for ago in [40m, 30m, 20m] { acknowledge(forwarded(reading(ago))) }
     set_disk_fault(:full)
@@ -848,7 +848,7 @@ fn clock_warnings(since: scenarios.Checkpoint) -> List<Text> {
 fn ahead(lead: Duration) -> Duration { from_field(u32(checkpoint().at / 1000)) - lead }
 
 test "a report from a fast clock logs a warning, once for each pile in a run" {
-  with_hour_server(() => {
+  with_server(hour_flags(), () => {
     since = checkpoint()
     report_all([reading(3700s), reading(1900s), reading(100s), reading(-60s, pile: 3)])
     expect clock_warnings(since).is_empty()
@@ -886,7 +886,7 @@ type DatedReports = List<Dated> where it.size <= 6
 test "each outcome 3 logs a warning, unless its pile has had one within the hour" (
   reports: DatedReports,
 ) {
-  with_hour_server(() => {
+  with_server(hour_flags(), () => {
     var warned_at = Map<u16, Int>()
     for dated in reports {
       // Waiting for the start of a second keeps the lead exact.
@@ -913,7 +913,7 @@ test "each outcome 3 logs a warning, unless its pile has had one within the hour
 }
 
 test "fast reports that come at once share a warning, and it doesn't stand in for the capacity's" {
-  with_server("--capacity 1", () => {
+  with_server(flags("--capacity 1"), () => {
     since = checkpoint()
     outcomes = simulate(only: [], () => {
       tasks.map_index(3, i => report(reading(-60m - 1m * i), "probe-{i}"))
@@ -929,7 +929,7 @@ test "fast reports that come at once share a warning, and it doesn't stand in fo
 
 test "old reports sent again erase no credit, and all get through while the collector keeps up" {
   set_time_limit(120s)
-  with_hour_server("--capacity 200", () => {
+  with_server(hour_flags("--capacity 200"), () => {
     since = checkpoint()
     old_ones = List.filled_by(300, i => reading(200_000s - 1s * i, pile: 9))
     later_ones = List.filled_by(197, i => reading(100_000s - 1s * i, pile: 9))
@@ -962,7 +962,7 @@ test "old reports sent again erase no credit, and all get through while the coll
 
 test "old reports don't fill the room that a higher capacity makes" {
   set_time_limit(120s)
-  with_hour_server("--capacity 200", () => {
+  with_server(hour_flags("--capacity 200"), () => {
     old_ones = List.filled_by(400, i => reading(200_000s - 1s * i, pile: 9))
     later_ones = List.filled_by(197, i => reading(100_000s - 1s * i, pile: 9))
     for records in (old_ones + later_ones + readings([3700s, 1900s, 100s])).chunks(100) {
@@ -972,7 +972,7 @@ test "old reports don't fill the room that a higher capacity makes" {
     }
 
     send_sigterm()
-    start(hour_arguments("--capacity 600"))
+    restart(hour_flags("--capacity 600"))
     expect old_ones.map(record => report(record) else panic("no receipt came"))
       == List.filled(6, stored) + List.filled(394, full)
     report_all(List.filled_by(400, i => reading(1s * i, pile: 2)))
@@ -981,13 +981,13 @@ test "old reports don't fill the room that a higher capacity makes" {
 }
 
 test "while memory is short, old reports still get a hundredth of the capacity, even after a restart" {
-  with_server("--capacity 200", () => {
+  with_server(flags("--capacity 200"), () => {
     acknowledge(forwarded(reading(440m)))
     send_sigterm()
-    start(arguments("--capacity 1"))
+    restart(flags("--capacity 1"))
     acknowledge(forwarded(reading(40m)))
     power_loss()
-    start(arguments("--capacity 200"))
+    restart(flags("--capacity 200"))
     for ago in [30m, 20m, 10m] { acknowledge(forwarded(reading(ago))) }
 
     runtime.simulate_memory_shortage(true)
@@ -997,7 +997,7 @@ test "while memory is short, old reports still get a hundredth of the capacity, 
 }
 
 test "when several old reports come at once, just a hundredth of the capacity get in" {
-  with_server("--capacity 4", () => {
+  with_server(flags("--capacity 4"), () => {
     for ago in [440m, 200m, 140m, 80m, 20m] { acknowledge(forwarded(reading(ago))) }
     outcomes = simulate(only: [], () => {
       tasks.map([540m, 539m, 538m], ago => report(reading(ago), "probe-{ago}"))
@@ -1012,12 +1012,12 @@ test "when several old reports come at once, just a hundredth of the capacity ge
 // The pile's newest reading gets to the collector first, and its earlier ones come in the outage.
 test "whatever needs room after a replay, it waits for the collector and takes no pass away" {
   squeeze = each(Squeeze.all)
-  with_hour_server("--capacity 5", () => {
+  with_server(hour_flags("--capacity 5"), () => {
     for i in 0..5 { acknowledge(forwarded(reading(200_000s - 1s * i, pile: 9))) }
     acknowledge(forwarded(reading(100s)))
     report_all([reading(200_000s, pile: 9), reading(5500s), reading(3700s), reading(1900s)])
     power_loss()
-    start(hour_arguments(match squeeze {
+    restart(hour_flags(match squeeze {
       :at_capacity => "--capacity 5"
       :short_memory => "--capacity 100"
       :restart => "--capacity 4"
@@ -1109,7 +1109,7 @@ fn not_passed(streak: Int, listed: [Period]) -> History {
 
 test "a windrow that's hot between three turns passes, in any order and after a restart" {
   is_in_order = each(true, false)
-  with_hour_server("--periods 3", () => {
+  with_server(hour_flags("--periods 3"), () => {
     report_all(
       if is_in_order {
         windrow()
@@ -1126,13 +1126,13 @@ test "a windrow that's hot between three turns passes, in any order and after a 
     expect ask_history(zero)
       == History { ..passed, periods: 4, listed: [before_it_was_built] + passed.listed }
 
-    start(hour_arguments("--periods 4"))
+    restart(hour_flags("--periods 4"))
     expect ask_history() == History { ..passed, has_passed: false }
   })
 }
 
 test "one period is enough by default, and the next turn doesn't take the pass away" {
-  with_hour_server(() => {
+  with_server(hour_flags(), () => {
     report_all([reading(3700s), reading(1900s), reading(100s), turn(-60s)])
     expect not ask().is_met
     expect ask_history() == History {
@@ -1148,7 +1148,7 @@ test "one period is enough by default, and the next turn doesn't take the pass a
 }
 
 test "late news of a turn splits its period" {
-  with_hour_server("--periods 3", () => {
+  with_server(hour_flags("--periods 3"), () => {
     report_all(windrow() + [turn(6100s)])
     expect ask_history() == not_passed(1, [
       first_period,
@@ -1160,7 +1160,7 @@ test "late news of a turn splits its period" {
 }
 
 test "a cold reading fails a period only from inside its stretch, and a faulty one never does" {
-  with_hour_server("--periods 3", () => {
+  with_server(hour_flags("--periods 3"), () => {
     report_all(windrow() + [reading(7000s, tenths: 1001, probe: 2)])
     expect ask_history() == passed
     report_all([cold(4200s, probe: 2)])
@@ -1176,7 +1176,7 @@ test "a cold reading fails a period only from inside its stretch, and a faulty o
 }
 
 test "a pile that was never turned has one period, from `since` on" {
-  with_hour_server("--periods 3", () => {
+  with_server(hour_flags("--periods 3"), () => {
     report_all(readings([9000s, 8000s, 6199s, 5199s]))
     expect ask_history(zero) == not_passed(0, [(zero, zero, 9000s, 8000s, false, :silence)])
     expect ask_history(9000s) == not_passed(0, [(9000s, zero, 6199s, 5199s, false, :silence)])
@@ -1189,7 +1189,7 @@ test "a pile that was never turned has one period, from `since` on" {
 }
 
 test "a history lists the oldest 50 periods, and the last one's end leads to the rest" {
-  with_hour_server("--periods 3", () => {
+  with_server(hour_flags("--periods 3"), () => {
     turns = List.filled_by(60, i => 6000s - 100s * i)
     report_all(turns.map(ago => turn(ago)))
     bounds = [zero] + turns + [zero]
@@ -1201,7 +1201,7 @@ test "a history lists the oldest 50 periods, and the last one's end leads to the
 }
 
 test "a history query of the wrong size, or without the yard's key, gets no reply" {
-  with_hour_server(() => {
+  with_server(hour_flags(), () => {
     query = history_query(zero, 1)
     for datagram in [
       signed(yard_key, concat([query, [0]])),
@@ -1215,7 +1215,7 @@ test "a history query of the wrong size, or without the yard's key, gets no repl
 }
 
 test "a history begins at a refused turn" {
-  with_hour_server("--periods 3 --capacity 12", () => {
+  with_server(hour_flags("--periods 3 --capacity 12"), () => {
     report_all(windrow())
     expect report(turn(9000s)) == full
     expect ask_history()
@@ -1230,7 +1230,7 @@ test "a history begins at a refused turn" {
 }
 
 test "a history begins at a refused cold reading until that's stored, or at `since` if it's later" {
-  with_hour_server("--periods 3", () => {
+  with_server(hour_flags("--periods 3"), () => {
     report_all(windrow())
     set_disk_fault(:full)
     expect report(cold(4200s)) == full
@@ -1246,7 +1246,7 @@ test "a history begins at a refused cold reading until that's stored, or at `sin
 
 // This is the exception in rule 13 of NOTES.md.
 test "after a restart, a refused turn that isn't the latest counts only once it's sent again" {
-  with_hour_server("--periods 3 --capacity 12", () => {
+  with_server(hour_flags("--periods 3 --capacity 12"), () => {
     report_all(windrow())
     expect report(turn(9000s)) == full
     start([])
@@ -1257,7 +1257,7 @@ test "after a restart, a refused turn that isn't the latest counts only once it'
 }
 
 test "a history begins at its pile's latest dropped record" {
-  with_hour_server("--periods 3 --capacity 12", () => {
+  with_server(hour_flags("--periods 3 --capacity 12"), () => {
     since = checkpoint()
     report_all(windrow())
     var office = Office {}
@@ -1278,7 +1278,7 @@ test "a history begins at its pile's latest dropped record" {
 }
 
 test "histories that race with a turn have all of it or none" {
-  with_hour_server("--periods 3", () => {
+  with_server(hour_flags("--periods 3"), () => {
     report_all(windrow())
     (outcome, histories) = simulate(only: [], () => {
       tasks.all(
@@ -1299,7 +1299,7 @@ test "histories that race with a turn have all of it or none" {
 }
 
 test "queries that differ in any one field are all answered, amid copies that come at once" {
-  with_hour_server(() => {
+  with_server(hour_flags(), () => {
     overheard = history_query(zero, 1)
     others = [
       history_query(zero, 1, id: 1),
@@ -1319,7 +1319,7 @@ test "queries that differ in any one field are all answered, amid copies that co
 
 // ## Repeated turns
 
-const window_flags = "--periods 3 --turn-window 2m"
+const repeat_flags = "--periods 3 --turn-window 2m"
 
 fn windrow_with_repeats() -> List<List<u8>> { windrow() + [7950s, 3880s].map(ago => turn(ago)) }
 
@@ -1330,7 +1330,7 @@ fn empty_period(start: Duration, end: Duration) -> Period {
 test "a repeat ends no period, in any order and after a restart, but is otherwise a turn" {
   records = windrow_with_repeats()
   is_in_order = each(true, false)
-  with_hour_server(window_flags, () => {
+  with_server(hour_flags(repeat_flags), () => {
     report_all(if is_in_order { records } else { records.reversed() })
     expect ask_history() == passed
     kill()
@@ -1342,7 +1342,7 @@ test "a repeat ends no period, in any order and after a restart, but is otherwis
     expect office.records() == records.sorted()
 
     send_sigterm()
-    start(hour_arguments("--periods 3"))
+    restart(hour_flags("--periods 3"))
     expect ask_history() == not_passed(1, [
       first_period,
       empty_period(8000s, 7950s),
@@ -1353,8 +1353,8 @@ test "a repeat ends no period, in any order and after a restart, but is otherwis
   })
 }
 
-test "a turn a second past the window becomes a repeat when one between is reported late" {
-  with_hour_server(window_flags, () => {
+test "a turn a second past the turn window becomes a repeat when one between is reported late" {
+  with_server(hour_flags(repeat_flags), () => {
     report_all(windrow() + [turn(3879s)])
     expect ask_history() == not_passed(2, [
       first_period,
@@ -1369,7 +1369,7 @@ test "a turn a second past the window becomes a repeat when one between is repor
 }
 
 test "a turn is a repeat even if the one before it is no later than `since`" {
-  with_hour_server(window_flags, () => {
+  with_server(hour_flags(repeat_flags), () => {
     report_all(windrow_with_repeats())
     expect ask_history(8000s) == not_passed(2, [second_period, third_period])
     expect ask_history(7970s)
@@ -1378,7 +1378,7 @@ test "a turn is a repeat even if the one before it is no later than `since`" {
 }
 
 test "a turn is no repeat of another pile's" {
-  with_hour_server(window_flags, () => {
+  with_server(hour_flags(repeat_flags), () => {
     report_all(windrow() + [turn(3950s, pile: 2)])
     expect ask_history(pile: 2)
       == not_passed(0, [empty_period(12_000s, 3950s), empty_period(3950s, zero)])
@@ -1386,7 +1386,7 @@ test "a turn is no repeat of another pile's" {
 }
 
 test "a history begins at a refused repeat" {
-  with_hour_server("{window_flags} --capacity 12", () => {
+  with_server(hour_flags("{repeat_flags} --capacity 12"), () => {
     report_all(windrow())
     expect report(turn(7950s)) == full
     expect ask_history() == not_passed(2, [(7950s, 4000s, 7900s, 4300s, true, :turn), third_period])
@@ -1394,7 +1394,7 @@ test "a history begins at a refused repeat" {
 }
 
 test "a refused turn makes no repeat of another" {
-  with_hour_server("{window_flags} --capacity 12", () => {
+  with_server(hour_flags("{repeat_flags} --capacity 12"), () => {
     report_all(windrow())
     expect report(turn(8050s)) == full
     expect ask_history() == not_passed(2, [empty_period(8050s, 8000s), second_period, third_period])
@@ -1402,7 +1402,7 @@ test "a refused turn makes no repeat of another" {
 }
 
 test "a dropped turn makes no repeat of another" {
-  with_hour_server("{window_flags} --capacity 13", () => {
+  with_server(hour_flags("{repeat_flags} --capacity 13"), () => {
     report_all(windrow() + [turn(11_950s)])
     var office = Office {}
     office.collect(2s)
@@ -1423,7 +1423,7 @@ test "a dropped turn makes no repeat of another" {
 }
 
 test "the next 50 periods may begin at a turn that was repeated" {
-  with_hour_server(window_flags, () => {
+  with_server(hour_flags(repeat_flags), () => {
     turns = List.filled_by(60, i => 18_000s - 300s * i)
     report_all(turns.map(ago => turn(ago)) + turns.map(ago => turn(ago - 60s)))
     bounds = [zero] + turns + [zero]
@@ -1434,7 +1434,7 @@ test "the next 50 periods may begin at a turn that was repeated" {
 }
 
 test "a repeat restarts the time at heat in a history, as it does in an ordinary answer" {
-  with_hour_server(window_flags, () => {
+  with_server(hour_flags(repeat_flags), () => {
     report_all([turn(4000s)] + readings([3950s, 3700s, 1900s, 350s]))
     expect ask_history(4000s) == not_passed(1, [(4000s, zero, 3950s, 350s, true, :going)])
 
@@ -1449,7 +1449,7 @@ test "a repeat restarts the time at heat in a history, as it does in an ordinary
 }
 
 test "when several report one turning at once, it ends one period" {
-  with_hour_server(window_flags, () => {
+  with_server(hour_flags(repeat_flags), () => {
     outcomes = simulate(only: [], () => {
       tasks.map([3800s, 4000s, 3900s], ago => report(turn(ago), "driver-{ago}"))
     })
@@ -1460,8 +1460,8 @@ test "when several report one turning at once, it ends one period" {
 }
 
 test "--turn-window may be from 0s to a second less than --duration" {
-  (window, periods) = each(("0s", 4), ("3598s", 3), ("3599s", 2))
-  with_hour_server("--turn-window {window}", () => {
+  (turn_window, periods) = each(("0s", 4), ("3598s", 3), ("3599s", 2))
+  with_server(hour_flags("--turn-window {turn_window}"), () => {
     report_all([4000s, 3999s, 400s].map(ago => turn(ago)))
     expect ask_history().periods == periods
   })
@@ -1469,10 +1469,7 @@ test "--turn-window may be from 0s to a second less than --duration" {
 
 test "any other --turn-window is refused" {
   bad = each("1h", "3601s", "1500ms", "500ms", "-1s", "4294967296s", "soon")
-  scenarios.run(main, autostart: false, settings: both_keys, () => {
-    refusal = start_command("{hour_arguments("").join(" ")} --turn-window {bad}")
-    expect refusal.wait_for_exit(5s) == 2 and refusal.stderr().contains("--turn-window")
-  })
+  expect_refusal(hour_flags("--turn-window {bad}"), ["--turn-window"])
 }
 
 // ## Failures
@@ -1510,7 +1507,7 @@ fn Office.records(self) -> List<List<u8>> { @batches.flat_map(batch => batch.rec
 // disk or a failed sync, at each write and sync in turn.
 test "whatever fails, each confirmed record reaches the collector, and in just one batch" {
   set_time_limit(120s)
-  with_server(() => {
+  with_server(flags(), () => {
     records = [reading(40m), turn(35m), reading(30m), reading(10m)]
     var office = Office {}
     outcomes = simulate(() => {
@@ -1534,7 +1531,7 @@ test "whatever fails, each confirmed record reaches the collector, and in just o
 }
 
 test "a record whose sync fails isn't confirmed" {
-  with_server(() => {
+  with_server(flags(), () => {
     set_disk_fault(:error)
     expect report(reading(540m)) == try_again
     expect next_batch(5s) is none
@@ -1543,7 +1540,7 @@ test "a record whose sync fails isn't confirmed" {
 
 // A new batch has to be saved before it's sent, so it waits for the disk.
 test "with the disk full, saved batches are still sent, and the rest follow once there's room" {
-  with_server(() => {
+  with_server(flags(), () => {
     first = forwarded(reading(540m))
     report_all([reading(539m)])
     set_disk_fault(:full)
@@ -1558,7 +1555,7 @@ test "with the disk full, saved batches are still sent, and the rest follow once
 }
 
 test "the server comes back from a power cut while the disk is full" {
-  with_server(() => {
+  with_server(flags(), () => {
     batch = forwarded(reading(40m))
     power_loss()
     set_disk_fault(:full)
@@ -1572,14 +1569,14 @@ test "however it stopped, the server starts with no room to save, and serves wha
   is_clean = each(true, false)
   trouble = each(Trouble.full_disk, Trouble.full_memory)  // The store won't open if syncs fail.
   capacity = each(1, 9)
-  with_server(() => {
+  with_server(flags(), () => {
     acknowledge(forwarded(turn(140m)))
     batch = forwarded(reading(40m))
     report_all([reading(20m)])
     if is_clean { send_sigterm() } else { power_loss() }
 
     trouble.begin()
-    start(arguments("--capacity {capacity}"))
+    restart(flags("--capacity {capacity}"))
     expect next_batch() == batch
     expect report(reading(20m)) == stored
     expect ask().longest == 20m
@@ -1620,7 +1617,7 @@ test "no credit runs across a refused turn or cold reading, whatever the cause a
   trouble: Trouble?,
   all_news: [News; 3],
 ) {
-  with_server(if trouble is none { "--capacity 4" } else { "" }, () => {
+  with_server(flags(if trouble is none { "--capacity 4" } else { "" }), () => {
     report_all(readings([200m, 140m, 80m, 20m]))
     wait(2s)
     if trouble is some(cause) { cause.begin() }
@@ -1659,7 +1656,7 @@ fn no_credit(turned_at: Duration, forgotten_through: Duration) -> Answer {
 
 test "a turn and a cold reading that are refused in the same second are both remembered" {
   records = each([cold(50s), turn(50s)], [turn(50s), cold(50s)])
-  with_hour_server(() => {
+  with_server(hour_flags(), () => {
     refuse_after_an_hour(records)
     expect ask() == no_credit(50s, 50s)
 
@@ -1678,7 +1675,7 @@ test "a turn and a cold reading that are refused in the same second are both rem
 }
 
 test "a refused turn is still remembered once a later cold reading is stored" {
-  with_hour_server(() => {
+  with_server(hour_flags(), () => {
     refuse_after_an_hour([turn(50s), cold(20s)])
     expect ask() == no_credit(50s, 20s)
     expect ask_history(zero) == not_passed(0, [empty_period(20s, zero)])
@@ -1690,7 +1687,7 @@ test "a refused turn is still remembered once a later cold reading is stored" {
 }
 
 test "a refused cold reading is still remembered once a later turn is stored" {
-  with_hour_server(() => {
+  with_server(hour_flags(), () => {
     refuse_after_an_hour([cold(1000s), turn(50s)])
     report_all([turn(50s)])
     expect ask() == no_credit(50s, 1000s)
@@ -1716,7 +1713,7 @@ type Known { stored: List<Duration> = [], refused: Duration = zero }
 test "a pile's latest refused turn and cold reading each count until that one is stored" (
   attempts: Attempts,
 ) {
-  with_hour_server(() => {
+  with_server(hour_flags(), () => {
     report_all(readings([3700s, 1900s, 100s]))
     var turns = Known {}, colds = Known {}
     for attempt in attempts {
@@ -1744,30 +1741,25 @@ test "a pile's latest refused turn and cold reading each count until that one is
 // ## Limits and corners
 
 test "a second server exits with 3 if the data is in use, and with 1 if the port is" {
-  with_hour_server(() => {
+  with_server(hour_flags(), () => {
     report_all([reading(100s)])
-    policy = "--collector 127.0.0.1:9000 --threshold 55 --duration 1h --max-gap 30m"
-    expect start_command("--listen 127.0.0.1:8091 {policy}").wait_for_exit(1m) == 3
-    expect start_command("--listen 127.0.0.1:8090 {policy} --data other").wait_for_exit(1m) == 1
+    expect start_command(flags(port: 8091)).wait_for_exit(1m) == 3
+    expect start_command(flags("--data other")).wait_for_exit(1m) == 1
 
     report_all([reading(50s)])
     expect ask() == Answer { current: 50s, longest: 50s }
   })
 }
 
+test "a capacity of 0 is refused" { expect_refusal(hour_flags("--capacity 0"), ["--capacity"]) }
+
 // A scene can't be given a shorter key, so that's for a script.
-test "a capacity of 0 is refused, and one of 1 and a key of 16 bytes are enough" {
-  (capacity, exit_code) = each((0, some(2)), (1, none))
-  variables: List<Text> = ["YARD_KEY={"k".repeat(16)}", both_keys[1]]
-  scenarios.run(main, autostart: false, settings: variables, () => {
-    server = start_command(hour_arguments("--capacity {capacity}").join(" "))
-    expect server.wait_for_exit(5s) == exit_code
-    expect server.stdout().contains("listening") == (exit_code is none)
-  })
+test "a capacity of 1 and a key of 16 bytes are enough" {
+  expect_start(hour_flags("--capacity 1"), ["YARD_KEY={"k".repeat(16)}", both_keys[1]])
 }
 
 test "dropping a record cuts off its pile's others of the same second, which stay stored" {
-  with_hour_server("--capacity 4", () => {
+  with_server(hour_flags("--capacity 4"), () => {
     report_all([reading(3700s), reading(1900s), reading(100s), reading(3700s, probe: 2)])
     var office = Office {}
     office.collect(2s)
@@ -1781,7 +1773,7 @@ test "dropping a record cuts off its pile's others of the same second, which sta
 }
 
 test "with no old report, a lost batch in a full store can cost a pile its credit" {
-  with_hour_server("--capacity 4", () => {
+  with_server(hour_flags("--capacity 4"), () => {
     report_all([reading(9000s, pile: 2), reading(3700s), reading(1900s)])
     expect next_batch()?.records.size == 3
     acknowledge(forwarded(reading(100s)))
@@ -1793,7 +1785,7 @@ test "with no old report, a lost batch in a full store can cost a pile its credi
 }
 
 test "an old turn that's held back moves `turned_at`, and is forwarded only once it's stored" {
-  with_hour_server("--capacity 3", () => {
+  with_server(hour_flags("--capacity 3"), () => {
     for ago in [5000s, 3700s, 1900s] { acknowledge(forwarded(reading(ago))) }
     report_all([reading(100s)])
     expect report(turn(6000s)) == full
@@ -1817,7 +1809,7 @@ test "an old turn that's held back moves `turned_at`, and is forwarded only once
 }
 
 test "a dropped reading of second 0 is old when it's sent again, though no answer shows the drop" {
-  with_hour_server("--capacity 3", () => {
+  with_server(hour_flags("--capacity 3"), () => {
     for ago in [zero, zero - 1800s, zero - 3600s] { acknowledge(forwarded(reading(ago))) }
     expect ask() == Answer { current: 0s, longest: 30m }
     batch = forwarded(reading(10s, pile: 2))
@@ -1832,7 +1824,7 @@ test "a dropped reading of second 0 is old when it's sent again, though no answe
 }
 
 test "an ack with a range that runs backward counts for nothing" {
-  with_hour_server(() => {
+  with_server(hour_flags(), () => {
     batch = forwarded(reading(100s))
     expect batch.number == 1
     send_ack(batch.epoch, [(1, 1), (3, 2)])
