@@ -37,7 +37,7 @@ fn Report.record(self, pile: Pile) -> Record {
 
 fn with_neighbors(pile: Pile) -> [Pile; 3] { [pile -% 1, pile, pile +% 1] }
 
-// The spec's words, tried on every pair of seconds. It shares no code with the server.
+// README.md's rules for credit, tried on every pair of seconds. It shares no code with the server.
 fn model_credit(records: [Record], pile: Pile, now: Int) -> Credit {
   mine = records.filter(record => record.pile == pile and not is_faulty(record))
   var current: u32 = 0, longest: u32 = 0
@@ -116,7 +116,7 @@ fn State.acknowledge(edit self, ack: Ack) {
 }
 
 // Returns a State whose readings are at seconds 1 to `count`, each in a batch of that number while
-// the window has room.
+// another may be in flight.
 fn with_batches(count: Int) -> State {
   var state = State {}
   for at in 1..=count {
@@ -166,7 +166,7 @@ test "an ack removes just the batches that it names, in its own epoch" {
   expect state.oldest(:delivered, 9) == [hot(2).key(), hot(3).key(), hot(6).key()]
 }
 
-test "one lost batch doesn't hold up the window" {
+test "one lost batch doesn't hold up the others" {
   var state = with_batches(40)
   expect state.batches.size() == 32 and state.next_batch_size() == 0
 
@@ -250,43 +250,76 @@ test "a turn that there's no room for still restarts the credit" {
   expect state.credit(1, policy, 4).longest == 0
 }
 
-type Step = report(Report) | seal | arrive(Small) | lower_capacity
+// One drawn thing that happens at a yard. Each test says what its senders send.
+type Step<Sent> = send(Sent) | upkeep(Upkeep)
 
-test "in a small store, no confirmed record is lost, and forgetting adds no credit" (
-  steps: List<Step>,
-  middle: Pile,
-) {
-  var state = State {}, capacity = 5, confirmed = List<Record>(), at_office = List<Record>()
-  for step in steps {
-    match step {
-      :report(report) => {
-        record = report.record(middle)
-        if state.receive(record, 12, capacity).outcome == :stored { confirmed.push(record) }
-      }
-      :seal => state.seal_batch(7)
-      :arrive(pick) => {
-        batches = state.batches.all().to_list()
-        if batches.is_empty() { continue }
-        (number, batch) = batches[pick % batches.size]
-        at_office.extend(batch.records)
-        state.acknowledge(ack(7, number, number))
-      }
-      :lower_capacity => {
-        capacity = 3
-        while state.shrink_toward(capacity) is not none {}
-      }
+type Upkeep =
+  | seal
+  | arrive(pick: Small)  // One batch reaches the collector, and is acknowledged.
+  | catch_up             // Every record does.
+  | lower_capacity
+
+// A store, and all that it has ever confirmed.
+type Yard {
+  state: State = State {},
+  capacity: Int,
+  now: Int,
+  is_orderly: Bool = false,      // whether batches arrive in order, and no report is late
+  confirmed: List<Record> = [],  // oldest first
+}
+
+fn Yard.report(edit self, record: Record) -> ignorable Outcome {
+  outcome = @state.receive(record, @now, @capacity).outcome
+  if outcome == :stored and not @confirmed.has(record) {
+    @confirmed.insert(@confirmed.partition_point(other => other.at < record.at), record)
+  }
+
+  outcome
+}
+
+// Returns the records that reach the collector. Each test says how far its capacity is lowered.
+fn Yard.apply(edit self, upkeep: Upkeep, lower_to: Int) -> ignorable List<Record> {
+  match upkeep {
+    :seal => @state.seal_batch(7)
+    :arrive(pick) => {
+      batches = @state.batches.all().to_list()
+      if batches.is_empty() { return [] }
+      (number, batch) = batches[if @is_orderly { 0 } else { pick % batches.size }]
+      @state.acknowledge(ack(7, number, number))
+      return batch.records
     }
-
-    expect state.records.size() <= 5
-    for pile in with_neighbors(middle) {
-      expect state.credit(pile, policy, 12).longest <= model_credit(confirmed, pile, 12).longest
+    :catch_up => return @state.deliver_all()
+    :lower_capacity => {
+      @capacity = lower_to
+      while @state.shrink_toward(@capacity) is not none {}
     }
   }
 
-  state.seal_batch(7)
-  for batch in state.batches.all().values() { at_office.extend(batch.records) }
+  []
+}
+
+test "in a small store, no confirmed record is lost, and forgetting adds no credit" (
+  steps: List<Step<Report>>,
+  middle: Pile,
+) {
+  var yard = Yard { capacity: 5, now: 12 }, at_office = List<Record>()
+  for step in steps {
+    match step {
+      :send(report) => yard.report(report.record(middle))
+      :upkeep(upkeep) => at_office.extend(yard.apply(upkeep, lower_to: 3))
+    }
+
+    expect yard.state.records.size() <= 5
+    for pile in with_neighbors(middle) {
+      expect yard.state.credit(pile, policy, 12).longest
+        <= model_credit(yard.confirmed, pile, 12).longest
+    }
+  }
+
+  yard.state.seal_batch(7)
+  for batch in yard.state.batches.all().values() { at_office.extend(batch.records) }
   expect Set.of(at_office.map(record => record.key()))
-    == Set.of(confirmed.map(record => record.key()))
+    == Set.of(yard.confirmed.map(record => record.key()))
 }
 
 // ## Old reports
@@ -322,55 +355,86 @@ fn nth_record(at: Int) -> Record {
   Record { pile: u16(at % 3), at: u32(at), event }
 }
 
-type Traffic = replay(from: Small, count: Small) | fresh(Small) | seal | deliver
-type Sequence = List<Traffic> where it.size <= 48
+type Amount = records(Small) | twelfths_of_capacity(Small)
 
-// The first 25 records have been dropped, and are older than all the rest.
+fn Amount.count(self, capacity: Int) -> Int {
+  match self {
+    :records(count) => count
+    :twelfths_of_capacity(twelfths) => (capacity * twelfths).ceil_div(12)
+  }
+}
+
+// What's sent to a yard that's too large to draw its reports one by one.
+type Burst = replay(from: Small, count: Small) | fresh(Amount) | late(age: Small)
+
+// Even seconds leave a place for a late report between any two.
+fn Yard.report_next(edit self) -> ignorable Outcome {
+  @report(nth_record(if @confirmed.last() is some(newest) { Int(newest.at) + 2 } else { 0 }))
+}
+
+fn Yard.send(edit self, burst: Burst) {
+  match burst {
+    :replay(from, count) => {
+      for record in copy @confirmed[from..from + count] { @report(record) }
+    }
+    :fresh(amount) => {
+      for _ in 0..amount.count(@capacity) { @report_next() }
+    }
+    :late(age) => {
+      newest = @confirmed.last_items(1 + @capacity * age / 24)
+      if not @is_orderly { @report(nth_record(Int(newest[0].at) / 2 * 2 - 1)) }
+    }
+  }
+}
+
+// Every record is delivered, and the oldest 25 have been dropped.
+fn full_yard(capacity: Int, is_orderly: Bool) -> Yard {
+  var yard = Yard { capacity, now: today, is_orderly }
+  for i in 0..25 + capacity {
+    if i % capacity == 0 { _ = yard.state.deliver_all() }
+    expect yard.report_next() == :stored
+  }
+
+  _ = yard.state.deliver_all()
+  yard
+}
+
+type LongRun = List<Step<Burst>> where it.size <= 84
+type ShortRun = List<Step<Burst>> where it.size <= 32
+
+// The capacity stays as it is here, and the collector acknowledges everything or nothing. Otherwise
+// a fresh report may also have to wait for a record that's spared.
 test "old reports never keep out more than a hundredth of the capacity, and all get through" (
   room: Room,
-  steps: Sequence,
+  steps: LongRun,
 ) {
   set_time_limit(120s)
-  now = 1_000_000
-  old_ones = List.filled_by(25, nth_record)
-  var state = State {}, count = old_ones.size + room.capacity
-  for at in 0..count {
-    if at % room.capacity == 0 { _ = state.deliver_all() }
-    expect state.receive(nth_record(at), now, room.capacity).outcome == :stored
-  }
-
-  _ = state.deliver_all()
-  var fresh_owed = 0
+  var yard = full_yard(room.capacity, is_orderly: true)
+  var caught_up_at = yard.confirmed.size
   for step in steps {
+    before = yard.confirmed.size
     match step {
-      :replay(from, many) => {
-        for record in old_ones[from..from + many] { _ = state.receive(record, now, room.capacity) }
-      }
-      :fresh(many) => {
-        for _ in 0..many {
-          if state.receive(nth_record(count), now, room.capacity).outcome == :stored {
-            count += 1
-            fresh_owed += 1
-          } else {
-            expect fresh_owed >= room.capacity - room.hundredth
-          }
-        }
-      }
-      :seal => state.seal_batch(7)
-      :deliver => {
-        _ = state.deliver_all()
-        fresh_owed = 0
-      }
+      :send(burst) => yard.send(burst)
+      :upkeep(:arrive(_) | :lower_capacity) => continue
+      :upkeep(upkeep) => yard.apply(upkeep, lower_to: room.capacity)
     }
 
-    for at in count - (room.capacity - room.hundredth)..count { expect state.has(nth_record(at)) }
+    if step is :upkeep(:catch_up) { caught_up_at = before }
+    if step is :send(:fresh(amount))
+        and yard.confirmed.size - before < amount.count(room.capacity) {
+      expect yard.confirmed.size - caught_up_at >= room.capacity - room.hundredth
+    }
+
+    for record in yard.confirmed.last_items(room.capacity - room.hundredth) {
+      expect yard.state.has(record)
+    }
   }
 
-  for record in old_ones {
-    _ = state.deliver_all()
-    is_duplicate = state.has(record)
-    expect state.receive(record, now, room.capacity).outcome == :stored
-    expect is_duplicate or state.deliver_all() == [record]
+  for record in copy yard.confirmed[..25] {
+    _ = yard.state.deliver_all()
+    is_duplicate = yard.state.has(record)
+    expect yard.report(record) == :stored
+    expect is_duplicate or yard.state.deliver_all() == [record]
   }
 }
 
@@ -409,7 +473,7 @@ const today = 1_000_000
 // A hot reading from this many seconds before `today`.
 fn ago(seconds: Int, pile: Pile = 1) -> Record { Record { ..hot(today - seconds), pile } }
 
-fn State.fill_window(edit self) {
+fn State.seal_all(edit self) {
   while @next_batch_size() > 0 { @seal_batch(7) }
 }
 
@@ -441,7 +505,7 @@ test "a replay during an outage takes no pass away, wherever the batch numbers s
   for _ in 0..2 {
     for batch in state.batches.all().values() { at_office.extend(batch.records) }
     state.acknowledge(ack(7, 0, u64.max_value()))
-    state.fill_window()
+    state.seal_all()
   }
 
   var refused = List<Record>()
@@ -464,75 +528,27 @@ test "a replay during an outage takes no pass away, wherever the batch numbers s
     == List.filled_by(13_199, i => ago(20_000 - i))
 }
 
-type Happening =
-  | replay(from: Small, count: Small)
-  | fresh(twelfths_of_capacity: Small)
-  | late(Small)
-  | seal
-  | arrive(Small)
-  | lower_capacity
-
-type Outage = List<Happening> where it.size <= 24
-
-// The yard's own reports, oldest first. The first 25 have been dropped.
-type Yard { state: State = State {}, capacity: Int, confirmed: List<Record> = [] }
-
-fn Yard.report(edit self, record: Record) {
-  if @state.receive(record, today, @capacity).outcome == :stored and not @confirmed.has(record) {
-    @confirmed.insert(@confirmed.partition_point(other => other.at < record.at), record)
-  }
-}
-
-// Even seconds leave a place for a late report between any two.
-fn Yard.report_next(edit self) { @report(nth_record(Int(@confirmed.last()?.at else 0) + 2)) }
-
-fn Yard.replay(edit self, from: Int, count: Int) {
-  for record in @confirmed[from..from + count] { _ = @state.receive(record, today, @capacity) }
-}
-
 // Late reports and lost batches can cost records by themselves. So a run either has none, or has a
 // stranger who sends old reports whenever the collector has caught up.
 test "whenever old reports come, all but a hundredth of the capacity count for the newest records" (
   room: Room,
   is_orderly: Bool,
   batches_before: Small,
-  steps: Outage,
+  steps: ShortRun,
 ) {
   set_time_limit(120s)
-  var yard = Yard { capacity: room.capacity }
-  for i in 0..25 + room.capacity {
-    if i % room.capacity == 0 { _ = yard.state.deliver_all() }
-    yard.report_next()
-  }
-
-  _ = yard.state.deliver_all()
+  var yard = full_yard(room.capacity, is_orderly)
   yard.state.last_batch_number = 63 - u64(batches_before % 3)
   for step in steps {
     if not is_orderly and yard.state.unacknowledged_count() == 0 {
       dropped = yard.confirmed.find_where(record => not yard.state.has(record))
-      yard.replay(dropped else panic("some are always dropped"), 2)
+        else panic("some are always dropped")
+      for record in copy yard.confirmed[dropped..dropped + 2] { yard.report(record) }
     }
 
     match step {
-      :replay(from, count) => yard.replay(from, count)
-      :fresh(twelfths) => {
-        for _ in 0..(yard.capacity * twelfths).ceil_div(12) { yard.report_next() }
-      }
-      :late(age) => {
-        newest = yard.confirmed.last_items(1 + yard.capacity * age / 24)
-        if not is_orderly { yard.report(nth_record(Int(newest[0].at) / 2 * 2 - 1)) }
-      }
-      :seal => yard.state.seal_batch(7)
-      :arrive(pick) => {
-        numbers = yard.state.batches.all().keys()
-        if numbers.is_empty() { continue }
-        number = numbers[if is_orderly { 0 } else { pick % numbers.size }]
-        yard.state.acknowledge(ack(7, number, number))
-      }
-      :lower_capacity => {
-        yard.capacity = max(yard.capacity * 2 / 3, 3)
-        while yard.state.shrink_toward(yard.capacity) is not none {}
-      }
+      :send(burst) => yard.send(burst)
+      :upkeep(upkeep) => yard.apply(upkeep, lower_to: max(yard.capacity * 2 / 3, 3))
     }
 
     for record in yard.confirmed.last_items(yard.capacity - yard.capacity.ceil_div(100)) {
@@ -638,40 +654,37 @@ fn Ledger.outcome(self, record: Record, capacity: Int) -> Outcome {
 }
 
 test "a report is refused just when nothing can go, or it's old and enough are unacknowledged" (
-  steps: List<Step>,
+  steps: List<Step<Report>>,
   middle: Pile,
   is_raised_again: Bool,
 ) {
-  var state = State {}, capacity = 3, ledger = Ledger {}
+  var yard = Yard { capacity: 3, now: 12 }, ledger = Ledger {}
   for step in steps {
     match step {
-      :report(report) => {
+      :send(report) => {
         record = report.record(middle)
-        expected = ledger.outcome(record, capacity)
-        expect state.receive(record, 12, capacity).outcome == expected
+        expected = ledger.outcome(record, yard.capacity)
+        expect yard.report(record) == expected
         if expected == :full {
-          expect ledger.kept.all(kept => state.has(kept))
+          expect ledger.kept.all(kept => yard.state.has(kept))
         } else if not ledger.kept.has(record) {
           ledger.kept.push(record)
           ledger.owed.push(record)
           if ledger.is_old(record) { ledger.has_had_old = true }
         }
       }
-      :seal => state.seal_batch(7)
-      :arrive(_) => {
-        _ = state.deliver_all()
-        ledger.owed.clear()
-        ledger.has_had_old = false
-      }
-      :lower_capacity => {
-        capacity = 2
-        while state.shrink_toward(capacity) is not none {}
-        if is_raised_again { capacity = 101 }
+      :upkeep(upkeep) => {
+        arrived = yard.apply(upkeep, lower_to: 2)
+        ledger.owed.retain(record => not arrived.has(record))
+        expect upkeep is not :catch_up or ledger.owed.is_empty()
+        if ledger.owed.is_empty() { ledger.has_had_old = false }
+        if upkeep is :lower_capacity and is_raised_again { yard.capacity = 101 }
       }
     }
 
-    ledger.dropped.extend(ledger.kept.filter(kept => not state.has(kept)))
-    ledger.kept.retain(kept => state.has(kept))
+    expect yard.state.is_sparing() == ledger.has_had_old
+    ledger.dropped.extend(ledger.kept.filter(kept => not yard.state.has(kept)))
+    ledger.kept.retain(kept => yard.state.has(kept))
   }
 }
 
@@ -684,7 +697,8 @@ fn lenient(turn_window: u32) -> Policy {
 
 const turn_windows: List<u32> = [0, 1, 3]
 
-// The ticket's words, tried on every pair of seconds. It shares no code with the server.
+// README.md's rules for a period, tried on every pair of seconds. It shares no code with the
+// server.
 fn model_period(
   records: [Record],
   start: Time,
@@ -804,48 +818,42 @@ test "a history matches the model and the credit, whatever the order of the repo
 
 test "in a small store, a history begins after what's missing, and losing a record adds no streak" (
   seconds: [Second; 13],
-  steps: List<Step>,
+  steps: List<Step<Report>>,
 ) {
-  var state = State {}, confirmed = windrow(seconds, 1), capacity = max(confirmed.size, 1)
-  var turns = confirmed.filter(record => record.event is :turn), dropped_through: Time = 0
-  for record in confirmed {
-    expect state.receive(record, 12, capacity).outcome == :stored
-  }
-
+  records = windrow(seconds, 1)
+  var yard = Yard { capacity: max(records.size, 1), now: 12 }
+  var turns = records.filter(record => record.event is :turn), dropped_through: Time = 0
+  for record in records { expect yard.report(record) == :stored }
   policies = turn_windows.map(lenient)
   for step in steps {
-    before = policies.map(asked => state.history(1, asked, 12))
+    before = policies.map(asked => yard.state.history(1, asked, 12))
     var has_news = false
     match step {
-      :report(report) => {
+      :send(report) => {
         record = report.record(1)
-        has_news = state.receive(record, 12, capacity).outcome == :stored and record.pile == 1
-        if has_news { confirmed.push(record) }
+        has_news = yard.report(record) == :stored and record.pile == 1
         if report is :turn(_) { turns.push(record) }
       }
-      :seal => state.seal_batch(7)
-      :arrive(_) => state.acknowledge(ack(7, 0, u64.max_value()))
-      :lower_capacity => {
-        capacity = max(capacity - 1, 1)
-        while state.shrink_toward(capacity) is not none {}
-      }
+      :upkeep(upkeep) => yard.apply(upkeep, lower_to: max(yard.capacity - 1, 1))
     }
 
-    for record in confirmed {
-      if not state.has(record) { dropped_through = max(dropped_through, record.at) }
+    for record in yard.confirmed {
+      if record.pile == 1 and not yard.state.has(record) {
+        dropped_through = max(dropped_through, record.at)
+      }
     }
 
     var beginning = dropped_through
-    if turns.max_by(turn => turn.at) is some(latest) and not state.has(latest) {
+    if turns.max_by(turn => turn.at) is some(latest) and not yard.state.has(latest) {
       beginning = max(beginning, latest.at)
     }
 
-    stored = confirmed.filter(record => state.has(record))
+    stored = yard.confirmed.filter(record => yard.state.has(record))
     for i, asked in policies {
-      after = state.history(1, asked, 12)
+      after = yard.state.history(1, asked, 12)
       expect after == model_history(stored, 1, asked, 12, beginning)
       expect has_news or after.streak <= before[i].streak
-      state.expect_agreement(1, asked, 12)
+      yard.state.expect_agreement(1, asked, 12)
     }
   }
 }
