@@ -7,16 +7,11 @@ import subprocess
 import sys
 import time
 
-import backlog
-from backlog import COUNT, PORT, START, peer
+import harness
+from harness import NOW, PORT, TEN_MINUTES, peer, reading, turn
 
-
-def turn(pile, at):
-    return (peer.TURN, pile, at, 0, 0)
-
-
-def reading(pile, at, tenths=600):
-    return (peer.READING, pile, at, 1, tenths)
+COUNT = int(sys.argv[1]) if len(sys.argv) > 1 else 20_000
+START = NOW - COUNT - 1
 
 
 def run_client(*words):
@@ -29,20 +24,19 @@ def empty_periods(bounds):
 
 
 def check_client():
-    now = int(time.time())
-    turns = [now - seconds for seconds in range(6000, 0, -100)]
-    backlog.report_all([turn(1, at) for at in turns])
+    turns = [NOW - seconds for seconds in range(6000, 0, -100)]
+    harness.report_all([turn(1, at) for at in turns])
     bounds = ["the beginning", *map(time.ctime, turns), "now"]
     lines = empty_periods(bounds)
     assert run_client("1") == [*lines, "periods 61, streak 0, not passed"]
 
     # Only the first page knows of the period that's met.
-    hot = [reading(1, now - seconds) for seconds in [20_600, 20_000, 5950, 5850, 50]]
-    backlog.report_all([*hot, reading(1, now - 5940, 200)])
+    hot = [reading(1, NOW - seconds) for seconds in [20_600, 20_000, 5950, 5850, 50]]
+    harness.report_all([*hot, reading(1, NOW - 5940, tenths=200)])
     lines = run_client("1")
     assert lines[0] == (
         f"the beginning to {bounds[1]}: hot for 600s, "
-        f"from {time.ctime(now - 20_600)} to {time.ctime(now - 20_000)}, ended by silence, met"
+        f"from {time.ctime(NOW - 20_600)} to {time.ctime(NOW - 20_000)}, ended by silence, met"
     )
     assert lines[1].endswith("ended by cold, not met")
     assert lines[2].endswith("ended by a turn, not met")
@@ -53,37 +47,29 @@ def check_client():
 
 def check_many_periods():
     times = range(START, START + COUNT, 2)
-    backlog.report_all([record for at in times for record in [reading(2, at), turn(2, at + 1)]])
+    harness.report_all([record for at in times for record in [reading(2, at), turn(2, at + 1)]])
     oldest = [(at - 1, at + 1, at, at, False, 2) for at in times[:50]]
-    page = backlog.timed("history", lambda: peer.history_page(PORT, 2, START - 1))
+    page = harness.timed("history", lambda: peer.history_page(PORT, 2, START - 1))
     assert page == (len(times) + 1, 0, False, oldest)
 
 
 def check_client_with_repeats():
-    now = int(time.time())
-    turns = [now - seconds for seconds in range(18_000, 0, -300)]
-    backlog.report_all([turn(3, at + delay) for delay in [0, 60] for at in turns])
+    turns = [NOW - seconds for seconds in range(18_000, 0, -300)]
+    harness.report_all([turn(3, at + delay) for delay in [0, 60] for at in turns])
     bounds = ["the beginning", *map(time.ctime, turns), "now"]
     assert run_client("3") == [*empty_periods(bounds), "periods 61, streak 0, not passed"]
 
 
 def check_many_repeats():
-    page = backlog.timed("history of one turning", lambda: peer.history_page(PORT, 2, START - 1))
+    page = harness.timed("history of one turning", lambda: peer.history_page(PORT, 2, START - 1))
     periods = [(START - 1, START + 1, START, START, False, 2), (START + 1, 0, 0, 0, False, 0)]
     assert page == (2, 0, False, periods)
 
 
-server = backlog.start_server(COUNT + 200)
-try:
+with harness.running(COUNT + 200):
     check_client()
     check_many_periods()
-    server.terminate()
-    assert server.wait(20) == 0
 
-    server = backlog.start_server(COUNT + 200, "--turn-window 2m")
+with harness.running(COUNT + 200, f"{TEN_MINUTES} --turn-window 2m"):
     check_client_with_repeats()
     check_many_repeats()
-    server.terminate()
-    assert server.wait(20) == 0
-finally:
-    server.kill()
