@@ -16,26 +16,12 @@
 13. A real backlog, however old, all reaches the collector if the probe keeps sending and the collector keeps acknowledging. But it may wait for as long as fresh readings keep a hundredth of the capacity unacknowledged.
 
 ## Other rules
-- A query is a copy of another if its kind, id, pile and any `since` are the same, whoever sends it. Only the sender of the one that's waiting gets the reply.
-- A pile that had its required time stays met when it cools or goes silent. A turn takes that away, and so does late news of a cold reading inside the stretch, or dropping its readings to make room.
-- A refused cold reading hides the credit before it until it's stored, even a stretch that was met. Remembering only each pile's latest of each kind, until a restart, is enough, for a history too.
-- Any probe's cold reading breaks a stretch, and any probe's hot reading fills a gap. A dead probe isn't noticed.
-- A reading exactly at the threshold is hot, and a gap of exactly `--max-gap` is tolerated.
-- A reading in the same second as a turn doesn't count, since it may have been taken before the turn. Nor does a hot reading in the same second as a cold one, even from the same probe.
-- A hot reading that's dated a little ahead counts once its time has come. A cold reading or a turn takes effect at once.
-- A pile that was never turned counts from its first reading that's dated after second 0, and one that was never heard of has no credit. To use a pile's number again, report a turn, and ask for its history since then.
-- Restarting with another threshold, duration or gap applies it to the stored readings too.
-- A refused turn is forwarded only once it has been reported again and stored. If it was refused for the capacity, a restart doesn't undo what it did to the pile's credit.
+- A query is a copy of another if its kind, id, pile and any `since` are the same.
 - A duplicate is confirmed and not forwarded again, unless the first copy has been dropped to make room. So the collector may get one record in two batches.
-- An old report that's held back is refused like any other, so an old turn still moves `turned_at`.
-- Old reports are held back below the capacity too, so raising `--capacity` gives replays only a hundredth of the new one.
-- The collector has caught up when no record is unacknowledged. Data from a version that didn't track old reports is treated as having one until then.
-- The hundredth is always of `--capacity`, even when memory holds far fewer records.
-- A backlog has no places of its own, so it competes with any replays.
-- Dropping a faulty reading to make room cuts its pile's credit and history, as dropping any record does.
-- A stretch with a cold reading after it isn't going, even if that's dated ahead. If it's over `--max-gap` later, the stretch ended by silence.
-- A history's `periods`, `streak` and `passed` count from its own beginning, so the demo client gives the verdict of the first packet.
-- A repeat can fail a period that had no time to spare, since the readings between a turn and its last repeat count in neither period.
+- A refused turn is forwarded only once it has been reported again and stored. If it was refused for the capacity, or held back as an old report, it moves `turned_at` for good, and a restart doesn't undo that.
+- The hundredth that limits old reports is always of `--capacity` as it's now set, even when memory holds far fewer records.
+- A backlog of old reports has no places of its own, so it competes with any replays.
+- Data from a version that didn't track old reports is treated as having one, until the collector has acknowledged everything.
 - A turning's length has no limit, so a pile that's really turned at least once in every `--turn-window` has one long turning.
 - Starting with a lower `--capacity` drops acknowledged records down to it, and no others. If that can't be saved, or some are spared after an old report, the server starts anyway, and keeps them.
 - An IPv4-mapped address, such as `[::ffff:127.0.0.1]`, counts as IPv4 in `--listen` and `--collector`, and so does a `--listen` with no host.

@@ -2,11 +2,13 @@
 """Plays a probe, an operator or the collector, to try the server with. The keys come from YARD_KEY
 and COLLECTOR_KEY, and every port is on 127.0.0.1.
 
-    peer.py PORT reading PILE PROBE CELSIUS MINUTES_AGO
-    peer.py PORT turn PILE MINUTES_AGO
+    peer.py PORT reading PILE PROBE CELSIUS WHEN
+    peer.py PORT turn PILE WHEN
     peer.py PORT credit PILE
-    peer.py PORT history PILE [SINCE_MINUTES_AGO]
+    peer.py PORT history PILE [SINCE_WHEN]
     peer.py PORT collect
+
+WHEN is a number of minutes ago, or a local date and time such as 2025-06-02T08:30.
 """
 import hmac
 import os
@@ -14,6 +16,7 @@ import socket
 import struct
 import sys
 import time
+from datetime import datetime
 
 RECORD = struct.Struct(">BHIHh")
 PERIOD = struct.Struct(">IIII?B")
@@ -109,25 +112,27 @@ def collect(port):
         acknowledge(link, sender, epoch, number)
 
 
-def ago(minutes):
-    """Counts from the start of this minute, so that the same command gives the same record."""
-    return (int(time.time()) // 60 - int(minutes)) * 60
+def parse_time(when):
+    """Minutes count from the start of this one, so a command that's repeated in it is a duplicate."""
+    if ":" in when:
+        return int(datetime.fromisoformat(when).timestamp())
+    return (int(time.time()) // 60 - int(when)) * 60
 
 
 if __name__ == "__main__":
     match sys.argv[1:]:
-        case [port, "reading", pile, probe, celsius, minutes]:
-            tenths = round(float(celsius) * 10)
-            print(report(int(port), RECORD.pack(READING, int(pile), ago(minutes), int(probe), tenths)))
-        case [port, "turn", pile, minutes]:
-            print(report(int(port), RECORD.pack(TURN, int(pile), ago(minutes), 0, 0)))
+        case [port, "reading", pile, probe, celsius, when]:
+            at, tenths = parse_time(when), round(float(celsius) * 10)
+            print(report(int(port), RECORD.pack(READING, int(pile), at, int(probe), tenths)))
+        case [port, "turn", pile, when]:
+            print(report(int(port), RECORD.pack(TURN, int(pile), parse_time(when), 0, 0)))
         case [port, "credit", pile]:
             current, longest, is_met, _, _ = credit(int(port), int(pile))
             print(f"credit {current}s, longest {longest}s, {'met' if is_met else 'not met'}")
         case [port, "history", pile]:
             print_history(int(port), int(pile), 0)
-        case [port, "history", pile, minutes]:
-            print_history(int(port), int(pile), ago(minutes))
+        case [port, "history", pile, when]:
+            print_history(int(port), int(pile), parse_time(when))
         case [port, "collect"]:
             collect(int(port))
         case _:
