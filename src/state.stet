@@ -28,9 +28,9 @@ pub type State {
   pub readonly batches: store.Table<u64, Batch> = store.Table(),  // the unacknowledged ones
   last_batch_number: u64 = 0,
 
-  // Whether the newest records are spared until none is unacknowledged. Read it by `is_sparing`,
-  // since it says nothing once the collector has caught up. Data from a version without it may have
-  // an old report in line, so its default is true.
+  // Whether the newest records are spared for as long as any record is unacknowledged, which is
+  // what `is_sparing` says. Data from a version without it may have an old report in line, so its
+  // default is true.
   spare_until_caught_up: Bool = true,
 }
 

@@ -70,7 +70,10 @@ fn State.lets_newest_go_first(self, oldest: [Key]) -> Bool {
 // have to be left with records that are at least as new.
 fn State.spares(self, at: Time, capacity: Int, need: Need) -> Bool {
   places = min(@records.size(), capacity)
-  @is_sparing() and @count_left_as_new(at, need) < places - hundredth_of(capacity)
+
+  // `is_sparing` would cost another count for each record that's dropped, and give the same answer:
+  // once the collector has caught up, every other record is at least as new.
+  @spare_until_caught_up and @count_left_as_new(at, need) < places - hundredth_of(capacity)
 }
 
 // If the oldest delivered record, which has this time, were dropped, how many would be left that
