@@ -211,6 +211,7 @@ pub fn Timeline.history(self, policy: Policy, now: Int) -> History {
       if @has_streak(policy, now, from, number, length) { length <= in_a_row }
     }
 
+    // The prover can find the first of these, but it says what `best_from` and `best_to` are.
     invariant @has_streak(policy, now, best_from, best_to, streak)
     invariant every from: Int, to: Int, length: Int {
       if to <= number and @has_streak(policy, now, from, to, length) { length <= streak }

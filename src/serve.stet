@@ -121,12 +121,12 @@ fn Server.reply(self, to: net.Peer, packet: [u8]) {
 fn save(record: Record, capacity: Int, policy: Policy) -> Outcome {
   claim if result is :stored {
     (any saved_state.Database<State>.state() returned synced { synced.has(record) })
-      or any state.change<Received>(_) returned added { added.outcome is :stored }
+      or any state.change<Received>(_) returned received { received.outcome is :stored }
   }
 
   if database.state().has(record) { return :stored }
   is_memory_short = is_short_of_memory()
-  added = state.change((state, tx) => {
+  received = state.change((state, tx) => {
     claim if succeeds and result.outcome is :stored { state.has(record) }
 
     state.receive(record, tx.now.seconds(), capacity, is_memory_short)
@@ -134,8 +134,8 @@ fn save(record: Record, capacity: Int, policy: Policy) -> Outcome {
     return if e.status == 507 { :full } else { :try_again }
   }
 
-  if added.dropped_at is some(at) { warn.of_drop(at, policy) }
-  added.outcome
+  if received.dropped_at is some(at) { warn.of_drop(at, policy) }
+  received.outcome
 }
 
 // The records may take only half of the memory limit. The store would let them take three quarters,
